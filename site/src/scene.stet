@@ -1,0 +1,69 @@
+// What stands on a cafe table, seen from the side.
+import ./optics { Material }
+import ./shape { Hit, Ray, Shape }
+import ./vector { Vector, at }
+
+pub const width = 1200.0
+pub const height = 680.0
+pub const ceiling = 56.0
+pub const tabletop = 600.0
+
+// Something that light can pass through.
+pub data Body { material: Material, shape: Shape }
+
+// Something opaque. It has no far side to bend into, so a ride ends there.
+pub table Solid | label: Str {
+  eye           | "the eye"
+  guest         | "the guest, but not the eye"
+  ceiling       | "the ceiling"
+  tabletop      | "the table"
+  wall          | "the wall"
+  menu          | "the menu"
+  cup           | "the coffee cup"
+  lamp          | "the lampshade"
+  books         | "the books"
+}
+
+pub data Prop { solid: Solid, shape: Shape }
+
+// Where bodies overlap, the later one fills the space, as an ice cube does in water.
+pub data Scene { bodies: List<Body>, props: List<Prop> = [] }
+
+// What a ray comes to next. It has no `solid` if it's the outline of a clear body.
+pub data Surface { hit: Hit, solid: Solid? = none }
+
+const room: List<Prop> = [
+  Prop { solid: :ceiling, shape: shape.box(-50.0, -50.0, width + 50.0, ceiling) },
+  Prop { solid: :tabletop, shape: shape.box(-50.0, tabletop, width + 50.0, height) },
+  Prop { solid: :wall, shape: shape.box(0.0, 0.0, width, height) },
+]
+
+pub fn Scene.material_at(self, point: Vector) -> Material {
+  if @body_at(point) is some(position) { @bodies[position].material } else { :air }
+}
+
+fn Scene.body_at(self, point: Vector) -> Size? {
+  @bodies.find_last_where(body => body.shape.contains(point))
+}
+
+// The ray has to start inside the room.
+pub fn Scene.next_surface(self, ray: Ray) -> Surface {
+  var nearest = first_prop(@props + room, ray)
+
+  // The bodies before the one that the ray is in are hidden by it.
+  for body in @bodies[(@body_at(ray.origin) else 0)..] {
+    hit = body.shape.first_hit(ray) else continue
+    if hit.distance < nearest.hit.distance { nearest = Surface { hit } }
+  }
+
+  nearest
+}
+
+// Where a ray from inside the room would end if the room were empty.
+pub fn edge_of_room(ray: Ray) -> Surface { first_prop(room, ray) }
+
+fn first_prop(props: [Prop], ray: Ray) -> Surface {
+  surfaces =
+    props.filter_map(prop => Surface { hit: try prop.shape.first_hit(ray), solid: prop.solid })
+  surfaces.min_by(surface => surface.hit.distance) else panic("a ray has left the room")
+}
