@@ -1,0 +1,133 @@
+// One glint's journey from the straw, a moment at a time.
+import ./logbook { Approach, Logbook }
+import ./optics { Material }
+import ./scene { Scene, Solid }
+import ./shape { Hit, Ray }
+import ./vector { Vector }
+
+// Steering is feeble: at most this many degrees a second.
+pub const turn_rate = 3.0
+
+// A glint that reflects this often without getting out into the air is trapped.
+pub const most_reflections = 10
+
+// The glint is set down this far from a surface, so that it's clearly on one side. That's why it
+// can't meet the same boundary twice over.
+const clearance = 1e-6
+
+// -1 is hard to the glint's left, and 1 is hard to its right.
+pub type Steering = F64 where -1.0 <= it <= 1.0
+
+pub type Ending = struck(Solid) | trapped
+
+// The glint goes straight from one waypoint to the next, through `material`.
+pub data Waypoint { seconds: F64, place: Vector, material: Material }
+
+pub type Ride {
+  pub readonly launch: Ray,
+  pub readonly ray: Ray,
+  pub readonly log: Logbook,
+  pub readonly seconds: F64 = 0.0,
+  pub readonly degrees_steered: F64 = 0.0,
+  pub readonly ending: Ending? = none,
+  waypoints: List<Waypoint> = [],
+}
+
+pub fn Ride.new(scene: Scene, launch: Ray) -> Ride {
+  var ride = Ride { launch, ray: launch, log: Logbook(scene.material_at(launch.origin)) }
+  ride.mark()
+  ride
+}
+
+pub fn Ride.is_seen(self) -> Bool { @ending is some(:struck(:eye)) }
+
+// Every place where the glint has turned, from the straw to where it is now.
+pub fn Ride.trail(self) -> List<Waypoint> { @waypoints + [@here()] }
+
+pub fn Ride.advance(edit self, scene: Scene, seconds: F64, steering: Steering) {
+  require seconds >= 0.0
+
+  // What has been listed stays as it is, and new meetings only come after it.
+  claim extends(@log, old @log)
+  claim if old @ending is not none { identical(self, old self) }
+
+  if @ending is not none { return }
+  @steer(steering * turn_rate * seconds)
+  until = @seconds + seconds
+  while @ending is none and @seconds < until {
+    invariant extends(@log, old @log)
+
+    @fly(scene, until)
+  }
+}
+
+spec fn extends(later: Logbook, earlier: Logbook) -> Bool {
+  later.meetings.size >= earlier.meetings.size
+    and every i, meeting in earlier.meetings { identical(later.meetings[i], meeting) }
+}
+
+fn Ride.steer(edit self, degrees: F64) {
+  if degrees == 0.0 { return }
+  @mark()
+  @ray.heading = @ray.heading.turned(degrees).unit()
+  @degrees_steered += degrees.abs()
+}
+
+// Flies straight to the next surface, or as far as there's time for.
+fn Ride.fly(edit self, scene: Scene, until: F64) {
+  speed = @log.material().speed()
+  reach = (until - @seconds) * speed
+  surface = scene.next_surface(@ray)
+  if surface.hit.distance > reach + clearance {
+    @ray.origin = @ray.point_at(reach)
+    @seconds = until
+    return
+  }
+
+  @seconds += surface.hit.distance / speed
+  if surface.solid is some(solid) {
+    @ray.origin = @ray.point_at(surface.hit.distance)
+    @ending = :struck(solid)
+  } else {
+    @meet(surface.hit, scene.material_at(@ray.point_at(surface.hit.distance + clearance)))
+  }
+}
+
+fn Ride.meet(edit self, hit: Hit, beyond: Material) {
+  // A boundary adds exactly one meeting, and the glint leaves it as that meeting says. Where two
+  // bodies of one material touch there's no boundary, and the glint goes straight on.
+  claim if beyond == old @log.material() {
+    identical(@log, old @log) and identical(@ray.heading, old @ray.heading)
+  } else {
+    spec listed = @log.meetings[@log.meetings.size - 1]
+    @log.meetings.size == old @log.meetings.size + 1
+      and listed.into == beyond
+      and identical(listed.approach.heading, old @ray.heading)
+      and identical(listed.approach.normal, hit.normal)
+      and identical(@ray.heading, listed.heading_after())
+  }
+
+  far_side = @ray.point_at(hit.distance + clearance)
+  if beyond == @log.material() {
+    @ray.origin = far_side
+    return
+  }
+
+  near_side = @ray.point_at(max(hit.distance - clearance, 0.0))
+  place = @ray.point_at(hit.distance)
+  approach = Approach { seconds: @seconds, place, heading: @ray.heading, normal: hit.normal }
+  meeting = @log.record(approach, beyond)
+  @ray = Ray {
+    origin: if meeting.is_reflection() { near_side } else { far_side },
+    heading: meeting.heading_after(),
+  }
+
+  @mark()
+  if @log.reflections_since_air() >= most_reflections { @ending = :trapped }
+}
+
+fn Ride.mark(edit self) { @waypoints.push(@here()) }
+
+fn Ride.here(self) -> Waypoint {
+  Waypoint { seconds: @seconds, place: @ray.origin, material: @log.material() }
+}
