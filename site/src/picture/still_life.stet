@@ -1,0 +1,24 @@
+// Draws what's on a table. Clear bodies are drawn from the very outlines that bend the light.
+import ../levels { Layout }
+import ../tableware { Straw }
+import ../vector { Vector, at }
+import ./guest { Guest }
+import ./paths
+import ./room { Room, Tabletop }
+
+pub view StillLife(layout: Layout) {
+  <Room/>
+  <Guest eye={layout.eye} gaze={(layout.straw.source - layout.eye).unit()}/>
+  <Tabletop/>
+  <DrinkingStraw straw={layout.straw}/>
+  for i, body in layout.scene.bodies key i {
+    <path class="body material-{body.material.name}" d={paths.outline(body.shape)}/>
+  }
+}
+
+pub view DrinkingStraw(straw: Straw) {
+  live course = paths.line([straw.foot, straw.bend, straw.bend + at(-52.0, -20.0)])
+
+  <path class="straw" d={@course}/>
+  <path class="straw stripes" d={@course}/>
+}

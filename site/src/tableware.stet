@@ -1,0 +1,71 @@
+// The things that levels are laid with.
+import ./optics { Material }
+import ./scene { Body, Prop, tabletop }
+import ./vector { Vector, at }
+
+// Glassware stands on a film of air, so its base can reflect like any other face.
+const foot_level = tabletop - 2.0
+const wall_thickness = 10.0
+const base_thickness = 24.0
+
+// `x` is its middle. `foot` and `mouth` are how far it reaches to each side of that.
+pub data Tumbler { x: F64, foot: F64, mouth: F64, rim: F64 }
+
+pub const tumbler_floor = foot_level - base_thickness
+
+pub fn Tumbler.glass(self) -> Body {
+  left = [
+    @edge(-1.0, tumbler_floor, wall_thickness),
+    @edge(-1.0, @rim, wall_thickness),
+    @edge(-1.0, @rim, 0.0),
+    @edge(-1.0, foot_level, 0.0),
+  ]
+
+  right = left.reversed().map(corner => at(2.0 * @x - corner.x, corner.y))
+  Body { material: :glass, shape: :polygon(left + right) }
+}
+
+// A layer of drink, between two heights.
+pub fn Tumbler.drink(self, material: Material, top: F64, bottom: F64 = tumbler_floor) -> Body {
+  corners = [(-1.0, top), (1.0, top), (1.0, bottom), (-1.0, bottom)]
+  Body { material, shape: :polygon(corners.map(((side, y)) => @edge(side, y, wall_thickness))) }
+}
+
+// A point on the left side (-1) or the right (1), which is `inset` in from the outer face.
+fn Tumbler.edge(self, side: F64, y: F64, inset: F64) -> Vector {
+  reach = @foot + (@mouth - @foot) * (foot_level - y) / (foot_level - @rim)
+  at(@x + side * (reach - inset), y)
+}
+
+// The glint sets off from `source`, which lies between the straw's foot and its bend.
+pub data Straw { foot: Vector, bend: Vector, source: Vector }
+
+// A straw that stands at `x` on the tumbler's floor and leans on its left rim.
+pub fn Tumbler.straw(self, x: F64, source_y: F64) -> Straw {
+  foot = at(x, tumbler_floor - 4.0)
+  lean = @edge(-1.0, @rim, wall_thickness + 7.0) - foot
+  Straw {
+    foot,
+    bend: foot + lean * ((@rim - 55.0 - foot.y) / lean.y),
+    source: foot + lean * ((source_y - foot.y) / lean.y),
+  }
+}
+
+// Light that comes this near the middle of the eye is seen.
+pub const eye_radius = 28.0
+
+// A guest faces left. These are measured from the eye.
+pub const head_center = at(46.0, 16.0)
+pub const head_radius = 62.0
+
+pub fn guest(eye: Vector) -> List<Prop> {
+  torso = [
+    at(30.0, 70.0), at(80.0, 70.0), at(150.0, 130.0), at(170.0, 400.0), at(-40.0, 400.0),
+    at(-12.0, 135.0),
+  ]
+  [
+    Prop { solid: :eye, shape: :disc(eye, eye_radius) },
+    Prop { solid: :guest, shape: :disc(eye + head_center, head_radius) },
+    Prop { solid: :guest, shape: :polygon(torso.map(corner => eye + corner)) },
+  ]
+}
