@@ -17,3 +17,5 @@ body { background: #0d151a }
 .material-glass { --tint: #8fe0c8 }
 .material-crystal { --tint: #bda2ff }
 .material-diamond { --tint: #ffc9f3 }
+
+.panel { overflow: hidden; border: 1px solid #ffffff1a; border-radius: 0.8rem; background: #142026 }

@@ -1,15 +1,32 @@
 // A game in which the player rides a glint of light from a drinking straw to someone's eye.
-import ./levels { Level }
+import ./game
+import ./panels/caption { Caption }
+import ./panels/controls { Controls }
+import ./panels/stage { Stage }
 import ./picture/room { Paints }
-import ./picture/still_life { StillLife }
-import ./scene
+import ./pilot
+
+fn press_key(event: KeyEvent) {
+  // On a button, Space is left to press that button.
+  if event.key == " " and event.target_is_self {
+    event.prevent_default()
+    if not event.repeat { game.proceed() }
+  }
+
+  pilot.press_key(event)
+}
 
 view Page() {
-  <main class="dark">
+  <div class="cafe dark" on.keydown={press_key(event)} on.keyup={pilot.release_key(event.key)}>
     <Paints/>
-    <h1>"Riding the Bent Light"</h1>
-    <svg viewBox="0 0 {scene.width} {scene.height}" role="img" aria-label="The cafe table">
-      <StillLife layout={Level.tap_water.layout()}/>
-    </svg>
-  </main>
+    <header class="masthead"><h1>"Riding the Bent Light"</h1></header>
+    <main>
+      <hgroup><h2>{game.level.title}</h2><p>{game.level.brief}</p></hgroup>
+      <div class="panel">
+        <Stage/>
+        <Caption/>
+        <Controls/>
+      </div>
+    </main>
+  </div>
 }

@@ -1,4 +1,5 @@
 // The person whose eye the glint is trying to reach.
+import ../scene { tabletop }
 import ../tableware { eye_radius, head_center, head_radius }
 import ../vector { Vector }
 import ./paths
@@ -9,7 +10,7 @@ pub view Guest(eye: Vector, gaze: Vector) {
     <path class="skin shaded" d="M 30 60 h 48 v 50 h -48 Z"/>
     <path
       class="coat"
-      d="M 26 96 q 30 14 58 -4 q 62 10 70 60 L 170 400 H -40 L -14 150 q 4 -42 40 -54"
+      d="M 26 96 q 30 14 58 -4 q 62 10 70 60 L 164 {tabletop - eye.y} H -32 L -14 150 q 4 -42 40 -54"
     />
     <path class="sleeve" d="M 76 150 q 10 90 -10 130 q -20 30 -60 40"/>
     <circle class="skin" cx={head_center.x} cy={head_center.y} r={head_radius}/>

@@ -1,0 +1,63 @@
+// The state of play: the table, the aim and the ride.
+import ./levels { Level }
+import ./ride { Ride, Steering }
+
+// The player is shown this many seconds of the way ahead, and has to judge the rest.
+const foresight = 1.7
+
+pub type Phase = aiming | riding | paused | ended
+
+pub var level = Level.tap_water
+pub var aim = Level.tap_water.layout().first_aim
+var launched: Ride? = none
+var is_paused = false
+
+pub live layout = @level.layout()
+
+// Before the launch, this is a glint that's waiting on the straw.
+pub live glint: Ride = @launched else @layout.launch(@aim)
+
+pub live phase: Phase = if @launched is none {
+  :aiming
+} else if @glint.ending is not none {
+  :ended
+} else if @is_paused {
+  :paused
+} else {
+  :riding
+}
+
+// Where the glint will go next if it isn't steered.
+pub live forecast = look_ahead()
+
+fn look_ahead() -> Ride {
+  var scout = Ride(@layout.scene, @glint.ray)
+  scout.advance(@layout.scene, foresight, 0.0)
+  scout
+}
+
+// The aim is kept to half degrees, so that a good one can be found again.
+pub fn set_aim(bearing: F64) {
+  if @phase != :aiming { return }
+  rounded = (bearing * 2.0).round() / 2.0
+  @aim = if rounded.abs() <= 180.0 { rounded } else { rounded - 360.0.copysign(rounded) }
+}
+
+// Does what the main button says.
+pub fn proceed() {
+  match @phase {
+    :aiming => @launched = @layout.launch(@aim)
+    :riding => @is_paused = true
+    :paused => @is_paused = false
+    :ended => aim_again()
+  }
+}
+
+pub fn aim_again() {
+  @launched = none
+  @is_paused = false
+}
+
+pub fn advance(seconds: F64, steering: Steering) {
+  if edit @launched is some(flying) { flying.advance(@layout.scene, seconds, steering) }
+}

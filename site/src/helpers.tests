@@ -1,0 +1,25 @@
+// What the page's tests share.
+import test_tabs { BrowserTab, becomes_true, css, role }
+import ./vector { Vector, at }
+
+pub fn stage() -> Text { role(:img, "The cafe table") }
+
+pub fn caption(tab: BrowserTab) -> Text { tab.texts(css(".caption")).join("") }
+
+// Reads the place out of a transform that begins "translate(X Y)".
+pub fn place_of(tab: BrowserTab, selector: Str) -> Vector {
+  transform = tab.attribute(css(selector), "transform") else panic("it has no transform")
+  (inside, _) = transform.replace("translate(", "").cut(')')
+  numbers = inside.words().list().filter_map(word => word.to_float())
+  at(numbers[0], numbers[1])
+}
+
+pub fn finish_ride(tab: BrowserTab) { expect becomes_true(60s, () => not tab.is_visible("Pause")) }
+
+// Rides to the end without steering.
+pub fn ride_at(tab: BrowserTab, aim: F64) {
+  tab.set_frame_rate(10)
+  tab.type(css("input[aria-label=Aim]"), "{aim}")
+  tab.click("Launch")
+  finish_ride(tab)
+}

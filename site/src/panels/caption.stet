@@ -1,0 +1,17 @@
+// A line along the foot of the picture, which says what to do or how the ride ended.
+import ../game
+import ../words
+
+pub view Caption() {
+  <p class="caption" class.seen={game.glint.is_seen()} role="status">
+    if game.glint.ending is some(ending) {
+      <strong>{words.ending_of(ending)}</strong>
+    } else if game.phase == :aiming {
+      "Drag on the picture or use the arrow keys to aim, and then launch."
+    } else if game.phase == :paused {
+      "Paused."
+    } else {
+      "Hold an arrow key, or press where you want to go. Light hardly steers."
+    }
+  </p>
+}

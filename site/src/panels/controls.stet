@@ -1,0 +1,77 @@
+// The bar under the picture, whose controls change with the phase of play.
+import icons { Icon }
+import ../game { Phase }
+import ../pilot
+
+table next_step(phase: Phase) -> Str {
+  :aiming => "Launch"
+  :riding => "Pause"
+  :paused => "Resume"
+  :ended  => "Aim again"
+}
+
+pub view Controls() {
+  <div class="controls">
+    <div class="instruments">
+      match game.phase {
+        :aiming => <Aim/>
+        :riding | :paused => <Steering/>
+        :ended => {}
+      }
+    </div>
+    if game.phase is :riding | :paused {
+      <button
+        on.click={
+          game.aim_again()
+          Window.focus("proceed")
+        }
+      >
+        "Aim again"
+      </button>
+    }
+    <button id="proceed" class="primary" on.click={game.proceed()}>{next_step(game.phase)}</button>
+  </div>
+}
+
+view Aim() {
+  <span aria-hidden="true">"Aim"</span>
+  <button class="icon" aria-label="Aim anticlockwise" on.click={game.set_aim(game.aim - 0.5)}>
+    <Icon name={icons.rotate_ccw}/>
+  </button>
+  <input
+    type="range"
+    aria-label="Aim"
+    min="-180"
+    max="180"
+    step="0.5"
+    value={game.aim}
+    on.input={game.set_aim(value)}
+  />
+  <button class="icon" aria-label="Aim clockwise" on.click={game.set_aim(game.aim + 0.5)}>
+    <Icon name={icons.rotate_cw}/>
+  </button>
+  <output class="aim">"{game.aim.to_fixed(1)}°"</output>
+}
+
+view Steering() {
+  <SteerButton label="Steer left" turn={-1.0}><Icon name={icons.corner_up_left}/></SteerButton>
+  <SteerButton label="Steer right" turn={1.0}><Icon name={icons.corner_up_right}/></SteerButton>
+  <span class="steered">"Steered {game.glint.degrees_steered.to_fixed(1)}°"</span>
+}
+
+// It steers for as long as it's held. Listening to moves keeps the pointer until it's lifted.
+view SteerButton(label: Str, turn: F64, children: view()) {
+  <button
+    class="steer"
+    tabindex="-1"
+    aria-label={label}
+    aria-pressed={pilot.steering * turn > 0.0}
+    on.mousedown.prevent={}
+    on.pointerdown={if event.button == 0 { pilot.hold_button(turn) }}
+    on.pointermove={}
+    on.pointerup={pilot.release_button()}
+    on.pointercancel={pilot.release_button()}
+  >
+    children()
+  </button>
+}

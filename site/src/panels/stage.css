@@ -1,0 +1,1 @@
+.stage { display: block; width: 100%; cursor: crosshair; touch-action: none; user-select: none }

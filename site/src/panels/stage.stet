@@ -1,0 +1,27 @@
+// The picture that the game is played in.
+import ../game
+import ../picture/beam
+import ../picture/still_life { StillLife }
+import ../pilot
+import ../scene
+import ../vector { Vector, at }
+
+fn place_of(event: PointerEvent) -> Vector { at(event.x, event.y) * (scene.width / event.width) }
+
+pub view Stage() {
+  <svg
+    class="stage"
+    viewBox="0 0 {scene.width} {scene.height}"
+    role="img"
+    aria-label="The cafe table"
+    on.pointerdown={if event.button == 0 { pilot.press_at(place_of(event)) }}
+    on.pointermove={pilot.drag_to(place_of(event))}
+    on.pointerup={pilot.lift()}
+    on.pointercancel={pilot.lift()}
+  >
+    <StillLife layout={game.layout}/>
+    <beam.Trail trail={game.glint.trail()}/>
+    if game.phase != :ended { <beam.Forecast scout={game.forecast}/> }
+    <beam.Glint place={game.glint.ray.origin}/>
+  </svg>
+}

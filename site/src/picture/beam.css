@@ -1,0 +1,13 @@
+.trail, .trail-glow, .forecast { fill: none; stroke: var(--light); stroke-linecap: round; stroke-linejoin: round }
+.trail { stroke-width: 2.5 }
+.trail-glow { stroke-width: 10; opacity: 0.16 }
+.forecast { stroke: #fff6d8; stroke-width: 3.5; stroke-dasharray: 0 9 }
+.sparkle { fill: #fff; animation: twinkle 1.6s ease-in-out infinite alternate }
+
+@keyframes twinkle {
+  to { transform: rotate(45deg) scale(0.75) }
+}
+
+@media (prefers-reduced-motion: reduce) {
+  .sparkle { animation: none }
+}

@@ -1,0 +1,110 @@
+import test_tabs { BrowserTab, css, open_tab, wait }
+import ./helpers { caption, finish_ride, place_of, ride_at, stage }
+
+with test_tabs
+
+fn aim(tab: BrowserTab) -> Text { tab.texts(css(".aim")).join("") }
+fn steered(tab: BrowserTab) -> Text { tab.texts(css(".steered")).join("") }
+
+test "the keys and the buttons move the aim, which wraps round at the bottom" {
+  tab = open_tab("/")
+  tab.press("right")
+  expect aim(tab) == "75.5°"
+  tab.press("shift+up")
+  expect aim(tab) == "70.5°"
+  tab.click("Aim anticlockwise")
+  expect aim(tab) == "70.0°"
+  tab.type(css("input[aria-label=Aim]"), "180")
+  tab.click("Aim clockwise")
+  expect aim(tab) == "-179.5°"
+}
+
+test "dragging aims at the pointer, and hovering doesn't" {
+  tab = open_tab("/")
+  tab.point_at(stage(), 585.7, 180.0)
+  expect aim(tab) == "75.0°"
+  tab.pointer_down()
+  expect aim(tab) == "45.0°"
+  tab.point_at(stage(), 900.0, 480.0)
+  tab.pointer_up()
+  tab.point_at(stage(), 300.0, 100.0)
+  expect aim(tab) == "90.0°"
+}
+
+test "aiming straight at the eye misses, and allowing for the bend doesn't" {
+  tab = open_tab("/")
+  ride_at(tab, 75.0)
+  expect caption(tab).starts_with("Missed.")
+  tab.click("Aim again")
+  ride_at(tab, 80.0)
+  expect caption(tab).starts_with("Seen!")
+}
+
+test "steering saves a near miss, and leaves the aim alone" {
+  tab = open_tab("/")
+  tab.click("Launch")
+  wait(100ms)
+  tab.key_down("down")
+  wait(2s)
+  tab.key_up("down")
+  wait(200ms)
+  expect steered(tab) == "Steered 6.0°"
+  finish_ride(tab)
+  expect caption(tab).starts_with("Seen!")
+  tab.click("Aim again")
+  expect aim(tab) == "75.0°"
+}
+
+test "two keys steer no harder than one, and opposite keys cancel" {
+  tab = open_tab("/")
+  tab.click("Launch")
+  wait(100ms)
+  tab.key_down("up")
+  tab.key_down("left")
+  wait(1s)
+  expect steered(tab) == "Steered 3.0°"
+  tab.key_up("up")
+  tab.key_down("right")
+  wait(1s)
+  expect steered(tab) == "Steered 3.0°"
+}
+
+test "Space launches and pauses, and a paused glint stays where it is" {
+  tab = open_tab("/")
+  tab.press("space")
+  wait(1s)
+  tab.press("space")
+  paused_at = place_of(tab, ".glint")
+  wait(2s)
+  expect caption(tab) == "Paused." and place_of(tab, ".glint") == paused_at
+  tab.press("space")
+  wait(500ms)
+  expect place_of(tab, ".glint").x > paused_at.x + 50.0
+}
+
+test "a steering button that's still held when the ride ends doesn't steer the next one" {
+  tab = open_tab("/")
+  tab.click("Launch")
+  wait(100ms)
+  tab.point_at("Steer left", 5.0, 5.0)
+  tab.pointer_down()
+  wait(1s)
+  expect steered(tab) == "Steered 3.0°"
+  finish_ride(tab)
+  tab.pointer_up()
+  tab.click("Aim again")
+  tab.click("Launch")
+  wait(1s)
+  expect steered(tab) == "Steered 0.0°"
+}
+
+test "a finger on the picture steers until the touch is canceled" {
+  tab = open_tab("/")
+  tab.click("Launch")
+  wait(100ms)
+  tab.finger_down(stage(), 300.0, 5.0)
+  wait(1s)
+  tab.cancel_touch()
+  wait(1s)
+  expect steered(tab) == "Steered 3.0°"
+}
