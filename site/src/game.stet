@@ -1,4 +1,5 @@
 // The state of play: the table, the aim and the ride.
+import ./illusion { Illusion }
 import ./levels { Level }
 import ./ride { Ride, Steering }
 
@@ -26,6 +27,8 @@ pub live phase: Phase = if @launched is none {
 } else {
   :riding
 }
+
+pub live apparent_straw: Illusion? = illusion.of(@glint, @layout.scene)
 
 // Where the glint will go next if it isn't steered.
 pub live forecast = look_ahead()

@@ -1,6 +1,7 @@
 // The picture that the game is played in.
 import ../game
 import ../picture/beam
+import ../picture/ghost { Ghost }
 import ../picture/still_life { StillLife }
 import ../pilot
 import ../scene
@@ -19,7 +20,10 @@ pub view Stage() {
     on.pointerup={pilot.lift()}
     on.pointercancel={pilot.lift()}
   >
-    <StillLife layout={game.layout}/>
+    <StillLife layout={game.layout} gaze={game.apparent_straw?.sight.heading}/>
+    if game.apparent_straw is some(illusion) {
+      <Ghost illusion={illusion} ride={game.glint} straw={game.layout.straw}/>
+    }
     <beam.Trail trail={game.glint.trail()}/>
     if game.phase != :ended { <beam.Forecast scout={game.forecast}/> }
     <beam.Glint place={game.glint.ray.origin}/>

@@ -6,9 +6,10 @@ import ./guest { Guest }
 import ./paths
 import ./room { Room, Tabletop }
 
-pub view StillLife(layout: Layout) {
+// The guest looks at the straw, unless they're given a `gaze`.
+pub view StillLife(layout: Layout, gaze: Vector? = none) {
   <Room/>
-  <Guest eye={layout.eye} gaze={(layout.straw.source - layout.eye).unit()}/>
+  <Guest eye={layout.eye} gaze={gaze else (layout.straw.source - layout.eye).unit()}/>
   <Tabletop/>
   <DrinkingStraw straw={layout.straw}/>
   for i, body in layout.scene.bodies key i {

@@ -1,0 +1,11 @@
+.illusion { animation: appear 0.9s }
+.sight { stroke: #fff; stroke-width: 2; stroke-dasharray: 10 8; opacity: 0.75 }
+.ghost { opacity: 0.62 }
+.ghost circle { fill: #fff }
+.aura { stroke: #fff; stroke-width: 26; stroke-linecap: round; opacity: 0.3 }
+.label rect { fill: #fffaf0 }
+.label text { fill: #1b1410; font-size: 18px; font-weight: 600; text-anchor: middle }
+
+@keyframes appear {
+  from { opacity: 0 }
+}

@@ -1,0 +1,35 @@
+// The straw as the guest believes it to be, and the line that they look along.
+import ../illusion { Illusion, flip }
+import ../ride { Ride }
+import ../scene
+import ../tableware { Straw }
+import ../vector { at }
+import ./paths
+import ./still_life { DrinkingStraw }
+
+pub view Ghost(illusion: Illusion, ride: Ride, straw: Straw) {
+  live real_lean = (straw.bend - straw.foot).bearing()
+  live pose =
+    "rotate({illusion.lean(ride, @real_lean)}) scale({flip(ride)} 1) rotate({-@real_lean})"
+
+  // The label goes under the straw, and stays inside the picture.
+  live label_place = at(
+    illusion.place.x.clamp(110.0, scene.width - 110.0),
+    min(illusion.place.y + 44.0, scene.height - 24.0),
+  )
+
+  <g class="illusion">
+    <path class="sight" d={paths.line([illusion.sight.origin, illusion.place])}/>
+    <g class="ghost" transform="{paths.moved_to(illusion.place)} {@pose}">
+      <g transform={paths.moved_to(straw.source * -1.0)}>
+        <path class="aura" d={paths.line([straw.foot, straw.bend])}/>
+        <DrinkingStraw straw={straw}/>
+      </g>
+      <circle r="7"/>
+    </g>
+    <g class="label" transform={paths.moved_to(@label_place)}>
+      <rect x="-88" y="-16" width="176" height="32" rx="16"/>
+      <text y="6">"Seems to be here"</text>
+    </g>
+  </g>
+}
