@@ -1,13 +1,11 @@
 @import "stet/look";
 
-@palette { color: #f2b544; gray: warm }
+@palette { color: #f2b544; gray: cool }
 
 :root {
   --font-heading: "Iowan Old Style", "Palatino Linotype", Palatino, Georgia, "Liberation Serif", serif;
   --light: #ffd873;
 }
-
-body { background: #0d151a }
 
 /* A material has the same color wherever it appears. */
 .material-air { --tint: #8b9aa3 }
@@ -18,4 +16,6 @@ body { background: #0d151a }
 .material-crystal { --tint: #bda2ff }
 .material-diamond { --tint: #ffc9f3 }
 
-.panel { overflow: hidden; border: 1px solid #ffffff1a; border-radius: 0.8rem; background: #142026 }
+.panel { overflow: hidden; border: 1px solid #ffffff1a; border-radius: 0.8rem; background: var(--card) }
+.panel h3 { display: flex; justify-content: space-between; align-items: baseline; margin: 0; padding: 0.6rem 0.9rem; font-size: 1.05rem }
+.panel h3 small { color: var(--muted-foreground); font: 0.82rem var(--font-sans) }

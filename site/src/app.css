@@ -1,3 +1,19 @@
-.cafe { max-width: 100rem; margin: 0 auto; padding: 0 1.25rem 1.25rem; outline: none }
-.masthead { display: flex; gap: 0.5rem; align-items: center; padding: 0.7rem 0 }
+.cafe {
+  display: grid;
+  /* The picture is never so wide that the controls under it would leave the window. */
+  grid-template-columns: minmax(0, max(34rem, (100dvh - 18.5rem) * 1200 / 680)) 22rem;
+  gap: 0 1rem;
+  justify-content: center;
+  padding: 0 1rem 1rem;
+  outline: none;
+}
+
+.masthead { display: flex; grid-column: 1 / -1; gap: 0.4rem; align-items: center; padding: 0.6rem 0 }
 h1 { margin: 0 auto 0 0; color: var(--light); font-size: 1.5rem; font-style: italic; font-weight: 500 }
+main, aside { display: flex; flex-direction: column; gap: 0.75rem; min-width: 0 }
+
+@media (max-width: 58rem) {
+  .cafe { grid-template-columns: minmax(0, 1fr); padding-inline: 0.5rem }
+  h1 { font-size: 1.15rem }
+  aside { margin-top: 0.75rem }
+}

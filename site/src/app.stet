@@ -1,5 +1,6 @@
 // A game in which the player rides a glint of light from a drinking straw to someone's eye.
 import ./game
+import ./panels/boundaries { Boundaries }
 import ./panels/caption { Caption }
 import ./panels/controls { Controls }
 import ./panels/stage { Stage }
@@ -28,5 +29,6 @@ view Page() {
         <Controls/>
       </div>
     </main>
+    <aside><Boundaries/></aside>
   </div>
 }

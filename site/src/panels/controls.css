@@ -1,8 +1,8 @@
 .controls { display: flex; flex-wrap: wrap; gap: 0.6rem; align-items: center; padding: 0.7rem 0.9rem }
 .instruments { display: flex; flex: 1 1 17rem; gap: 0.6rem; align-items: center; color: var(--muted-foreground) }
 .instruments input { flex: 1; min-width: 4rem }
-.aim { min-width: 3.8rem; color: var(--foreground); text-align: end }
-.aim, .steered { font-variant-numeric: tabular-nums; white-space: nowrap }
+.aim, .clock { min-width: 3.8rem; color: var(--foreground); text-align: end }
+.aim, .clock, .steered { font-variant-numeric: tabular-nums; white-space: nowrap }
 .steer { width: 5rem; touch-action: none; user-select: none }
 .steer[aria-pressed="true"] { border-color: var(--light); color: var(--light) }
 #proceed { min-width: 7.5rem }

@@ -2,6 +2,7 @@
 import icons { Icon }
 import ../game { Phase }
 import ../pilot
+import ../playback
 
 table next_step(phase: Phase) -> Str {
   :aiming => "Launch"
@@ -16,7 +17,7 @@ pub view Controls() {
       match game.phase {
         :aiming => <Aim/>
         :riding | :paused => <Steering/>
-        :ended => {}
+        :ended => <Playback/>
       }
     </div>
     if game.phase is :riding | :paused {
@@ -51,6 +52,23 @@ view Aim() {
     <Icon name={icons.rotate_cw}/>
   </button>
   <output class="aim">"{game.aim.to_fixed(1)}°"</output>
+}
+
+view Playback() {
+  <button on.click={playback.play_or_pause()}>
+    <Icon name={if playback.is_playing { icons.pause } else { icons.play }}/>
+    if playback.is_playing { "Stop" } else { "Replay" }
+  </button>
+  <input
+    type="range"
+    aria-label="Moment of the replay"
+    min="0"
+    max={game.glint.seconds}
+    step="any"
+    value={playback.seconds}
+    on.input={playback.seek(value)}
+  />
+  <span class="clock">"{playback.seconds.to_fixed(1)} s"</span>
 }
 
 view Steering() {

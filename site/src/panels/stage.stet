@@ -4,6 +4,7 @@ import ../picture/beam
 import ../picture/ghost { Ghost }
 import ../picture/still_life { StillLife }
 import ../pilot
+import ../playback
 import ../scene
 import ../vector { Vector, at }
 
@@ -21,11 +22,14 @@ pub view Stage() {
     on.pointercancel={pilot.lift()}
   >
     <StillLife layout={game.layout} gaze={game.apparent_straw?.sight.heading}/>
-    if game.apparent_straw is some(illusion) {
+    if game.apparent_straw is some(illusion) and not playback.is_rewound {
       <Ghost illusion={illusion} ride={game.glint} straw={game.layout.straw}/>
     }
-    <beam.Trail trail={game.glint.trail()}/>
+    <beam.Trail trail={playback.trail}/>
     if game.phase != :ended { <beam.Forecast scout={game.forecast}/> }
-    <beam.Glint place={game.glint.ray.origin}/>
+    for i, meeting in game.glint.log.meetings[..playback.boundaries_met] key i {
+      <beam.Splash meeting={meeting}/>
+    }
+    <beam.Glint place={playback.glint.place}/>
   </svg>
 }

@@ -2,12 +2,18 @@
 .trail { stroke-width: 2.5 }
 .trail-glow { stroke-width: 10; opacity: 0.16 }
 .forecast { stroke: #fff6d8; stroke-width: 3.5; stroke-dasharray: 0 9 }
+.splash { fill: #fff6d8 }
+.ripple { fill: none; stroke: var(--tint); stroke-width: 2; opacity: 0; animation: spread 0.8s ease-out }
 .sparkle { fill: #fff; animation: twinkle 1.6s ease-in-out infinite alternate }
+
+@keyframes spread {
+  from { opacity: 1; transform: scale(0) }
+}
 
 @keyframes twinkle {
   to { transform: rotate(45deg) scale(0.75) }
 }
 
 @media (prefers-reduced-motion: reduce) {
-  .sparkle { animation: none }
+  .sparkle, .ripple { animation: none }
 }

@@ -1,4 +1,5 @@
 // The glint, and the lines that show where it has been and where it's going.
+import ../logbook { Meeting }
 import ../ride { Ride, Waypoint }
 import ../vector { Vector }
 import ./paths
@@ -14,6 +15,14 @@ pub view Trail(trail: [Waypoint]) {
 
 pub view Forecast(scout: Ride) {
   <path class="forecast" d={course(scout.trail())}/>
+}
+
+// Marks a boundary that has been met, with a ripple as it happens.
+pub view Splash(meeting: Meeting) {
+  <g class="splash material-{meeting.into.name}" transform={paths.moved_to(meeting.approach.place)}>
+    <circle class="ripple" r="36"/>
+    <circle r="3.5"/>
+  </g>
 }
 
 pub view Glint(place: Vector) {

@@ -3,6 +3,7 @@
 .ghost { opacity: 0.62 }
 .ghost circle { fill: #fff }
 .aura { stroke: #fff; stroke-width: 26; stroke-linecap: round; opacity: 0.3 }
+.leader { stroke: #fffaf0; stroke-width: 1.5 }
 .label rect { fill: #fffaf0 }
 .label text { fill: #1b1410; font-size: 18px; font-weight: 600; text-anchor: middle }
 

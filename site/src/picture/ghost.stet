@@ -12,10 +12,10 @@ pub view Ghost(illusion: Illusion, ride: Ride, straw: Straw) {
   live pose =
     "rotate({illusion.lean(ride, @real_lean)}) scale({flip(ride)} 1) rotate({-@real_lean})"
 
-  // The label goes under the straw, and stays inside the picture.
+  // The label goes to one side of the straw, and stays inside the picture.
   live label_place = at(
-    illusion.place.x.clamp(110.0, scene.width - 110.0),
-    min(illusion.place.y + 44.0, scene.height - 24.0),
+    min(illusion.place.x + 170.0, scene.width - 100.0),
+    min(illusion.place.y + 56.0, scene.height - 24.0),
   )
 
   <g class="illusion">
@@ -27,6 +27,7 @@ pub view Ghost(illusion: Illusion, ride: Ride, straw: Straw) {
       </g>
       <circle r="7"/>
     </g>
+    <path class="leader" d={paths.line([illusion.place, @label_place])}/>
     <g class="label" transform={paths.moved_to(@label_place)}>
       <rect x="-88" y="-16" width="176" height="32" rx="16"/>
       <text y="6">"Seems to be here"</text>

@@ -1,0 +1,56 @@
+// The replay's list of boundaries, which fills in as the glint meets them.
+import extra/data_table
+import ../game
+import ../optics { Material }
+import ../playback
+import ../replay { Row }
+
+// The order is the point of the list, so no column can be sorted.
+const columns = [
+  data_table.column("number", "No.", sortable: false, width: 48),
+  data_table.column("from", "Boundary", sortable: false, width: 112),
+  data_table.column("is_reflection", "Light", sortable: false, width: 64),
+  data_table.column("angle_in", "In", sortable: false, width: 52),
+  data_table.column("angle_out", "Out", sortable: false, width: 60),
+]
+
+pub view Boundaries() {
+  live table = data_table.table(playback.rows, row => "{row.number}", columns, is_paged: false)
+
+  <section class="panel boundaries">
+    <h3>"Replay" <small>{playback.rows.size.with_noun("boundary", "boundaries")}</small></h3>
+    <data_table.Table
+      table={@table}
+      label="Boundaries met"
+      empty="Each boundary that you meet will be listed here."
+      cards={false}
+      class="rows"
+    >
+      view cell(row, field) {
+        match field {
+          "number" => <Jump row={row}/>
+          "from" => <span><Swatch material={row.from}/> " → " <Swatch material={row.into}/></span>
+          "is_reflection" => if row.is_reflection { <strong>"reflects"</strong> } else { "bends" }
+          "angle_in" => "{row.angle_in.to_fixed(1)}°"
+          else => "{row.angle_out.to_fixed(1)}°"
+        }
+      }
+    </data_table.Table>
+  </section>
+}
+
+view Jump(row: Row) {
+  <button
+    class="plain row-link"
+    aria-label="Go to boundary {row.number}"
+    aria-current={if row.number == playback.boundaries_met { "step" } else { none }}
+    disabled={game.phase != :ended}
+    on.click={playback.seek(row.seconds)}
+  >
+    "{row.number}"
+  </button>
+}
+
+view Swatch(material: Material) {
+  <span class="swatch material-{material.name}">{material.label}</span>
+}

@@ -1,0 +1,52 @@
+// Which moment of the ride is on show. That's the latest, unless a finished ride is being replayed.
+import ./frames { Frames }
+import ./game
+import ./replay
+import ./ride { Waypoint }
+
+var cursor: F64? = none
+pub var is_playing = false
+
+pub live is_rewound = @cursor is not none and game.phase == :ended
+pub live seconds = if @cursor is some(cursor) and @is_rewound { cursor } else { game.glint.seconds }
+pub live trail = replay.trail_until(game.glint.trail(), @seconds)
+pub live glint: Waypoint = @trail[@trail.size - 1]
+pub live rows = replay.rows(game.glint.log)
+
+// How many boundaries had been met by this moment, which is also the number of the latest.
+pub live boundaries_met = @rows.count(row => row.seconds <= @seconds)
+
+pub fn seek(seconds: F64) {
+  if game.phase != :ended { return }
+  @is_playing = false
+  move_to(seconds)
+}
+
+pub fn play_or_pause() {
+  if not @is_rewound { @cursor = 0.0 }
+  @is_playing = not @is_playing
+}
+
+fn move_to(seconds: F64) {
+  // A slider rounds its end, so it's enough to come close.
+  @cursor = if seconds < game.glint.seconds - 1e-3 { seconds } else { none }
+}
+
+task play {
+  run while @is_playing
+
+  var frames = Frames()
+  while @is_rewound {
+    now = await Window.next_frame()
+    move_to(@seconds + frames.seconds_at(now))
+  }
+
+  @is_playing = false
+}
+
+task forget_old_ride {
+  run while game.phase != :ended
+
+  @cursor = none
+  @is_playing = false
+}

@@ -1,0 +1,65 @@
+import test_tabs { BrowserTab, css, open_tab, wait }
+import ./helpers { place_of, ride_at }
+import ./vector { at }
+
+with test_tabs
+
+fn cells(tab: BrowserTab) -> List<Text> { tab.texts(css(".boundaries tbody td")) }
+fn current(tab: BrowserTab) -> List<Text> { tab.texts(css(".boundaries [aria-current]")) }
+
+// The figures here come from Snell's law, worked for a wall that leans out by 5.75 degrees.
+const first_table: List<Text> = [
+  "1", "Water → Glass", "bends", "15.7°", "13.7°",
+  "2", "Glass → Air", "bends", "13.7°", "21.2°",
+]
+
+test "the replay lists each boundary once, however often it's played" {
+  tab = open_tab("/")
+  expect tab.is_visible("0 boundaries")
+  ride_at(tab, 80.0)
+  expect cells(tab) == first_table
+  for _ in 0..2 {
+    tab.click(css("button", text: "Replay"))
+    wait(6s)
+  }
+
+  expect cells(tab) == first_table and tab.is_visible("2 boundaries")
+}
+
+test "a row takes the glint back to its boundary" {
+  tab = open_tab("/")
+  ride_at(tab, 80.0)
+  tab.click("Go to boundary 1")
+  expect place_of(tab, ".glint") == at(393.8, 460.9)
+  expect current(tab) == ["1"] and tab.is_visible("0.9 s")
+  expect tab.count(css(".splash")) == 1 and tab.count(css(".ghost")) == 0
+  tab.click("Go to boundary 2")
+  expect place_of(tab, ".glint") == at(403.9, 459.5) and current(tab) == ["2"]
+}
+
+test "the replay can be scrubbed, and plays on from there to the illusion" {
+  tab = open_tab("/")
+  ride_at(tab, 80.0)
+  expect tab.is_visible("4.5 s")
+  tab.type("Moment of the replay", "0.5")
+  expect current(tab).is_empty()
+
+  // In water that's 63.9 along the aim.
+  expect place_of(tab, ".glint") == at(348.6, 468.9)
+  tab.click(css("button", text: "Replay"))
+  wait(1s)
+  expect current(tab) == ["2"] and tab.is_visible("Stop")
+  wait(3500ms)
+  expect tab.count(css(".ghost")) == 1 and not tab.is_visible("Stop")
+}
+
+test "a replay that's interrupted leaves nothing behind for the next ride" {
+  tab = open_tab("/")
+  ride_at(tab, 80.0)
+  tab.click(css("button", text: "Replay"))
+  wait(500ms)
+  tab.click("Aim again")
+  expect tab.is_visible("0 boundaries") and place_of(tab, ".glint") == at(285.7, 480.0)
+  ride_at(tab, 80.0)
+  expect tab.is_visible("4.5 s") and tab.count(css(".ghost")) == 1
+}
