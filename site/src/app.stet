@@ -3,6 +3,7 @@ import ./game
 import ./panels/boundaries { Boundaries }
 import ./panels/caption { Caption }
 import ./panels/controls { Controls }
+import ./panels/loupe { Loupe }
 import ./panels/stage { Stage }
 import ./picture/room { Paints }
 import ./pilot
@@ -29,6 +30,6 @@ view Page() {
         <Controls/>
       </div>
     </main>
-    <aside><Boundaries/></aside>
+    <aside><Loupe/><Boundaries/></aside>
   </div>
 }

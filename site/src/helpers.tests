@@ -16,10 +16,12 @@ pub fn place_of(tab: BrowserTab, selector: Str) -> Vector {
 
 pub fn finish_ride(tab: BrowserTab) { expect becomes_true(60s, () => not tab.is_visible("Pause")) }
 
+pub fn set_aim(tab: BrowserTab, aim: F64) { tab.type(css("input[aria-label=Aim]"), "{aim}") }
+
 // Rides to the end without steering.
 pub fn ride_at(tab: BrowserTab, aim: F64) {
   tab.set_frame_rate(10)
-  tab.type(css("input[aria-label=Aim]"), "{aim}")
+  set_aim(tab, aim)
   tab.click("Launch")
   finish_ride(tab)
 }

@@ -3,5 +3,4 @@
 .rows :global(:is(th, td)) { height: 2rem; padding: 0 0.45rem }
 .rows :global(:is(th, td):last-child) { padding-right: 0.9rem }
 .row-link:disabled { opacity: 1 }
-.swatch { color: var(--tint) }
 strong { color: var(--light) }

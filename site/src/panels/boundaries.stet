@@ -1,9 +1,9 @@
 // The replay's list of boundaries, which fills in as the glint meets them.
 import extra/data_table
 import ../game
-import ../optics { Material }
 import ../playback
 import ../replay { Row }
+import ./swatch { Sides }
 
 // The order is the point of the list, so no column can be sorted.
 const columns = [
@@ -29,7 +29,7 @@ pub view Boundaries() {
       view cell(row, field) {
         match field {
           "number" => <Jump row={row}/>
-          "from" => <span><Swatch material={row.from}/> " → " <Swatch material={row.into}/></span>
+          "from" => <Sides from={row.from} into={row.into}/>
           "is_reflection" => if row.is_reflection { <strong>"reflects"</strong> } else { "bends" }
           "angle_in" => "{row.angle_in.to_fixed(1)}°"
           else => "{row.angle_out.to_fixed(1)}°"
@@ -49,8 +49,4 @@ view Jump(row: Row) {
   >
     "{row.number}"
   </button>
-}
-
-view Swatch(material: Material) {
-  <span class="swatch material-{material.name}">{material.label}</span>
 }

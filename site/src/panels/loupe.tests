@@ -1,0 +1,43 @@
+import test_tabs { BrowserTab, css, open_tab, wait }
+import ../helpers { ride_at, set_aim }
+
+with test_tabs
+
+fn readings(tab: BrowserTab) -> List<Text> { tab.texts(css(".readings p")) }
+
+test "while aiming, the loupe tells whether the first boundary will let the light through" {
+  tab = open_tab("/")
+  set_aim(tab, 30.0)
+  expect readings(tab) == [
+    "Water → Air",
+    "Comes in at 30.0°",
+    "Bends to 41.7°",
+    "Only light within the bright wedge, under 48.8°, gets through.",
+  ]
+
+  // The ray comes from 80 away at 30 degrees, and leaves for 72 at 41.7.
+  expect tab.attribute(css(".loupe .ray"), "d") == "M -40.0 69.3 L 0.0 0.0 L 47.9 -53.8"
+  set_aim(tab, 80.0)
+  expect readings(tab) == [
+    "Water → Glass",
+    "Comes in at 15.7°",
+    "Bends to 13.7°",
+    "Glass is denser, so light gets in at any angle.",
+  ]
+}
+
+test "the loupe gives the speed in whatever the glint is in" {
+  tab = open_tab("/")
+  expect tab.is_visible("In water, at 75% speed")
+  tab.click("Launch")
+  wait(1500ms)
+  expect tab.is_visible("In air, at 100% speed") and tab.is_visible("There's none close ahead.")
+}
+
+test "in a replay, the loupe shows the boundary that was chosen" {
+  tab = open_tab("/")
+  ride_at(tab, 80.0)
+  expect readings(tab)[..3] == ["Glass → Air", "Comes in at 13.7°", "Bends to 21.2°"]
+  tab.click("Go to boundary 1")
+  expect readings(tab)[0] == "Water → Glass" and tab.is_visible("In glass, at 66% speed")
+}

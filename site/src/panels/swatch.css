@@ -1,0 +1,1 @@
+.swatch { color: var(--tint) }
