@@ -1,5 +1,6 @@
 // A game in which the player rides a glint of light from a drinking straw to someone's eye.
 import ./game
+import ./levels
 import ./panels/boundaries { Boundaries }
 import ./panels/caption { Caption }
 import ./panels/controls { Controls }
@@ -23,7 +24,10 @@ view Page() {
     <Paints/>
     <header class="masthead"><h1>"Riding the Bent Light"</h1></header>
     <main>
-      <hgroup><h2>{game.level.title}</h2><p>{game.level.brief}</p></hgroup>
+      <hgroup>
+        <h2><small>"Table {game.level.number()}"</small> " {game.level.title}"</h2>
+        <p>{levels.brief(game.level)}</p>
+      </hgroup>
       <div class="panel">
         <Stage/>
         <Caption/>

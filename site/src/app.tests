@@ -21,3 +21,15 @@ test "on reaching the eye, the page draws the straw where it seems to be" {
   ride_at(tab, 70.0)
   expect caption(tab) == "Missed. You hit the ceiling." and tab.count(css(".ghost")) == 0
 }
+
+test "only a ride that's seen leads on to the next table, which starts afresh" {
+  tab = open_tab("/")
+  ride_at(tab, 70.0)
+  expect not tab.is_visible("Next table")
+  tab.click("Aim again")
+  ride_at(tab, 80.0)
+  tab.click("Next table")
+  expect tab.texts(css("h2")) == ["Table 2 The Round Carafe"]
+  expect tab.texts(css(".aim")) == ["62.0°"] and tab.is_visible("0 boundaries")
+  expect tab.is_focused("Launch")
+}

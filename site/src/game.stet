@@ -61,6 +61,12 @@ pub fn aim_again() {
   @is_paused = false
 }
 
+pub fn sit_at(chosen: Level) {
+  aim_again()
+  @level = chosen
+  @aim = chosen.layout().first_aim
+}
+
 pub fn advance(seconds: F64, steering: Steering) {
   if edit @launched is some(flying) { flying.advance(@layout.scene, seconds, steering) }
 }

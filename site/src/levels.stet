@@ -1,34 +1,28 @@
 // The cafe's tables, each of which is a level.
-import ./ride { Ride }
-import ./shape { Ray }
-import ./scene { Scene }
-import ./tableware { Straw, Tumbler, guest }
-import ./vector { Vector, at }
+import ./layouts { Layout }
 
-pub table Level | title: Str  | brief: Str {
-  tap_water     | "Tap Water" | "Aiming straight at the eye won't do. Light turns wherever one material meets another, so allow for the bend."
+pub table Level | title: Str {
+  tap_water     | "Tap Water"
+  round_carafe  | "The Round Carafe"
+  on_the_rocks  | "On the Rocks"
+  grenadine     | "Neat Grenadine"
 }
 
-// `first_aim` is the bearing that the player starts from.
-pub data Layout { scene: Scene, straw: Straw, eye: Vector, first_aim: F64 }
-
-pub fn Layout.launch(self, aim: F64) -> Ride {
-  Ride(@scene, Ray { origin: @straw.source, heading: vector.toward(aim) })
-}
+pub fn Level.number(self) -> Int { Int(self) + 1 }
+pub fn Level.next(self) -> Level? { Level.all.get(Int(self) + 1) }
 
 pub fn Level.layout(self) -> Layout {
   match self {
-    :tap_water => tap_water()
+    :tap_water => layouts.tap_water()
+    :round_carafe => layouts.round_carafe()
+    :on_the_rocks => layouts.on_the_rocks()
+    :grenadine => layouts.grenadine()
   }
 }
 
-fn tap_water() -> Layout {
-  tumbler = Tumbler { x: 300.0, foot: 90.0, mouth: 120.0, rim: 300.0 }
-  eye = at(1010.0, 290.0)
-  Layout {
-    scene: Scene { bodies: [tumbler.drink(:water, 370.0), tumbler.glass()], props: guest(eye) },
-    straw: tumbler.straw(330.0, 480.0),
-    eye,
-    first_aim: 75.0,
-  }
+pub table brief(level: Level) -> Str {
+  :tap_water    => "You're a glint on the straw, and the goal is that eye. Light turns at every surface, so allow for the bend."
+  :round_carafe => "A ball of water is a lens. The nearer its edge you go in, the harder it turns you."
+  :on_the_rocks => "The menu blocks the way. Ice hardly bends light under water, but in the air it's another matter."
+  :grenadine    => "Come at a surface too shallow and it's a mirror. Stay just steep enough, or steer your way out."
 }

@@ -68,3 +68,19 @@ fn hit_circle(center: Vector, radius: F64, ray: Ray) -> Hit? {
 fn facing(normal: Vector, ray: Ray) -> Vector {
   normal.unit() * if normal.dot(ray.heading) > 0.0 { -1.0 } else { 1.0 }
 }
+
+pub data Bounds { left: F64, top: F64, right: F64, bottom: F64 }
+
+pub fn Bounds.width(self) -> F64 { @right - @left }
+pub fn Bounds.height(self) -> F64 { @bottom - @top }
+pub fn Bounds.center(self) -> Vector { at(@left + @right, @top + @bottom) / 2.0 }
+
+pub fn Shape.bounds(self) -> Bounds {
+  corners: List<Vector> = match self {
+    :disc(center, radius) => [center - at(radius, radius), center + at(radius, radius)]
+    :polygon(corners) => corners
+  }
+
+  (xs, ys) = (corners.map(corner => corner.x).sorted(), corners.map(corner => corner.y).sorted())
+  Bounds { left: xs[0], top: ys[0], right: xs[xs.size - 1], bottom: ys[ys.size - 1] }
+}

@@ -1,7 +1,8 @@
 // The things that levels are laid with.
 import ./optics { Material }
-import ./scene { Body, Prop, tabletop }
-import ./vector { Vector, at }
+import ./scene { Body, Prop, Solid, tabletop }
+import ./shape { Shape }
+import ./vector { Vector, at, toward }
 
 // Glassware stands on a film of air, so its base can reflect like any other face.
 const foot_level = tabletop - 2.0
@@ -21,8 +22,7 @@ pub fn Tumbler.glass(self) -> Body {
     @edge(-1.0, foot_level, 0.0),
   ]
 
-  right = left.reversed().map(corner => at(2.0 * @x - corner.x, corner.y))
-  Body { material: :glass, shape: :polygon(left + right) }
+  Body { material: :glass, shape: mirrored(left, @x) }
 }
 
 // A layer of drink, between two heights.
@@ -68,4 +68,43 @@ pub fn guest(eye: Vector) -> List<Prop> {
     Prop { solid: :guest, shape: :disc(eye + head_center, head_radius) },
     Prop { solid: :guest, shape: :polygon(torso.map(corner => eye + corner)) },
   ]
+}
+
+// A regular polygon, whose first corner is `radius` from its center on the given bearing.
+pub fn prism(material: Material, center: Vector, sides: Size, radius: F64, bearing: F64) -> Body {
+  corners = List.filled_by(sides, i => toward(bearing + 360.0 * F64(i) / F64(sides)) * radius)
+  Body { material, shape: :polygon(corners.map(corner => center + corner)) }
+}
+
+pub fn ice_cube(center: Vector, size: F64, tilt: F64) -> Body {
+  prism(:ice, center, 4, size / 2.0.sqrt(), tilt + 45.0)
+}
+
+pub fn ball(material: Material, center: Vector, radius: F64) -> Body {
+  Body { material, shape: :disc(center, radius) }
+}
+
+// A round one, which is full up to its stopper.
+pub fn carafe(x: F64, radius: F64) -> List<Body> {
+  center = at(x, foot_level - radius)
+  [
+    ball(:glass, center - at(0.0, radius + 23.0), 24.0),
+    ball(:glass, center, radius),
+    ball(:water, center, radius - wall_thickness),
+  ]
+}
+
+pub fn menu(x: F64, top: F64) -> Prop { standing(:menu, x, 38.0, 4.0, top) }
+pub fn cup(x: F64) -> Prop { standing(:cup, x, 36.0, 52.0, tabletop - 90.0) }
+pub fn books(x: F64, reach: F64, top: F64) -> Prop { standing(:books, x, reach, reach, top) }
+
+// It reaches `below` to each side of `x` where it meets the table, and `above` at its top.
+fn standing(solid: Solid, x: F64, below: F64, above: F64, top: F64) -> Prop {
+  left = [at(x - below, tabletop), at(x - above, top)]
+  Prop { solid, shape: mirrored(left, x) }
+}
+
+// A shape that's the same on both sides of `x`, from the corners of its left half.
+fn mirrored(left: [Vector], x: F64) -> Shape {
+  :polygon(left + left.reversed().map(corner => at(2.0 * x - corner.x, corner.y)))
 }

@@ -12,6 +12,8 @@ table next_step(phase: Phase) -> Str {
 }
 
 pub view Controls() {
+  live next_table = if game.glint.is_seen() { game.level.next() } else { none }
+
   <div class="controls">
     <div class="instruments">
       match game.phase {
@@ -30,7 +32,20 @@ pub view Controls() {
         "Aim again"
       </button>
     }
-    <button id="proceed" class="primary" on.click={game.proceed()}>{next_step(game.phase)}</button>
+    <button id="proceed" class.primary={@next_table is none} on.click={game.proceed()}>
+      {next_step(game.phase)}
+    </button>
+    if @next_table is some(level) {
+      <button
+        class="primary"
+        on.click={
+          game.sit_at(level)
+          Window.focus("proceed")
+        }
+      >
+        "Next table"
+      </button>
+    }
   </div>
 }
 

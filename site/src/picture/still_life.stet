@@ -1,9 +1,10 @@
 // Draws what's on a table. Clear bodies are drawn from the very outlines that bend the light.
-import ../levels { Layout }
+import ../layouts { Layout }
 import ../tableware { Straw }
 import ../vector { Vector, at }
 import ./guest { Guest }
 import ./paths
+import ./props { Opaque }
 import ./room { Room, Tabletop }
 
 // The guest looks at the straw, unless they're given a `gaze`.
@@ -11,6 +12,7 @@ pub view StillLife(layout: Layout, gaze: Vector? = none) {
   <Room/>
   <Guest eye={layout.eye} gaze={gaze else (layout.straw.source - layout.eye).unit()}/>
   <Tabletop/>
+  for i, prop in layout.scene.props key i { <Opaque prop={prop}/> }
   <DrinkingStraw straw={layout.straw}/>
   for i, body in layout.scene.bodies key i {
     <path class="body material-{body.material.name}" d={paths.outline(body.shape)}/>
