@@ -1,4 +1,5 @@
 // A game in which the player rides a glint of light from a drinking straw to someone's eye.
+import icons { Icon }
 import ./game
 import ./levels
 import ./panels/boundaries { Boundaries }
@@ -6,8 +7,18 @@ import ./panels/caption { Caption }
 import ./panels/controls { Controls }
 import ./panels/loupe { Loupe }
 import ./panels/stage { Stage }
+import ./panels/tables { Tables }
 import ./picture/room { Paints }
 import ./pilot
+
+type Overlay = tables
+
+var overlay: Overlay? = none
+
+fn open(chosen: Overlay) {
+  game.pause()
+  @overlay = chosen
+}
 
 fn press_key(event: KeyEvent) {
   // On a button, Space is left to press that button.
@@ -22,7 +33,12 @@ fn press_key(event: KeyEvent) {
 view Page() {
   <div class="cafe dark" on.keydown={press_key(event)} on.keyup={pilot.release_key(event.key)}>
     <Paints/>
-    <header class="masthead"><h1>"Riding the Bent Light"</h1></header>
+    <header class="masthead">
+      <h1>"Riding the Bent Light"</h1>
+      <button class="ghost" on.click={open(:tables)}>
+        <Icon name={icons.layout_grid}/>"Tables"
+      </button>
+    </header>
     <main>
       <hgroup>
         <h2><small>"Table {game.level.number()}"</small> " {game.level.title}"</h2>
@@ -35,5 +51,6 @@ view Page() {
       </div>
     </main>
     <aside><Loupe/><Boundaries/></aside>
+    if @overlay == :tables { <Tables on.close={@overlay = none}/> }
   </div>
 }

@@ -15,11 +15,11 @@ test "on reaching the eye, the page draws the straw where it seems to be" {
   tab = open_tab("/")
   ride_at(tab, 80.0)
   expect caption(tab) == "Seen! The straw seems to be in the water, 1.6 cm from where it is."
-  expect place_of(tab, ".ghost") == at(317.9, 483.2)
+  expect place_of(tab, ".phantom") == at(317.9, 483.2)
   tab.click("Aim again")
-  expect tab.count(css(".ghost")) == 0
+  expect tab.count(css(".phantom")) == 0
   ride_at(tab, 70.0)
-  expect caption(tab) == "Missed. You hit the ceiling." and tab.count(css(".ghost")) == 0
+  expect caption(tab) == "Missed. You hit the ceiling." and tab.count(css(".phantom")) == 0
 }
 
 test "only a ride that's seen leads on to the next table, which starts afresh" {

@@ -50,10 +50,14 @@ pub fn set_aim(bearing: F64) {
 pub fn proceed() {
   match @phase {
     :aiming => @launched = @layout.launch(@aim)
-    :riding => @is_paused = true
+    :riding => pause()
     :paused => @is_paused = false
     :ended => aim_again()
   }
+}
+
+pub fn pause() {
+  if @phase == :riding { @is_paused = true }
 }
 
 pub fn aim_again() {

@@ -32,7 +32,7 @@ test "a row takes the glint back to its boundary" {
   tab.click("Go to boundary 1")
   expect place_of(tab, ".glint") == at(393.8, 460.9)
   expect current(tab) == ["1"] and tab.is_visible("0.9 s")
-  expect tab.count(css(".splash")) == 1 and tab.count(css(".ghost")) == 0
+  expect tab.count(css(".splash")) == 1 and tab.count(css(".phantom")) == 0
   tab.click("Go to boundary 2")
   expect place_of(tab, ".glint") == at(403.9, 459.5) and current(tab) == ["2"]
 }
@@ -50,7 +50,7 @@ test "the replay can be scrubbed, and plays on from there to the illusion" {
   wait(1s)
   expect current(tab) == ["2"] and tab.is_visible("Stop")
   wait(3500ms)
-  expect tab.count(css(".ghost")) == 1 and not tab.is_visible("Stop")
+  expect tab.count(css(".phantom")) == 1 and not tab.is_visible("Stop")
 }
 
 test "a replay that's interrupted leaves nothing behind for the next ride" {
@@ -61,5 +61,5 @@ test "a replay that's interrupted leaves nothing behind for the next ride" {
   tab.click("Aim again")
   expect tab.is_visible("0 boundaries") and place_of(tab, ".glint") == at(285.7, 480.0)
   ride_at(tab, 80.0)
-  expect tab.is_visible("4.5 s") and tab.count(css(".ghost")) == 1
+  expect tab.is_visible("4.5 s") and tab.count(css(".phantom")) == 1
 }

@@ -1,7 +1,7 @@
 // The picture that the game is played in.
 import ../game
 import ../picture/beam
-import ../picture/ghost { Ghost }
+import ../picture/phantom { Phantom }
 import ../picture/still_life { StillLife }
 import ../pilot
 import ../playback
@@ -23,7 +23,7 @@ pub view Stage() {
   >
     <StillLife layout={game.layout} gaze={game.apparent_straw?.sight.heading}/>
     if game.apparent_straw is some(illusion) and not playback.is_rewound {
-      <Ghost illusion={illusion} ride={game.glint} straw={game.layout.straw}/>
+      <Phantom illusion={illusion} ride={game.glint} straw={game.layout.straw}/>
     }
     <beam.Trail trail={playback.trail}/>
     if game.phase != :ended { <beam.Forecast scout={game.forecast}/> }

@@ -7,7 +7,7 @@ import ../vector { at }
 import ./paths
 import ./still_life { DrinkingStraw }
 
-pub view Ghost(illusion: Illusion, ride: Ride, straw: Straw) {
+pub view Phantom(illusion: Illusion, ride: Ride, straw: Straw) {
   live real_lean = (straw.bend - straw.foot).bearing()
   live pose =
     "rotate({illusion.lean(ride, @real_lean)}) scale({flip(ride)} 1) rotate({-@real_lean})"
@@ -20,7 +20,7 @@ pub view Ghost(illusion: Illusion, ride: Ride, straw: Straw) {
 
   <g class="illusion">
     <path class="sight" d={paths.line([illusion.sight.origin, illusion.place])}/>
-    <g class="ghost" transform="{paths.moved_to(illusion.place)} {@pose}">
+    <g class="phantom" transform="{paths.moved_to(illusion.place)} {@pose}">
       <g transform={paths.moved_to(straw.source * -1.0)}>
         <path class="aura" d={paths.line([straw.foot, straw.bend])}/>
         <DrinkingStraw straw={straw}/>

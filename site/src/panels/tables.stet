@@ -1,0 +1,44 @@
+// A dialog with a picture of every table, to choose one from.
+import widgets/dialog
+import ../game
+import ../levels { Level }
+import ../picture/still_life { StillLife }
+import ../scene
+
+pub view Tables(on.close) {
+  <dialog.Dialog class="tables" aria-label="Choose a table" on.close={on.close()}>
+    <header>
+      <h2>"Choose a table"</h2>
+      <button class="ghost" on.click={on.close()}>"Close"</button>
+    </header>
+    <ul>
+      for level in Level.all {
+        <li>
+          <Card
+            level={level}
+            on.choose={
+              game.sit_at(level)
+              on.close()
+              Window.focus("proceed")
+            }
+          />
+        </li>
+      }
+    </ul>
+  </dialog.Dialog>
+}
+
+view Card(level: Level, on.choose) {
+  <button
+    class="plain table-card"
+    aria-label={level.title}
+    aria-current={if level == game.level { "true" } else { none }}
+    autofocus={level == game.level}
+    on.click={on.choose()}
+  >
+    <svg viewBox="0 0 {scene.width} {scene.height}" aria-hidden="true">
+      <StillLife layout={level.layout()}/>
+    </svg>
+    <span class="name">"{level.number()}. {level.title}"</span>
+  </button>
+}
