@@ -1,5 +1,5 @@
 import test_tabs { css, open_tab }
-import ./helpers { caption, place_of, ride_at }
+import ./helpers { caption, place_of, ride_at, sit_at }
 import ./vector { at }
 
 with test_tabs
@@ -32,4 +32,19 @@ test "only a ride that's seen leads on to the next table, which starts afresh" {
   expect tab.texts(css("h2")) == ["Table 2 The Round Carafe"]
   expect tab.texts(css(".aim")) == ["62.0°"] and tab.is_visible("0 boundaries")
   expect tab.is_focused("Launch")
+}
+
+test "the cat sees the straw on the ceiling" {
+  tab = open_tab("/")
+  sit_at(tab, "The Cat and the Crystal")
+  ride_at(tab, 67.0)
+  expect caption(tab).starts_with("Seen! The straw seems to be on the ceiling, ")
+  expect place_of(tab, ".phantom").y == 56.0
+}
+
+test "the grenadine traps a glint that's launched as it's first aimed" {
+  tab = open_tab("/")
+  sit_at(tab, "Neat Grenadine")
+  ride_at(tab, 45.0)
+  expect caption(tab) == "Trapped! You came in too shallow to get out, 10 times over."
 }

@@ -25,3 +25,8 @@ pub fn ride_at(tab: BrowserTab, aim: F64) {
   tab.click("Launch")
   finish_ride(tab)
 }
+
+pub fn sit_at(tab: BrowserTab, title: Str) {
+  tab.click("Tables")
+  tab.click(title)
+}

@@ -8,10 +8,14 @@ fn ridden(level: Level, aim: F64) -> Ride {
 }
 
 table winning_aim(level: Level) -> F64 {
-  :tap_water    => 80.0
-  :round_carafe => 88.0
-  :on_the_rocks => 30.0
-  :grenadine    => 40.0
+  :tap_water       => 80.0
+  :round_carafe    => 88.0
+  :on_the_rocks    => 30.0
+  :grenadine       => 40.0
+  :cats_chandelier => 67.0
+  :soda            => 75.0
+  :glass_bridge    => 71.0
+  :proposal        => 72.0
 }
 
 test "every table can be won without steering, but not from the aim that it starts with" (

@@ -22,6 +22,7 @@ pub table Solid | label: Str {
   cup           | "the coffee cup"
   lamp          | "the lampshade"
   books         | "the books"
+  ring          | "the ring's band"
 }
 
 pub data Prop { solid: Solid, shape: Shape }

@@ -1,6 +1,6 @@
 // The things that levels are laid with.
 import ./optics { Material }
-import ./scene { Body, Prop, Solid, tabletop }
+import ./scene { Body, Prop, Solid, ceiling, tabletop }
 import ./shape { Shape }
 import ./vector { Vector, at, toward }
 
@@ -92,6 +92,26 @@ pub fn carafe(x: F64, radius: F64) -> List<Body> {
     ball(:glass, center, radius),
     ball(:water, center, radius - wall_thickness),
   ]
+}
+
+// A cut stone that stands on its `point`, and reaches `size` to each side.
+pub fn diamond(point: Vector, size: F64) -> Body {
+  corners = [at(0.0, 0.0), at(-1.0, -0.9), at(-0.55, -1.35), at(0.55, -1.35), at(1.0, -0.9)]
+  Body { material: :diamond, shape: :polygon(corners.map(corner => point + corner * size)) }
+}
+
+// A band of glass in 24 facets, between two radii and two bearings from `center`.
+pub fn arch(center: Vector, inner: F64, outer: F64, from: F64, to: F64) -> Body {
+  spokes = List.filled_by(25, i => toward(from + (to - from) * F64(i) / 24.0))
+  top = spokes.map(spoke => center + spoke * outer)
+  underside = spokes.reversed().map(spoke => center + spoke * inner)
+  Body { material: :glass, shape: :polygon(top + underside) }
+}
+
+pub fn lamp(x: F64, bottom: F64) -> Prop {
+  neck = bottom - 70.0
+  left = [at(x - 3.0, ceiling), at(x - 3.0, neck), at(x - 24.0, neck), at(x - 70.0, bottom)]
+  Prop { solid: :lamp, shape: mirrored(left, x) }
 }
 
 pub fn menu(x: F64, top: F64) -> Prop { standing(:menu, x, 38.0, 4.0, top) }

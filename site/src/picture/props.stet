@@ -13,7 +13,11 @@ pub view Opaque(prop: Prop) {
     :menu => <MenuCard outline={@outline} bounds={@bounds}/>
     :cup => <Cup outline={@outline} bounds={@bounds}/>
     :books => <Books bounds={@bounds}/>
-    else => {}
+    :lamp => <path class="lampshade" d={@outline}/>
+    :ring => <Ring bounds={@bounds}/>
+
+    // The room and the guest have drawings of their own.
+    :eye | :guest | :ceiling | :tabletop | :wall => {}
   }
 }
 
@@ -40,6 +44,13 @@ view Cup(outline: Str, bounds: Bounds) {
     width={bounds.width() - 6.0}
     height="8"
   />
+}
+
+view Ring(bounds: Bounds) {
+  <g class="ring" transform={paths.moved_to(bounds.center())}>
+    <circle r={bounds.width() / 2.0 - 4.0}/>
+    <path d="M -14 -44 L 0 -26 L 14 -44"/>
+  </g>
 }
 
 view Books(bounds: Bounds) {

@@ -1,5 +1,7 @@
 // Draws what's on a table. Clear bodies are drawn from the very outlines that bend the light.
 import ../layouts { Layout }
+import ../scene
+import ../shape { Shape }
 import ../tableware { Straw }
 import ../vector { Vector, at }
 import ./guest { Guest }
@@ -15,7 +17,19 @@ pub view StillLife(layout: Layout, gaze: Vector? = none) {
   for i, prop in layout.scene.props key i { <Opaque prop={prop}/> }
   <DrinkingStraw straw={layout.straw}/>
   for i, body in layout.scene.bodies key i {
+    if body.material == :crystal { <Threads shape={body.shape}/> }
     <path class="body material-{body.material.name}" d={paths.outline(body.shape)}/>
+  }
+}
+
+// A crystal hangs from the ceiling by whichever corners are near its top.
+view Threads(shape: Shape) {
+  :polygon(corners) = shape else return
+
+  for i, corner in corners key i {
+    if corner.y < shape.bounds().top + 20.0 {
+      <path class="thread" d={paths.line([corner, at(corner.x, scene.ceiling)])}/>
+    }
   }
 }
 
