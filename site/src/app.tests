@@ -16,6 +16,7 @@ test "on reaching the eye, the page draws the straw where it seems to be" {
   ride_at(tab, 80.0)
   expect caption(tab) == "Seen! The straw seems to be in the water, 1.6 cm from where it is."
   expect place_of(tab, ".phantom") == at(317.9, 483.2)
+  expect tab.is_visible("Is that straw broken?")
   tab.click("Aim again")
   expect tab.count(css(".phantom")) == 0
   ride_at(tab, 70.0)
@@ -39,7 +40,7 @@ test "the cat sees the straw on the ceiling" {
   sit_at(tab, "The Cat and the Crystal")
   ride_at(tab, 67.0)
   expect caption(tab).starts_with("Seen! The straw seems to be on the ceiling, ")
-  expect place_of(tab, ".phantom").y == 56.0
+  expect place_of(tab, ".phantom").y == 56.0 and tab.is_visible("Mrrrp?!")
 }
 
 test "the grenadine traps a glint that's launched as it's first aimed" {

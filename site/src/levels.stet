@@ -1,15 +1,17 @@
 // The cafe's tables, each of which is a level.
 import ./layouts { Layout }
 
-pub table Level   | title: Str {
-  tap_water       | "Tap Water"
-  round_carafe    | "The Round Carafe"
-  on_the_rocks    | "On the Rocks"
-  grenadine       | "Neat Grenadine"
-  cats_chandelier | "The Cat and the Crystal"
-  soda            | "Soda"
-  glass_bridge    | "The Glass Bridge"
-  proposal        | "The Proposal"
+pub type Guest = bun | beret | curls | cat
+
+pub table Level   | title: Str                | guest: Guest {
+  tap_water       | "Tap Water"               | :bun
+  round_carafe    | "The Round Carafe"        | :curls
+  on_the_rocks    | "On the Rocks"            | :beret
+  grenadine       | "Neat Grenadine"          | :bun
+  cats_chandelier | "The Cat and the Crystal" | :cat
+  soda            | "Soda"                    | :curls
+  glass_bridge    | "The Glass Bridge"        | :beret
+  proposal        | "The Proposal"            | :bun
 }
 
 pub fn Level.number(self) -> Int { Int(self) + 1 }

@@ -84,6 +84,7 @@ test "Space launches and pauses, and a paused glint stays where it is" {
 
 test "a steering button that's still held when the ride ends doesn't steer the next one" {
   tab = open_tab("/")
+  tab.set_frame_rate(10)
   tab.click("Launch")
   wait(100ms)
   tab.point_at("Steer left", 5.0, 5.0)

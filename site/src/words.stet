@@ -1,5 +1,6 @@
 // What the page says about a ride.
-import ./illusion { Illusion }
+import ./illusion { Illusion, Whereabouts }
+import ./levels { Guest }
 import ./ride { Ending }
 
 pub fn ending_of(ending: Ending) -> Text {
@@ -18,4 +19,13 @@ pub fn illusion_of(illusion: Illusion) -> Text {
   }
 
   "The straw seems to be {whereabouts}, {illusion.centimeters_off.to_fixed(1)} cm from where it is."
+}
+
+pub table remark(guest: Guest, whereabouts: Whereabouts) -> Str {
+  :cat | _              => "Mrrrp?!"
+  _    | :on(:ceiling)  => "It's on the ceiling!"
+  _    | :on(:tabletop) => "Who dropped it?"
+  _    | :on(_)         => "It's on the wall!"
+  _    | :within(:air)  => "That straw's floating!"
+  _    | :within(_)     => "Is that straw broken?"
 }

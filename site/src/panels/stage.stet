@@ -11,6 +11,8 @@ import ../vector { Vector, at }
 fn place_of(event: PointerEvent) -> Vector { at(event.x, event.y) * (scene.width / event.width) }
 
 pub view Stage() {
+  live illusion = if playback.is_rewound { none } else { game.apparent_straw }
+
   <svg
     class="stage"
     viewBox="0 0 {scene.width} {scene.height}"
@@ -21,8 +23,8 @@ pub view Stage() {
     on.pointerup={pilot.lift()}
     on.pointercancel={pilot.lift()}
   >
-    <StillLife layout={game.layout} gaze={game.apparent_straw?.sight.heading}/>
-    if game.apparent_straw is some(illusion) and not playback.is_rewound {
+    <StillLife level={game.level} illusion={@illusion}/>
+    if @illusion is some(illusion) {
       <Phantom illusion={illusion} ride={game.glint} straw={game.layout.straw}/>
     }
     <beam.Trail trail={playback.trail}/>

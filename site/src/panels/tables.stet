@@ -37,7 +37,7 @@ view Card(level: Level, on.choose) {
     on.click={on.choose()}
   >
     <svg viewBox="0 0 {scene.width} {scene.height}" aria-hidden="true">
-      <StillLife layout={level.layout()}/>
+      <StillLife level={level}/>
     </svg>
     <span class="name">"{level.number()}. {level.title}"</span>
   </button>

@@ -1,22 +1,31 @@
 // Draws what's on a table. Clear bodies are drawn from the very outlines that bend the light.
-import ../layouts { Layout }
+import ../illusion { Illusion }
+import ../levels { Level }
 import ../scene
 import ../shape { Shape }
 import ../tableware { Straw }
-import ../vector { Vector, at }
-import ./guest { Guest }
+import ../vector { at }
+import ../words
+import ./guest { Portrait }
 import ./paths
 import ./props { Opaque }
 import ./room { Room, Tabletop }
 
-// The guest looks at the straw, unless they're given a `gaze`.
-pub view StillLife(layout: Layout, gaze: Vector? = none) {
+// The guest looks at the straw, or at where it seems to be if there's an `illusion`.
+pub view StillLife(level: Level, illusion: Illusion? = none) {
+  live layout = level.layout()
+
   <Room/>
-  <Guest eye={layout.eye} gaze={gaze else (layout.straw.source - layout.eye).unit()}/>
+  <Portrait
+    guest={level.guest}
+    eye={@layout.eye}
+    gaze={illusion?.sight.heading else (@layout.straw.source - @layout.eye).unit()}
+    remark={illusion.map(seen => words.remark(level.guest, seen.whereabouts))}
+  />
   <Tabletop/>
-  for i, prop in layout.scene.props key i { <Opaque prop={prop}/> }
-  <DrinkingStraw straw={layout.straw}/>
-  for i, body in layout.scene.bodies key i {
+  for i, prop in @layout.scene.props key i { <Opaque prop={prop}/> }
+  <DrinkingStraw straw={@layout.straw}/>
+  for i, body in @layout.scene.bodies key i {
     if body.material == :crystal { <Threads shape={body.shape}/> }
     <path class="body material-{body.material.name}" d={paths.outline(body.shape)}/>
   }
