@@ -1,4 +1,5 @@
 import ./ride { Ride }
+import ./scene { Scene }
 
 fn ridden(level: Level, aim: F64) -> Ride {
   layout = level.layout()
@@ -27,4 +28,104 @@ test "every table can be won without steering, but not from the aim that it star
 
 test "a shallow approach is trapped in the grenadine" {
   expect ridden(:grenadine, each(42.5, 45.0, 47.5, -45.0)).ending == :trapped
+}
+
+// The tests below check a finished ride against the table itself. They never cast a ray, as the
+// game does, but walk along the trail and ask what's there.
+
+// No boundary was slipped through, and each stretch took the time that its material calls for.
+fn check_stretches(ride: Ride, scene: Scene) {
+  trail = ride.trail()
+  for i in 1..trail.size {
+    (start, end) = (trail[i - 1], trail[i])
+    length = start.place.distance_to(end.place)
+    expect (end.seconds - start.seconds).is_near(length * start.material.index / 170.0, 1e-6)
+    steps = (length / 4.0).ceil().to_int_clamped(0, 1000)
+    for step in 0..steps {
+      point = start.place + (end.place - start.place) * ((F64(step) + 0.5) / F64(steps))
+      expect scene.material_at(point) == start.material
+    }
+  }
+}
+
+// Every listed boundary is really there, and was met later than the one before it.
+fn check_meetings(ride: Ride, scene: Scene) {
+  var latest = 0.0
+  for meeting in ride.log.meetings {
+    (place, nudge) = (meeting.approach.place, meeting.approach.heading * 5e-7)
+    expect scene.material_at(place - nudge) == meeting.from
+    expect scene.material_at(place + nudge) == meeting.into
+    expect meeting.approach.seconds > latest
+    latest = meeting.approach.seconds
+  }
+}
+
+// With no steering, the trail has one corner for each meeting, and Snell's law holds at each.
+fn check_corners(ride: Ride, scene: Scene) {
+  trail = ride.trail()
+  expect trail.size == ride.log.meetings.size + 2
+  for i, meeting in ride.log.meetings {
+    (before, corner, after) = (trail[i], trail[i + 1], trail[i + 2])
+    normal = meeting.approach.normal
+    expect corner.place.distance_to(meeting.approach.place) < 1e-5
+    expect scene.material_at(meeting.approach.place + normal * 1e-4) == meeting.from
+    expect scene.material_at(meeting.approach.place - normal * 1e-4) == meeting.into
+
+    // A trapped ride ends on its last boundary.
+    if after.place == corner.place { continue }
+    (arrival, departure) =
+      ((corner.place - before.place).unit(), (after.place - corner.place).unit())
+    sideways = before.material.index * arrival.cross(normal)
+    expect (corner.material.index * departure.cross(normal)).is_near(sideways, 1e-3)
+    expect (departure.dot(normal) > 0.0) == (sideways.abs() > meeting.into.index)
+  }
+}
+
+test "every aim at every table lists just the boundaries on its trail, in order" {
+  set_time_limit(120s)
+  layout = Level.all[each(0..Level.all.size)].layout()
+  for half_degrees in -360..360 {
+    var ride = layout.launch(F64(half_degrees) / 2.0)
+    ride.advance(layout.scene, 120.0, 0.0)
+    expect ride.ending is not none
+    check_stretches(ride, layout.scene)
+    check_meetings(ride, layout.scene)
+    check_corners(ride, layout.scene)
+  }
+}
+
+type HalfDegrees = Int where -360 <= it <= 360
+type Milliseconds = Int where 0 <= it <= 100
+type Turn = Int where -1 <= it <= 1
+
+// The player holds a turn for ten frames of this length.
+data Hold { turn: Turn, frame: Milliseconds }
+
+test "so does a ride that's steered, at any frame rate" (
+  level: Level,
+  aim: HalfDegrees,
+  holds: List<Hold>,
+) {
+  set_time_limit(120s)
+  layout = level.layout()
+  var ride = layout.launch(F64(aim) / 2.0)
+  for hold in holds {
+    for _ in 0..10 {
+      ride.advance(layout.scene, F64(hold.frame) / 1000.0, F64(hold.turn))
+    }
+  }
+
+  ride.advance(layout.scene, 120.0, 0.0)
+  check_stretches(ride, layout.scene)
+  check_meetings(ride, layout.scene)
+}
+
+test "the frame rate makes no difference to where an unsteered ride goes" (level: Level) {
+  layout = level.layout()
+  var ride = layout.launch(winning_aim(level))
+  frame = 1.0 / each(24.0, 144.0)
+  while ride.ending is none { ride.advance(layout.scene, frame, 0.0) }
+  at_once = ridden(level, winning_aim(level))
+  expect ride.log.meetings.size == at_once.log.meetings.size
+  expect ride.ray.origin.distance_to(at_once.ray.origin) < 1e-6
 }
