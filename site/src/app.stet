@@ -1,15 +1,17 @@
 // A game in which the player rides a glint of light from a drinking straw to someone's eye.
 import icons { Icon }
 import ./game
-import ./levels
+import ./levels { Level }
 import ./panels/boundaries { Boundaries }
 import ./panels/caption { Caption }
 import ./panels/controls { Controls }
+import ./panels/goals { Goals }
 import ./panels/loupe { Loupe }
 import ./panels/stage { Stage }
 import ./panels/tables { Tables }
 import ./picture/room { Paints }
 import ./pilot
+import ./stars { Star }
 
 type Overlay = tables
 
@@ -35,6 +37,9 @@ view Page() {
     <Paints/>
     <header class="masthead">
       <h1>"Riding the Bent Light"</h1>
+      <p class="total">
+        <Icon name={icons.star}/>"{game.progress.total()} of {Level.all.size * Star.all.size}"
+      </p>
       <button class="ghost" on.click={open(:tables)}>
         <Icon name={icons.layout_grid}/>"Tables"
       </button>
@@ -49,6 +54,7 @@ view Page() {
         <Caption/>
         <Controls/>
       </div>
+      <Goals/>
     </main>
     <aside><Loupe/><Boundaries/></aside>
     if @overlay == :tables { <Tables on.close={@overlay = none}/> }

@@ -1,15 +1,20 @@
 // The state of play: the table, the aim and the ride.
+import storage
 import ./illusion { Illusion }
 import ./levels { Level }
 import ./ride { Ride, Steering }
+import ./stars { Progress }
 
 // The player is shown this many seconds of the way ahead, and has to judge the rest.
 const foresight = 1.7
 
 pub type Phase = aiming | riding | paused | ended
 
-pub var level = Level.tap_water
-pub var aim = Level.tap_water.layout().first_aim
+live saved = storage.slot("stars", Progress {})
+pub live progress = @saved.value
+
+pub var level = @progress.first_unfinished()
+pub var aim = @level.layout().first_aim
 var launched: Ride? = none
 var is_paused = false
 
@@ -73,4 +78,12 @@ pub fn sit_at(chosen: Level) {
 
 pub fn advance(seconds: F64, steering: Steering) {
   if edit @launched is some(flying) { flying.advance(@layout.scene, seconds, steering) }
+  if @glint.is_seen() { award_stars() }
+}
+
+fn award_stars() {
+  (played, won) = (@level, stars.won_by(@glint, @level))
+  @saved.change(it => {
+    for star in won { it.add(played, star) }
+  })
 }

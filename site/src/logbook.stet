@@ -73,6 +73,6 @@ pub fn Logbook.reflections_since_air(self) -> Size {
   @meetings[entry..].count(meeting => meeting.is_reflection())
 }
 
-pub fn Logbook.has_entered(self, material: Material) -> Bool {
-  @meetings.any(meeting => not meeting.is_reflection() and meeting.into == material)
+pub fn Logbook.entries_into(self, material: Material) -> Size {
+  @meetings.count(meeting => not meeting.is_reflection() and meeting.into == material)
 }

@@ -1,7 +1,8 @@
 // What the page says about a ride.
 import ./illusion { Illusion, Whereabouts }
-import ./levels { Guest }
+import ./levels { Guest, Level }
 import ./ride { Ending }
+import ./stars { Star }
 
 pub fn ending_of(ending: Ending) -> Text {
   match ending {
@@ -28,4 +29,19 @@ pub table remark(guest: Guest, whereabouts: Whereabouts) -> Str {
   _    | :on(_)         => "It's on the wall!"
   _    | :within(:air)  => "That straw's floating!"
   _    | :within(_)     => "Is that straw broken?"
+}
+
+pub fn goal(star: Star, level: Level) -> Text {
+  match star {
+    :seen => "Reach the eye"
+    :hands_off => "Get there without steering"
+    :special => match stars.special_of(level) {
+      :steer(degrees) => "Get there steering {degrees}° or more"
+      :seem_on(solid) => "Make the straw seem to be on {solid.label}"
+      :enter(material, 1) => "Get there through the {material.name}"
+      :enter(material, times) => "Get there entering {material.name} {times} times"
+      :reflect(times) => "Get there with {times} or more reflections"
+      :meet(boundaries) => "Get there meeting {boundaries} or more boundaries"
+    }
+  }
 }

@@ -4,6 +4,7 @@ import ../game
 import ../levels { Level }
 import ../picture/still_life { StillLife }
 import ../scene
+import ./goals { Marks }
 
 pub view Tables(on.close) {
   <dialog.Dialog class="tables" aria-label="Choose a table" on.close={on.close()}>
@@ -39,6 +40,6 @@ view Card(level: Level, on.choose) {
     <svg viewBox="0 0 {scene.width} {scene.height}" aria-hidden="true">
       <StillLife level={level}/>
     </svg>
-    <span class="name">"{level.number()}. {level.title}"</span>
+    <span class="name">"{level.number()}. {level.title}" <Marks level={level}/></span>
   </button>
 }

@@ -1,0 +1,52 @@
+import test_tabs { BrowserTab, css, open_tab }
+import ../helpers { ride_at, sit_at }
+
+with test_tabs
+
+fn earned(tab: BrowserTab) -> List<Text> { tab.texts(css(".goals .earned")) }
+fn total(tab: BrowserTab) -> Text { tab.texts(css(".total")).join("") }
+
+test "a star is counted once, and isn't lost by a later miss" {
+  tab = open_tab("/")
+  expect tab.texts(css(".goals li"))
+    == ["Reach the eye", "Get there steering 10° or more", "Get there without steering"]
+  for aim in [80.0, 79.0, 60.0] {
+    ride_at(tab, aim)
+    tab.click("Aim again")
+  }
+
+  expect earned(tab) == ["Reach the eye", "Get there without steering"]
+  expect total(tab) == "2 of 24"
+}
+
+test "stars outlast a reload, which opens the first table that's still to win" {
+  tab = open_tab("/")
+  ride_at(tab, 80.0)
+  sit_at(tab, "The Proposal")
+  ride_at(tab, 85.0)
+  tab.reload()
+  expect total(tab) == "5 of 24" and earned(tab).is_empty()
+  expect tab.texts(css("h2")) == ["Table 2 The Round Carafe"]
+  tab.click("Tables")
+  expect tab.count(css(".tables li:first-child .lit")) == 2
+  expect tab.count(css(".tables li:last-child .lit")) == 3
+}
+
+test "two tabs that play at once keep each other's stars" {
+  (first, second) = (open_tab("/"), open_tab("/"))
+  sit_at(second, "Soda")
+  first.set_frame_rate(10)
+  helpers.set_aim(first, 80.0)
+  first.click("Launch")
+  ride_at(second, 75.0)
+  helpers.finish_ride(first)
+  expect total(first) == "4 of 24" and total(second) == "4 of 24"
+}
+
+test "saved stars that can't be read don't stop the game" {
+  tab = open_tab("/")
+  tab.store(:local, "stars", "\{\"awards\": 7}")
+  tab.reload()
+  ride_at(tab, 80.0)
+  expect total(tab) == "2 of 24"
+}
