@@ -1,5 +1,6 @@
 // A game in which the player rides a glint of light from a drinking straw to someone's eye.
 import icons { Icon }
+import widgets/tooltips
 import ./game
 import ./levels { Level }
 import ./panels/boundaries { Boundaries }
@@ -12,6 +13,7 @@ import ./panels/tables { Tables }
 import ./picture/room { Paints }
 import ./pilot
 import ./stars { Star }
+import ./viewpoint
 
 type Overlay = tables
 
@@ -35,11 +37,21 @@ fn press_key(event: KeyEvent) {
 view Page() {
   <div class="cafe dark" on.keydown={press_key(event)} on.keyup={pilot.release_key(event.key)}>
     <Paints/>
+    <tooltips.Tooltips/>
     <header class="masthead">
       <h1>"Riding the Bent Light"</h1>
       <p class="total">
         <Icon name={icons.star}/>"{game.progress.total()} of {Level.all.size * Star.all.size}"
       </p>
+      <button
+        class="ghost icon"
+        aria-label="Follow the glint"
+        data-tip="Follow the glint"
+        aria-pressed={viewpoint.is_following}
+        on.click={viewpoint.toggle_following()}
+      >
+        <Icon name={icons.video}/>
+      </button>
       <button class="ghost" on.click={open(:tables)}>
         <Icon name={icons.layout_grid}/>"Tables"
       </button>

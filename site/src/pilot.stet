@@ -3,6 +3,7 @@ import ./frames { Frames }
 import ./game
 import ./ride { Steering }
 import ./vector { Vector }
+import ./viewpoint
 
 // The glint mostly flies to the right, so up is its left and down is its right.
 table turn_of(key: Str) -> F64? {
@@ -16,10 +17,12 @@ var held_keys = Set<Text>()
 // The way that the steering button that's down turns, or 0 if neither is.
 var button_turn = 0.0
 
-// The place in the scene that's being pressed.
+// The spot on the picture that's being pressed, from 0 to 1 each way.
 var pointer: Vector? = none
 
-pub live steering: Steering = if @pointer is some(place) {
+pub live steering: Steering = if @pointer is some(spot) {
+  place = viewpoint.current.place_at(spot)
+
   // The turn eases off as the glint lines up, so that it doesn't wobble.
   (game.glint.ray.heading.cross(place - game.glint.ray.origin) / 4.0).clamp(-1.0, 1.0)
 } else {
@@ -44,13 +47,13 @@ pub fn press_key(event: KeyEvent) {
   game.set_aim(game.aim + turn * if event.shift { 5.0 } else { 0.5 })
 }
 
-pub fn press_at(place: Vector) {
-  @pointer = place
-  game.set_aim((place - game.layout.straw.source).bearing())
+pub fn press_at(spot: Vector) {
+  @pointer = spot
+  game.set_aim((viewpoint.current.place_at(spot) - game.layout.straw.source).bearing())
 }
 
-pub fn drag_to(place: Vector) {
-  if @pointer is not none { press_at(place) }
+pub fn drag_to(spot: Vector) {
+  if @pointer is not none { press_at(spot) }
 }
 
 pub fn lift() { @pointer = none }

@@ -103,7 +103,7 @@ test "a finger on the picture steers until the touch is canceled" {
   tab = open_tab("/")
   tab.click("Launch")
   wait(100ms)
-  tab.finger_down(stage(), 300.0, 5.0)
+  tab.finger_down(stage(), 300.0, 250.0)
   wait(1s)
   tab.cancel_touch()
   wait(1s)

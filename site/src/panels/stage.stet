@@ -1,25 +1,26 @@
 // The picture that the game is played in.
 import ../game
 import ../picture/beam
+import ../picture/paths
 import ../picture/phantom { Phantom }
 import ../picture/still_life { StillLife }
 import ../pilot
 import ../playback
-import ../scene
 import ../vector { Vector, at }
+import ../viewpoint
 
-fn place_of(event: PointerEvent) -> Vector { at(event.x, event.y) * (scene.width / event.width) }
+fn spot_of(event: PointerEvent) -> Vector { at(event.x / event.width, event.y / event.height) }
 
 pub view Stage() {
   live illusion = if playback.is_rewound { none } else { game.apparent_straw }
 
   <svg
     class="stage"
-    viewBox="0 0 {scene.width} {scene.height}"
+    viewBox="{paths.pair(viewpoint.current.corner())} {paths.pair(viewpoint.current.size())}"
     role="img"
     aria-label="The cafe table"
-    on.pointerdown={if event.button == 0 { pilot.press_at(place_of(event)) }}
-    on.pointermove={pilot.drag_to(place_of(event))}
+    on.pointerdown={if event.button == 0 { pilot.press_at(spot_of(event)) }}
+    on.pointermove={pilot.drag_to(spot_of(event))}
     on.pointerup={pilot.lift()}
     on.pointercancel={pilot.lift()}
   >
