@@ -1,12 +1,15 @@
 // The state of play: the table, the aim and the ride.
 import storage
+import ./hints { Hint }
 import ./illusion { Illusion }
 import ./levels { Level }
-import ./ride { Ride, Steering }
+import ./ride { Ride, Steering, Waypoint }
 import ./stars { Progress }
 
 // The player is shown this many seconds of the way ahead, and has to judge the rest.
 const foresight = 1.7
+
+const old_trails_kept = 3
 
 pub type Phase = aiming | riding | paused | ended
 
@@ -17,6 +20,10 @@ pub var level = @progress.first_unfinished()
 pub var aim = @level.layout().first_aim
 var launched: Ride? = none
 var is_paused = false
+pub var hint: Hint? = none
+
+// The latest tries at this table stay in the picture, to aim the next one by.
+pub var old_trails: List<List<Waypoint>> = []
 
 pub live layout = @level.layout()
 
@@ -65,7 +72,11 @@ pub fn pause() {
   if @phase == :riding { @is_paused = true }
 }
 
+pub fn show_hint() { @hint = hints.hint_for(@level, @progress) }
+
 pub fn aim_again() {
+  if @phase != :aiming { @old_trails.push(@glint.trail()) }
+  if @old_trails.size > old_trails_kept { _ = @old_trails.remove(0) }
   @launched = none
   @is_paused = false
 }
@@ -73,6 +84,8 @@ pub fn aim_again() {
 pub fn sit_at(chosen: Level) {
   aim_again()
   @level = chosen
+  @hint = none
+  @old_trails = []
   @aim = chosen.layout().first_aim
 }
 
@@ -86,4 +99,7 @@ fn award_stars() {
   @saved.change(it => {
     for star in won { it.add(played, star) }
   })
+
+  // A hint stays up through any number of misses, but now it has done its job.
+  @hint = none
 }

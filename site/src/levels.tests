@@ -1,3 +1,4 @@
+import ./hints { winning_aim }
 import ./ride { Ride }
 import ./scene { Scene }
 
@@ -6,17 +7,6 @@ fn ridden(level: Level, aim: F64) -> Ride {
   var ride = layout.launch(aim)
   ride.advance(layout.scene, 120.0, 0.0)
   ride
-}
-
-table winning_aim(level: Level) -> F64 {
-  :tap_water       => 80.0
-  :round_carafe    => 88.0
-  :on_the_rocks    => 30.0
-  :grenadine       => 40.0
-  :cats_chandelier => 67.0
-  :soda            => 75.0
-  :glass_bridge    => 71.0
-  :proposal        => 72.0
 }
 
 test "every table can be won without steering, but not from the aim that it starts with" (

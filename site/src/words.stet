@@ -1,4 +1,5 @@
 // What the page says about a ride.
+import ./hints { Hint }
 import ./illusion { Illusion, Whereabouts }
 import ./levels { Guest, Level }
 import ./ride { Ending }
@@ -29,6 +30,11 @@ pub table remark(guest: Guest, whereabouts: Whereabouts) -> Str {
   _    | :on(_)         => "It's on the wall!"
   _    | :within(:air)  => "That straw's floating!"
   _    | :within(_)     => "Is that straw broken?"
+}
+
+pub fn advice(hint: Hint) -> Text {
+  opening = if hint.is_for_special { "For the second star, try" } else { "Try" }
+  "{opening} aiming between {hint.from}° and {hint.to}°."
 }
 
 pub fn goal(star: Star, level: Level) -> Text {

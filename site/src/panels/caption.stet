@@ -7,6 +7,8 @@ pub view Caption() {
     if game.glint.ending is some(ending) {
       <strong>{words.ending_of(ending)}</strong>
       if game.apparent_straw is some(illusion) { " {words.illusion_of(illusion)}" }
+    } else if game.phase == :aiming and game.hint is some(hint) {
+      {words.advice(hint)}
     } else if game.phase == :aiming {
       "Drag on the picture or use the arrow keys to aim, and then launch."
     } else if game.phase == :paused {

@@ -22,6 +22,16 @@ pub view Controls() {
         :ended => <Playback/>
       }
     </div>
+    if game.phase == :aiming {
+      <button
+        on.click={
+          game.show_hint()
+          Window.focus("proceed")
+        }
+      >
+        <Icon name={icons.lightbulb}/>"Hint"
+      </button>
+    }
     if game.phase is :riding | :paused {
       <button
         on.click={

@@ -100,6 +100,5 @@ fn diameter(direction: Vector) -> Text { paths.line([direction * radius, directi
 
 // A slice of the lens that spreads `degrees` to each side of `middle`.
 fn wedge(middle: Vector, degrees: F64) -> Text {
-  (start, end) = (middle.turned(-degrees) * radius, middle.turned(degrees) * radius)
-  "M 0 0 L {paths.pair(start)} A {radius} {radius} 0 0 1 {paths.pair(end)} Z"
+  paths.wedge(middle.bearing() - degrees, middle.bearing() + degrees, radius)
 }

@@ -28,6 +28,12 @@ pub view Stage() {
     if @illusion is some(illusion) {
       <Phantom illusion={illusion} ride={game.glint} straw={game.layout.straw}/>
     }
+    if game.phase != :ended {
+      for i, trail in game.old_trails key i { <beam.OldTrail trail={trail}/> }
+    }
+    if game.hint is some(hint) and game.phase == :aiming {
+      <beam.HintFan hint={hint} source={game.layout.straw.source}/>
+    }
     <beam.Trail trail={playback.trail}/>
     if game.phase != :ended { <beam.Forecast scout={game.forecast}/> }
     for i, meeting in game.glint.log.meetings[..playback.boundaries_met] key i {

@@ -1,16 +1,29 @@
 // The glint, and the lines that show where it has been and where it's going.
+import ../hints { Hint }
 import ../logbook { Meeting }
 import ../ride { Ride, Waypoint }
 import ../vector { Vector }
 import ./paths
 
-pub fn course(trail: [Waypoint]) -> Text { paths.line(trail.map(waypoint => waypoint.place)) }
+fn course(trail: [Waypoint]) -> Text { paths.line(trail.map(waypoint => waypoint.place)) }
 
 pub view Trail(trail: [Waypoint]) {
   live line = course(trail)
 
   <path class="trail-glow" d={@line}/>
   <path class="trail" d={@line}/>
+}
+
+pub view OldTrail(trail: [Waypoint]) {
+  <path class="old-trail" d={course(trail)}/>
+}
+
+pub view HintFan(hint: Hint, source: Vector) {
+  <path
+    class="hint-fan"
+    d={paths.wedge(hint.from, hint.to, 170.0)}
+    transform={paths.moved_to(source)}
+  />
 }
 
 pub view Forecast(scout: Ride) {

@@ -1,0 +1,37 @@
+// Points the player toward a route, without giving the very aim away.
+import ./levels { Level }
+import ./stars { Progress }
+
+// An aim that reaches the eye without steering.
+pub table winning_aim(level: Level) -> F64 {
+  :tap_water       => 80.0
+  :round_carafe    => 88.0
+  :on_the_rocks    => 30.0
+  :grenadine       => 40.0
+  :cats_chandelier => 67.0
+  :soda            => 75.0
+  :glass_bridge    => 71.0
+  :proposal        => 72.0
+}
+
+// An aim from which the table's special star can be won.
+pub table special_aim(level: Level) -> F64 {
+  :tap_water       => 73.0
+  :round_carafe    => 98.0
+  :on_the_rocks    => 32.5
+  :grenadine       => -137.0
+  :cats_chandelier => 67.0
+  :soda            => 80.0
+  :glass_bridge    => 62.0
+  :proposal        => 85.0
+}
+
+// A range of bearings, ten degrees wide.
+pub data Hint { from: F64, to: F64, is_for_special: Bool }
+
+pub fn hint_for(level: Level, progress: Progress) -> Hint {
+  is_for_special = progress.has(level, :seen) and not progress.has(level, :special)
+  aim = if is_for_special { special_aim(level) } else { winning_aim(level) }
+  from = ((aim - 1.0) / 5.0).floor() * 5.0
+  Hint { from, to: from + 10.0, is_for_special }
+}
