@@ -19,3 +19,7 @@
 .panel { overflow: hidden; border: 1px solid #ffffff1a; border-radius: 0.8rem; background: var(--card) }
 .panel h3 { display: flex; justify-content: space-between; align-items: baseline; margin: 0; padding: 0.6rem 0.9rem; font-size: 1.05rem }
 .panel h3 small { color: var(--muted-foreground); font: 0.82rem var(--font-sans) }
+
+h2 { font: 600 1.25rem var(--font-heading) }
+dialog header { display: flex; justify-content: space-between; align-items: center }
+dialog header h2 { margin: 0 }

@@ -8,15 +8,11 @@
   outline: none;
 }
 
-.masthead { display: flex; grid-column: 1 / -1; gap: 0.4rem; align-items: center; padding: 0.6rem 0 }
-h1 { margin: 0 auto 0 0; color: var(--light); font-size: 1.5rem; font-style: italic; font-weight: 500 }
-.total { display: flex; gap: 0.35rem; align-items: center; margin: 0 0.5rem; color: var(--light); white-space: nowrap }
-h2 { font: 600 1.25rem var(--font-heading) }
+
 h2 small { margin-right: 0.3rem; color: var(--muted-foreground); font-size: inherit; font-weight: 400 }
 main, aside { display: flex; flex-direction: column; gap: 0.75rem; min-width: 0 }
 
 @media (max-width: 58rem) {
   .cafe { grid-template-columns: minmax(0, 1fr); padding-inline: 0.5rem }
-  h1 { font-size: 1.15rem }
   aside { margin-top: 0.75rem }
 }

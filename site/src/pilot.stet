@@ -58,6 +58,12 @@ pub fn drag_to(spot: Vector) {
 
 pub fn lift() { @pointer = none }
 
+pub fn let_go() {
+  @held_keys = Set()
+  release_button()
+  lift()
+}
+
 task fly {
   run while game.phase == :riding
 
@@ -72,9 +78,7 @@ task fly {
 task let_go_on_blur {
   loop {
     await Window.wait_for(["blur"])
-    @held_keys = Set()
-    release_button()
-    lift()
+    let_go()
   }
 }
 

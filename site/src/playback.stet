@@ -23,6 +23,7 @@ pub fn seek(seconds: F64) {
 }
 
 pub fn play_or_pause() {
+  if game.phase != :ended { return }
   if not @is_rewound { @cursor = 0.0 }
   @is_playing = not @is_playing
 }

@@ -2,6 +2,7 @@
 import ./hints { Hint }
 import ./illusion { Illusion, Whereabouts }
 import ./levels { Guest, Level }
+import ./optics { Material }
 import ./ride { Ending }
 import ./stars { Star }
 
@@ -30,6 +31,11 @@ pub table remark(guest: Guest, whereabouts: Whereabouts) -> Str {
   _    | :on(_)         => "It's on the wall!"
   _    | :within(:air)  => "That straw's floating!"
   _    | :within(_)     => "Is that straw broken?"
+}
+
+// As a share of the speed in air.
+pub fn speed_in(material: Material) -> Text {
+  "{(100.0 * material.speed() / Material.air.speed()).to_fixed(0)}%"
 }
 
 pub fn advice(hint: Hint) -> Text {

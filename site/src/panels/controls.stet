@@ -1,5 +1,6 @@
 // The bar under the picture, whose controls change with the phase of play.
 import icons { Icon }
+import ../commands
 import ../game { Phase }
 import ../pilot
 import ../playback
@@ -12,49 +13,25 @@ table next_step(phase: Phase) -> Str {
 }
 
 pub view Controls() {
-  live next_table = if game.glint.is_seen() { game.level.next() } else { none }
+  live can_move_on = game.glint.is_seen() and game.level.next() is not none
 
   <div class="controls">
-    <div class="instruments">
-      match game.phase {
-        :aiming => <Aim/>
-        :riding | :paused => <Steering/>
-        :ended => <Playback/>
+    match game.phase {
+      :aiming => {
+        <div class="instruments"><Aim/></div>
+        <button on.click={commands.run(:hint)}><Icon name={icons.lightbulb}/>"Hint"</button>
       }
-    </div>
-    if game.phase == :aiming {
-      <button
-        on.click={
-          game.show_hint()
-          Window.focus("proceed")
-        }
-      >
-        <Icon name={icons.lightbulb}/>"Hint"
-      </button>
+      :riding | :paused => {
+        <div class="instruments"><Steering/></div>
+        <button on.click={commands.run(:aim_again)}>"Aim again"</button>
+      }
+      :ended => <div class="instruments"><Playback/></div>
     }
-    if game.phase is :riding | :paused {
-      <button
-        on.click={
-          game.aim_again()
-          Window.focus("proceed")
-        }
-      >
-        "Aim again"
-      </button>
-    }
-    <button id="proceed" class.primary={@next_table is none} on.click={game.proceed()}>
+    <button id="proceed" class.primary={not @can_move_on} on.click={game.proceed()}>
       {next_step(game.phase)}
     </button>
-    if @next_table is some(level) {
-      <button
-        class="primary"
-        on.click={
-          game.sit_at(level)
-          Window.focus("proceed")
-        }
-      >
-        "Next table"
-      </button>
+    if @can_move_on {
+      <button class="primary" on.click={commands.run(:next_table)}>"Next table"</button>
     }
   </div>
 }
@@ -72,6 +49,10 @@ view Aim() {
     step="0.5"
     value={game.aim}
     on.input={game.set_aim(value)}
+    on.keydown.space={
+      commands.press_space(event)
+      commands.focus_main_button()
+    }
   />
   <button class="icon" aria-label="Aim clockwise" on.click={game.set_aim(game.aim + 0.5)}>
     <Icon name={icons.rotate_cw}/>

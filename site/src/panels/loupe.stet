@@ -1,10 +1,11 @@
 // A close look at one boundary: the next on the way, or the one that a replay has come to.
 import ../game
 import ../logbook { Meeting }
-import ../optics { Material }
+import ../optics
 import ../picture/paths
 import ../playback
 import ../vector { Vector }
+import ../words
 import ./swatch { Sides }
 
 const radius = 80.0
@@ -23,16 +24,12 @@ live title: Text = if game.phase != :ended {
   "Boundary {playback.boundaries_met}"
 }
 
-fn share_of_full_speed(material: Material) -> Text {
-  "{(100.0 * material.speed() / Material.air.speed()).to_fixed(0)}%"
-}
-
 pub view Loupe() {
   live material = playback.glint.material
 
   <section class="panel loupe">
     <h3>
-      {@title} <small>"In {@material.name}, at {share_of_full_speed(@material)} speed"</small>
+      {@title} <small>"In {@material.name}, at {words.speed_in(@material)} speed"</small>
     </h3>
     <div class="closeup">
       if @meeting is some(meeting) {

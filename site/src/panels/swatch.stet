@@ -5,6 +5,6 @@ pub view Sides(from: Material, into: Material) {
   <span><Swatch material={from}/> " → " <Swatch material={into}/></span>
 }
 
-view Swatch(material: Material) {
+pub view Swatch(material: Material) {
   <span class="swatch material-{material.name}">{material.label}</span>
 }

@@ -1,5 +1,6 @@
 // A dialog with a picture of every table, to choose one from.
 import widgets/dialog
+import ../commands
 import ../game
 import ../levels { Level }
 import ../picture/still_life { StillLife }
@@ -20,7 +21,7 @@ pub view Tables(on.close) {
             on.choose={
               game.sit_at(level)
               on.close()
-              Window.focus("proceed")
+              commands.focus_main_button()
             }
           />
         </li>

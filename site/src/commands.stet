@@ -1,0 +1,67 @@
+// What can be done by a key as well as by a button, and which dialog is open.
+import widgets/shortcuts { Command }
+import ./game
+import ./pilot
+import ./playback
+import ./viewpoint
+
+pub type Dialog = tables | help
+
+pub table Order | label: Str             | keys: shortcuts.Keys {
+  aim_again     | "Aim again"            | "a"
+  hint          | "Show a hint"          | "h"
+  replay        | "Replay the ride"      | "r"
+  next_table    | "Go to the next table" | "n"
+  tables        | "Choose a table"       | "t"
+  follow        | "Follow the glint"     | "f"
+  help          | "How to play"          | "?"
+}
+
+pub live all = Order.all.map(order => Command { id: order, label: order.label, keys: order.keys })
+pub var open_dialog: Dialog? = none
+var listener = shortcuts.Listener()
+
+pub fn run(order: Order) {
+  match order {
+    :aim_again => {
+      game.aim_again()
+      focus_main_button()
+    }
+    :hint => {
+      game.show_hint()
+      focus_main_button()
+    }
+    :next_table => {
+      game.sit_at(game.level.next() else return)
+      focus_main_button()
+    }
+    :replay => playback.play_or_pause()
+    :follow => viewpoint.toggle_following()
+    :tables => open(:tables)
+    :help => open(:help)
+  }
+}
+
+// Space then launches, and doesn't press the last button again.
+pub fn focus_main_button() { Window.focus("proceed") }
+
+fn open(dialog: Dialog) {
+  game.pause()
+  pilot.let_go()
+  @open_dialog = dialog
+}
+
+pub fn close_dialog() { @open_dialog = none }
+
+pub fn press_key(event: KeyEvent) {
+  if @listener.press(event, @all) is some(order) { run(order) }
+
+  // On a button, Space is left to press that button.
+  if event.key == " " and event.target_is_self { press_space(event) }
+  pilot.press_key(event)
+}
+
+pub fn press_space(event: KeyEvent) {
+  event.prevent_default()
+  if not event.repeat { game.proceed() }
+}

@@ -1,0 +1,54 @@
+import test_tabs { css, open_tab, wait }
+import ./helpers { caption, ride_at }
+
+with test_tabs
+
+test "the help gives each material's speed, from the thinnest to the densest" {
+  tab = open_tab("/")
+  tab.press("?")
+  expect tab.texts(css(".speeds .swatch"))
+    == ["Air", "Ice", "Water", "Syrup", "Glass", "Crystal", "Diamond"]
+  expect tab.texts(css(".speeds .share")) == ["100%", "76%", "75%", "67%", "66%", "59%", "41%"]
+}
+
+test "the keys replay a ride, aim again and move on" {
+  tab = open_tab("/")
+  ride_at(tab, 80.0)
+  tab.press("r")
+  expect tab.is_visible("Stop")
+  tab.press("a")
+  expect tab.is_focused("Launch")
+  tab.press("n")
+  expect tab.texts(css("h2")) == ["Table 2 The Round Carafe"]
+}
+
+test "asking for a replay in the middle of a ride does nothing, then or later" {
+  tab = open_tab("/")
+  tab.set_frame_rate(10)
+  tab.click("Launch")
+  wait(500ms)
+  tab.press("r")
+  helpers.finish_ride(tab)
+  expect tab.count(css(".splash")) == 2 and not tab.is_visible("Stop")
+}
+
+test "Space launches from the slider too" {
+  tab = open_tab("/")
+  tab.press_in(css("input[aria-label=Aim]"), "space")
+  expect tab.is_focused("Pause")
+}
+
+test "a key that's let go inside a dialog doesn't go on steering" {
+  tab = open_tab("/")
+  tab.click("Launch")
+  wait(100ms)
+  tab.key_down("up")
+  wait(1s)
+  tab.press("t")
+  tab.key_up("up")
+  tab.press("escape")
+  expect caption(tab) == "Paused."
+  tab.click("Resume")
+  wait(1s)
+  expect tab.is_visible("Steered 3.0°")
+}
