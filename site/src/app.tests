@@ -37,7 +37,7 @@ test "only a ride that's seen leads on to the next table, which starts afresh" {
 
 test "the cat sees the straw on the ceiling" {
   tab = open_tab("/")
-  sit_at(tab, "The Cat and the Crystal")
+  sit_at(tab, "The Cat's Crystal")
   ride_at(tab, 67.0)
   expect caption(tab).starts_with("Seen! The straw seems to be on the ceiling, ")
   expect place_of(tab, ".phantom").y == 56.0 and tab.is_visible("Mrrrp?!")

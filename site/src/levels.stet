@@ -8,7 +8,7 @@ pub table Level   | title: Str                | guest: Guest {
   round_carafe    | "The Round Carafe"        | :curls
   on_the_rocks    | "On the Rocks"            | :beret
   grenadine       | "Neat Grenadine"          | :bun
-  cats_chandelier | "The Cat and the Crystal" | :cat
+  cats_chandelier | "The Cat's Crystal" | :cat
   soda            | "Soda"                    | :curls
   glass_bridge    | "The Glass Bridge"        | :beret
   proposal        | "The Proposal"            | :bun

@@ -1,4 +1,4 @@
-import test_tabs { BrowserTab, css, open_tab, wait }
+import test_tabs { BrowserTab, becomes_true, css, open_tab, wait }
 import ./helpers { place_of, ride_at }
 import ./vector { at }
 
@@ -62,4 +62,33 @@ test "a replay that's interrupted leaves nothing behind for the next ride" {
   expect tab.is_visible("0 boundaries") and place_of(tab, ".glint") == at(285.7, 480.0)
   ride_at(tab, 80.0)
   expect tab.is_visible("4.5 s") and tab.count(css(".phantom")) == 1
+}
+
+// Whether a row can be seen without scrolling the list.
+fn is_in_view(tab: BrowserTab, number: Int) -> Bool {
+  row = "Go to boundary {number}"
+  tab.count(row) == 1 and tab.bounding_box(row).overlaps(tab.bounding_box(css("#boundary-rows")))
+}
+
+test "a long list keeps up with the glint, and has every row in order" {
+  tab = open_tab("/")
+  helpers.sit_at(tab, "Neat Grenadine")
+  ride_at(tab, 45.0)
+  expect tab.is_visible("23 boundaries") and is_in_view(tab, 23) and not is_in_view(tab, 1)
+  expect cells(tab).reversed()[..5].reversed()
+    == ["23", "Glass → Air", "reflects", "46.1°", "46.1°"]
+
+  tab.click(css("button", text: "Replay"))
+  wait(300ms)
+  expect is_in_view(tab, 1)
+  expect cells(tab)[..15] == [
+    "1", "Syrup → Air", "reflects", "45.0°", "45.0°",
+    "2", "Syrup → Glass", "bends", "45.0°", "43.9°",
+    "3", "Glass → Air", "reflects", "43.9°", "43.9°",
+  ]
+
+  for number in 1..=23 {
+    expect becomes_true(3s, () => current(tab) == ["{number}"])
+    expect is_in_view(tab, number)
+  }
 }

@@ -12,7 +12,7 @@ fn view_box(tab: BrowserTab) -> List<F64> {
 test "the camera keeps the glint in view and stays in the room, and pulls back at the end" {
   tab = open_tab("/")
   tab.set_frame_rate(10)
-  helpers.sit_at(tab, "The Cat and the Crystal")
+  helpers.sit_at(tab, "The Cat's Crystal")
   helpers.set_aim(tab, 67.0)
   tab.click("Launch")
   for _ in 0..12 {

@@ -14,29 +14,43 @@ const columns = [
   data_table.column("angle_out", "Out", sortable: false, width: 60),
 ]
 
-pub view Boundaries() {
-  live table = data_table.table(playback.rows, row => "{row.number}", columns, is_paged: false)
+// These are in pixels, and agree with boundaries.css.
+const row_height = 32
+const rows_in_view = 10
 
+pub view Boundaries() {
   <section class="panel boundaries">
     <h3>"Replay" <small>{playback.rows.size.with_noun("boundary", "boundaries")}</small></h3>
-    <data_table.Table
-      table={@table}
-      label="Boundaries met"
-      empty="Each boundary that you meet will be listed here."
-      cards={false}
-      class="rows"
-    >
-      view cell(row, field) {
-        match field {
-          "number" => <Jump row={row}/>
-          "from" => <Sides from={row.from} into={row.into}/>
-          "is_reflection" => if row.is_reflection { <strong>"reflects"</strong> } else { "bends" }
-          "angle_in" => "{row.angle_in.to_fixed(1)}°"
-          else => "{row.angle_out.to_fixed(1)}°"
-        }
-      }
-    </data_table.Table>
+    if playback.rows.is_empty() {
+      <p class="muted">"Each boundary that you meet will be listed here, in order."</p>
+    } else {
+      <Rows/>
+    }
   </section>
+}
+
+view Rows() {
+  live table = data_table.table(playback.rows, row => "{row.number}", columns, is_paged: false)
+
+  // The list keeps up with a glint that's moving, and stays put while a row is being picked.
+  task keep_up {
+    run while playback.is_playing or not playback.is_rewound
+    restart on playback.boundaries_met
+
+    Window.scroll("boundary-rows", 0, max(playback.boundaries_met - rows_in_view, 0) * row_height)
+  }
+
+  <data_table.Table table={@table} label="Boundaries met" cards={false} id="boundary-rows" class="rows">
+    view cell(row, field) {
+      match field {
+        "number" => <Jump row={row}/>
+        "from" => <Sides from={row.from} into={row.into}/>
+        "is_reflection" => if row.is_reflection { <strong>"reflects"</strong> } else { "bends" }
+        "angle_in" => "{row.angle_in.to_fixed(1)}°"
+        else => "{row.angle_out.to_fixed(1)}°"
+      }
+    }
+  </data_table.Table>
 }
 
 view Jump(row: Row) {
