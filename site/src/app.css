@@ -13,6 +13,7 @@ h2 small { margin-right: 0.3rem; color: var(--muted-foreground); font-size: inhe
 main, aside { display: flex; flex-direction: column; gap: 0.75rem; min-width: 0 }
 
 @media (max-width: 58rem) {
-  .cafe { grid-template-columns: minmax(0, 1fr); padding-inline: 0.5rem }
+  /* A finger on the picture doesn't scroll, so on a phone that's sideways it mustn't fill the screen. */
+  .cafe { grid-template-columns: minmax(0, max(24rem, (100dvh - 7rem) * 1200 / 680)); padding-inline: 0.5rem }
   aside { margin-top: 0.75rem }
 }

@@ -49,3 +49,20 @@ test "the grenadine traps a glint that's launched as it's first aimed" {
   ride_at(tab, 45.0)
   expect caption(tab) == "Trapped! You came in too shallow to get out, 10 times over."
 }
+
+test "the page fits a phone, upright or sideways" {
+  tab = open_tab("/")
+  (width, height) = each((360, 740), (844, 390))
+  tab.resize(width, height)
+  ride_at(tab, 80.0)
+  expect not tab.overflows_horizontally(css("html"))
+  expect not tab.overflows_horizontally(css("#boundary-rows"))
+  expect tab.bounding_box(css(".stage")).height < F64(height) - 100.0
+}
+
+test "clicking about at random breaks nothing" {
+  set_time_limit(120s)
+  tab = open_tab("/")
+  tab.set_frame_rate(10)
+  tab.run_random_steps(60)
+}

@@ -3,15 +3,15 @@ import ./layouts { Layout }
 
 pub type Guest = bun | beret | curls | cat
 
-pub table Level   | title: Str                | guest: Guest {
-  tap_water       | "Tap Water"               | :bun
-  round_carafe    | "The Round Carafe"        | :curls
-  on_the_rocks    | "On the Rocks"            | :beret
-  grenadine       | "Neat Grenadine"          | :bun
+pub table Level   | title: Str          | guest: Guest {
+  tap_water       | "Tap Water"         | :bun
+  round_carafe    | "The Round Carafe"  | :curls
+  on_the_rocks    | "On the Rocks"      | :beret
+  grenadine       | "Neat Grenadine"    | :bun
   cats_chandelier | "The Cat's Crystal" | :cat
-  soda            | "Soda"                    | :curls
-  glass_bridge    | "The Glass Bridge"        | :beret
-  proposal        | "The Proposal"            | :bun
+  soda            | "Soda"              | :curls
+  glass_bridge    | "The Glass Bridge"  | :beret
+  proposal        | "The Proposal"      | :bun
 }
 
 pub fn Level.number(self) -> Int { Int(self) + 1 }

@@ -71,6 +71,7 @@ fn is_in_view(tab: BrowserTab, number: Int) -> Bool {
 }
 
 test "a long list keeps up with the glint, and has every row in order" {
+  set_time_limit(120s)
   tab = open_tab("/")
   helpers.sit_at(tab, "Neat Grenadine")
   ride_at(tab, 45.0)

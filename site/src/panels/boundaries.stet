@@ -40,7 +40,13 @@ view Rows() {
     Window.scroll("boundary-rows", 0, max(playback.boundaries_met - rows_in_view, 0) * row_height)
   }
 
-  <data_table.Table table={@table} label="Boundaries met" cards={false} id="boundary-rows" class="rows">
+  <data_table.Table
+    table={@table}
+    label="Boundaries met"
+    cards={false}
+    id="boundary-rows"
+    class="rows"
+  >
     view cell(row, field) {
       match field {
         "number" => <Jump row={row}/>

@@ -8,6 +8,6 @@
 #proceed { min-width: 7.5rem }
 
 @media (max-width: 40rem) {
-  .instruments { flex-basis: 100% }
+  .instruments { flex-basis: 100%; min-height: 2.9rem }
   .controls > button, .steer { flex: 1; min-height: 2.9rem }
 }

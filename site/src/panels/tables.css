@@ -5,3 +5,7 @@ li { margin: 0 }
 .table-card:hover, .table-card[aria-current] { border-color: var(--light) }
 svg { display: block; width: 100%; height: auto }
 .name { display: flex; flex-wrap: wrap; justify-content: space-between; padding: 0.5rem 0.6rem; text-align: start }
+
+@media (max-width: 34rem) {
+  .name { flex-direction: column; font-size: 0.85rem }
+}

@@ -16,6 +16,12 @@
   to { transform: rotate(45deg) scale(0.75) }
 }
 
+@media (max-width: 40rem) {
+  .trail { stroke-width: 4.5 }
+  .old-trail { stroke-width: 3 }
+  .forecast { stroke-width: 6; stroke-dasharray: 0 13 }
+}
+
 @media (prefers-reduced-motion: reduce) {
   .sparkle, .ripple { animation: none }
 }

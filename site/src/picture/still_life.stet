@@ -4,7 +4,7 @@ import ../levels { Level }
 import ../scene
 import ../shape { Shape }
 import ../tableware { Straw }
-import ../vector { at }
+import ../vector { Vector, at, toward }
 import ../words
 import ./guest { Portrait }
 import ./paths
@@ -28,7 +28,15 @@ pub view StillLife(level: Level, illusion: Illusion? = none) {
   for i, body in @layout.scene.bodies key i {
     if body.material == :crystal { <Threads shape={body.shape}/> }
     <path class="body material-{body.material.name}" d={paths.outline(body.shape)}/>
+    if body.shape is :disc(center, radius) { <Shine center={center} radius={radius * 0.76}/> }
   }
+}
+
+view Shine(center: Vector, radius: F64) {
+  live start = paths.pair(center + toward(-70.0) * radius)
+  live end = paths.pair(center + toward(-25.0) * radius)
+
+  <path class="shine" d="M {@start} A {radius} {radius} 0 0 1 {@end}"/>
 }
 
 // A crystal hangs from the ceiling by whichever corners are near its top.
