@@ -1,5 +1,6 @@
 // What can be done by a key as well as by a button, and which dialog is open.
 import widgets/shortcuts { Command }
+import ./chimes
 import ./game
 import ./pilot
 import ./playback
@@ -14,6 +15,7 @@ pub table Order | label: Str             | keys: shortcuts.Keys {
   next_table    | "Go to the next table" | "n"
   tables        | "Choose a table"       | "t"
   follow        | "Follow the glint"     | "f"
+  sound         | "Sound"                | "s"
   help          | "How to play"          | "?"
 }
 
@@ -37,6 +39,7 @@ pub fn run(order: Order) {
     }
     :replay => playback.play_or_pause()
     :follow => viewpoint.toggle_following()
+    :sound => chimes.toggle()
     :tables => open(:tables)
     :help => open(:help)
   }

@@ -52,3 +52,11 @@ test "a key that's let go inside a dialog doesn't go on steering" {
   wait(1s)
   expect tab.is_visible("Steered 3.0°")
 }
+
+test "the sound stays off after a reload" {
+  tab = open_tab("/")
+  expect tab.attribute("Sound", "aria-pressed") == "true"
+  tab.press("s")
+  tab.reload()
+  expect tab.attribute("Sound", "aria-pressed") == "false"
+}

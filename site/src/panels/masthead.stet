@@ -1,5 +1,6 @@
 // The page's title, with the star count and the buttons that aren't about one ride.
 import icons { Icon }
+import ../chimes
 import ../commands { Order }
 import ../game
 import ../levels { Level }
@@ -14,6 +15,9 @@ pub view Masthead() {
       "{game.progress.total()} of {Level.all.size * Star.all.size}"
     </p>
     <Tool order={:follow} is_on={viewpoint.is_following}><Icon name={icons.video}/></Tool>
+    <Tool order={:sound} is_on={chimes.is_on}>
+      <Icon name={if chimes.is_on { icons.volume_2 } else { icons.volume_x }}/>
+    </Tool>
     <Tool order={:help}><Icon name={icons.info}/></Tool>
     <button on.click={commands.run(:tables)}><Icon name={icons.layout_grid}/>"Tables"</button>
   </header>
