@@ -36,12 +36,19 @@ fn keys_turn() -> F64 {
 }
 
 pub fn hold_button(turn: F64) { @button_turn = turn }
-pub fn release_button() { @button_turn = 0.0 }
+
+pub fn release_button(turn: F64) {
+  if @button_turn == turn { @button_turn = 0.0 }
+}
+
 pub fn release_key(key: Str) { _ = @held_keys.swap_remove(key) }
 
 pub fn press_key(event: KeyEvent) {
   turn = turn_of(event.key) else return
-  if event.alt or event.ctrl or event.meta or game.phase == :ended { return }
+  if event.alt or event.ctrl or event.meta { return }
+
+  // After a ride the keys scroll the page again, but not one that's still down from steering.
+  if game.phase == :ended and not @held_keys.has(event.key) { return }
   event.prevent_default()
   @held_keys.add(event.key)
   game.set_aim(game.aim + turn * if event.shift { 5.0 } else { 0.5 })
@@ -60,7 +67,7 @@ pub fn lift() { @pointer = none }
 
 pub fn let_go() {
   @held_keys = Set()
-  release_button()
+  @button_turn = 0.0
   lift()
 }
 
@@ -86,5 +93,5 @@ task let_go_on_blur {
 task let_go_between_rides {
   run while game.phase == :aiming
 
-  release_button()
+  @button_turn = 0.0
 }

@@ -109,3 +109,35 @@ test "a finger on the picture steers until the touch is canceled" {
   wait(1s)
   expect steered(tab) == "Steered 3.0°"
 }
+
+test "straight up is never a negative aim" {
+  tab = open_tab("/")
+  tab.point_at(stage(), 285.0, 100.0)
+  tab.pointer_down()
+  expect aim(tab) == "0.0°"
+}
+
+test "rolling from one steering button to the other keeps steering" {
+  tab = open_tab("/")
+  tab.click("Launch")
+  tab.finger_down("Steer left", 5.0, 5.0, finger: 1)
+  tab.finger_down("Steer right", 5.0, 5.0, finger: 2)
+  tab.finger_up(finger: 1)
+  expect tab.attribute("Steer right", "aria-pressed") == "true"
+  tab.finger_up(finger: 2)
+  expect tab.attribute("Steer right", "aria-pressed") == "false"
+}
+
+test "an arrow key that's still held when the ride ends doesn't scroll the page" {
+  tab = open_tab("/")
+  tab.set_frame_rate(10)
+  tab.resize(800, 600)
+  helpers.set_aim(tab, 180.0)
+  tab.click("Launch")
+  tab.key_down("down")
+  finish_ride(tab)
+  top = tab.bounding_box(stage()).y
+  for _ in 0..10 { tab.key_repeat("down") }
+  wait(1s)
+  expect tab.bounding_box(stage()).y == top
+}

@@ -93,8 +93,8 @@ view SteerButton(label: Str, turn: F64, children: view()) {
     on.mousedown.prevent={}
     on.pointerdown={if event.button == 0 { pilot.hold_button(turn) }}
     on.pointermove={}
-    on.pointerup={pilot.release_button()}
-    on.pointercancel={pilot.release_button()}
+    on.pointerup={pilot.release_button(turn)}
+    on.pointercancel={pilot.release_button(turn)}
   >
     children()
   </button>
