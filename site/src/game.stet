@@ -16,7 +16,7 @@ pub type Phase = aiming | riding | paused | ended
 live saved = storage.slot("stars", Progress {})
 pub live progress = @saved.value
 
-pub var level = @progress.first_unfinished()
+pub var level = @progress.first_unfinished() else Level.tap_water
 pub var aim = @level.layout().first_aim
 var launched: Ride? = none
 var is_paused = false

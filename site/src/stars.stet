@@ -71,6 +71,7 @@ pub fn Progress.total(self) -> Int {
   Level.all.sum(level => Star.all.count(star => @has(level, star)))
 }
 
-pub fn Progress.first_unfinished(self) -> Level {
-  Level.all.first_where(level => not @has(level, :seen)) else :tap_water
+// This is none once the eye has been reached at every table.
+pub fn Progress.first_unfinished(self) -> Level? {
+  Level.all.first_where(level => not @has(level, :seen))
 }

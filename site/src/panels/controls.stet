@@ -13,8 +13,6 @@ table next_step(phase: Phase) -> Str {
 }
 
 pub view Controls() {
-  live can_move_on = game.glint.is_seen() and game.level.next() is not none
-
   <div class="controls">
     match game.phase {
       :aiming => {
@@ -27,13 +25,19 @@ pub view Controls() {
       }
       :ended => <div class="instruments"><Playback/></div>
     }
-    <button id="proceed" class.primary={not @can_move_on} on.click={game.proceed()}>
+    <button id="proceed" class.primary={not game.glint.is_seen()} on.click={game.proceed()}>
       {next_step(game.phase)}
     </button>
-    if @can_move_on {
-      <button class="primary" on.click={commands.run(:next_table)}>"Next table"</button>
-    }
+    if game.glint.is_seen() { <MoveOn/> }
   </div>
+}
+
+view MoveOn() {
+  if game.level.next() is none {
+    <button class="primary" on.click={commands.run(:tables)}>"See your stars"</button>
+  } else {
+    <button class="primary" on.click={commands.run(:next_table)}>"Next table"</button>
+  }
 }
 
 view Aim() {

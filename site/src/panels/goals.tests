@@ -1,5 +1,7 @@
 import test_tabs { BrowserTab, css, open_tab }
 import ../helpers { ride_at, sit_at }
+import ../hints
+import ../levels { Level }
 
 with test_tabs
 
@@ -49,4 +51,19 @@ test "saved stars that can't be read don't stop the game" {
   tab.reload()
   ride_at(tab, 80.0)
   expect total(tab) == "2 of 24"
+}
+
+test "playing every table in turn ends with an ovation" {
+  set_time_limit(120s)
+  tab = open_tab("/")
+  tab.click("Tables")
+  expect tab.count(css(".ovation")) == 0
+  tab.click("Close")
+  for level in Level.all {
+    ride_at(tab, hints.winning_aim(level))
+    tab.click(if level == :proposal { "See your stars" } else { "Next table" })
+  }
+
+  // That's two at each table, and the cat's special, which its only route wins.
+  expect tab.count(css(".ovation")) == 1 and total(tab) == "17 of 24"
 }

@@ -13,6 +13,11 @@ pub view Tables(on.close) {
       <h2>"Choose a table"</h2>
       <button class="ghost" on.click={on.close()}>"Close"</button>
     </header>
+    if game.progress.first_unfinished() is none {
+      <p class="ovation">
+        "You've caught every eye in the cafe. Nobody here trusts a straw any more."
+      </p>
+    }
     <ul>
       for level in Level.all {
         <li>
