@@ -1,6 +1,5 @@
 import test_tabs { css, open_tab }
 import ./helpers { caption, place_of, ride_at, sit_at }
-import ./vector { at }
 
 with test_tabs
 
@@ -15,7 +14,10 @@ test "on reaching the eye, the page draws the straw where it seems to be" {
   tab = open_tab("/")
   ride_at(tab, 80.0)
   expect caption(tab) == "Seen! The straw seems to be in the water, 1.6 cm from where it is."
-  expect place_of(tab, ".phantom") == at(317.9, 483.2)
+
+  // The straw leans back by 26.2 degrees, and the glass has turned the light by 5.4 more.
+  pose = "translate(317.9 483.2) rotate(-31.6) scale(1 1) rotate(26.2)"
+  expect tab.attribute(css(".phantom"), "transform") == pose
   expect tab.is_visible("Is that straw broken?")
   tab.click("Aim again")
   expect tab.count(css(".phantom")) == 0

@@ -46,6 +46,7 @@ test "the replay can be scrubbed, and plays on from there to the illusion" {
 
   // In water that's 63.9 along the aim.
   expect place_of(tab, ".glint") == at(348.6, 468.9)
+  expect tab.attribute(css(".trail"), "d") == "M 285.7 480.0 L 348.6 468.9"
   tab.click(css("button", text: "Replay"))
   wait(1s)
   expect current(tab) == ["2"] and tab.is_visible("Stop")

@@ -14,7 +14,7 @@ fn launched(scene: Scene, x: F64, y: F64, bearing: F64) -> Ride {
 }
 
 // Each meeting in a few words, such as "water 30.0 glass 25.9".
-pub fn story(ride: Ride) -> List<Text> {
+fn story(ride: Ride) -> List<Text> {
   ride.log.meetings.map(meeting => {
     after = meeting.material_after().name
     "{meeting.from.name} {meeting.angle_in().to_fixed(1)} {after} {meeting.angle_out().to_fixed(1)}"

@@ -12,7 +12,7 @@ const base_thickness = 24.0
 // `x` is its middle. `foot` and `mouth` are how far it reaches to each side of that.
 pub data Tumbler { x: F64, foot: F64, mouth: F64, rim: F64 }
 
-pub const tumbler_floor = foot_level - base_thickness
+const tumbler_floor = foot_level - base_thickness
 
 pub fn Tumbler.glass(self) -> Body {
   left = [

@@ -17,6 +17,7 @@ test "while aiming, the loupe tells whether the first boundary will let the ligh
 
   // The ray comes from 80 away at 30 degrees, and leaves for 72 at 41.7.
   expect tab.attribute(css(".loupe .ray"), "d") == "M -40.0 69.3 L 0.0 0.0 L 47.9 -53.8"
+  expect tab.attribute(css(".way-through"), "d") == "M 0 0 L 60.2 52.7 A 80 80 0 0 1 -60.2 52.7 Z"
   set_aim(tab, 80.0)
   expect readings(tab) == [
     "Water → Glass",

@@ -9,8 +9,9 @@ import ./still_life { DrinkingStraw }
 
 pub view Phantom(illusion: Illusion, ride: Ride, straw: Straw) {
   live real_lean = (straw.bend - straw.foot).bearing()
+  live lean = illusion.lean(ride, @real_lean)
   live pose =
-    "rotate({illusion.lean(ride, @real_lean)}) scale({flip(ride)} 1) rotate({-@real_lean})"
+    "rotate({@lean.to_fixed(1)}) scale({flip(ride)} 1) rotate({(-@real_lean).to_fixed(1)})"
 
   // The label goes to one side of the straw, and stays inside the picture.
   live label_place = at(
