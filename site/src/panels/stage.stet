@@ -25,9 +25,6 @@ pub view Stage() {
     on.pointercancel={pilot.lift()}
   >
     <StillLife level={game.level} illusion={@illusion}/>
-    if @illusion is some(illusion) {
-      <Phantom illusion={illusion} ride={game.glint} straw={game.layout.straw}/>
-    }
     if game.phase != :ended {
       for i, trail in game.old_trails key i { <beam.OldTrail trail={trail}/> }
     }
@@ -38,6 +35,9 @@ pub view Stage() {
     if game.phase != :ended { <beam.Forecast scout={game.forecast}/> }
     for i, meeting in game.glint.log.meetings[..playback.boundaries_met] key i {
       <beam.Splash meeting={meeting}/>
+    }
+    if @illusion is some(illusion) {
+      <Phantom illusion={illusion} ride={game.glint} straw={game.layout.straw}/>
     }
     <beam.Glint place={playback.glint.place}/>
   </svg>

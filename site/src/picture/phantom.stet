@@ -13,6 +13,9 @@ pub view Phantom(illusion: Illusion, ride: Ride, straw: Straw) {
   live pose =
     "rotate({@lean.to_fixed(1)}) scale({flip(ride)} 1) rotate({(-@real_lean).to_fixed(1)})"
 
+  // The walls are the picture's edges, so a straw on one is drawn just in from it.
+  live place = at(illusion.place.x.clamp(14.0, scene.width - 14.0), illusion.place.y)
+
   // The label goes to one side of the straw, and stays inside the picture.
   live label_place = at(
     min(illusion.place.x + 170.0, scene.width - 100.0),
@@ -21,14 +24,14 @@ pub view Phantom(illusion: Illusion, ride: Ride, straw: Straw) {
 
   <g class="illusion">
     <path class="sight" d={paths.line([illusion.sight.origin, illusion.place])}/>
-    <g class="phantom" transform="{paths.moved_to(illusion.place)} {@pose}">
+    <g class="phantom" transform="{paths.moved_to(@place)} {@pose}">
       <g transform={paths.moved_to(straw.source * -1.0)}>
         <path class="aura" d={paths.line([straw.foot, straw.bend])}/>
         <DrinkingStraw straw={straw}/>
       </g>
       <circle r="7"/>
     </g>
-    <path class="leader" d={paths.line([illusion.place, @label_place])}/>
+    <path class="leader" d={paths.line([@place, @label_place])}/>
     <g class="label" transform={paths.moved_to(@label_place)}>
       <rect x="-88" y="-16" width="176" height="32" rx="16"/>
       <text y="6">"Seems to be here"</text>
