@@ -1,6 +1,7 @@
 import ./hints { winning_aim }
 import ./ride { Ride }
-import ./scene { Scene }
+import ./scene { Scene, Solid }
+import ./vector { Vector }
 
 fn ridden(level: Level, aim: F64) -> Ride {
   layout = level.layout()
@@ -23,7 +24,16 @@ test "a shallow approach is trapped in the grenadine" {
 // The tests below check a finished ride against the table itself. They never cast a ray, as the
 // game does, but walk along the trail and ask what's there.
 
-// No boundary was slipped through, and each stretch took the time that its material calls for.
+// The opaque things that a point is inside. The room's measurements are written out again here.
+fn solids_at(point: Vector, scene: Scene) -> List<Solid> {
+  var solids = scene.props.filter(prop => prop.shape.contains(point)).map(prop => prop.solid)
+  if point.y < 56.0 { solids.push(:ceiling) }
+  if point.y > 600.0 { solids.push(:tabletop) }
+  if not (0.0 <= point.x <= 1200.0) { solids.push(:wall) }
+  solids
+}
+
+// Nothing was slipped through, and each stretch took the time that its material calls for.
 fn check_stretches(ride: Ride, scene: Scene) {
   trail = ride.trail()
   for i in 1..trail.size {
@@ -34,7 +44,17 @@ fn check_stretches(ride: Ride, scene: Scene) {
     for step in 0..steps {
       point = start.place + (end.place - start.place) * ((F64(step) + 0.5) / F64(steps))
       expect scene.material_at(point) == start.material
+      expect solids_at(point, scene).is_empty()
     }
+  }
+}
+
+// The ride ended on the very face of what it's said to have hit.
+fn check_ending(ride: Ride, scene: Scene) {
+  expect ride.ending is not none
+  if ride.ending is some(:struck(solid)) {
+    expect solids_at(ride.ray.point_at(-1e-5), scene).is_empty()
+    expect solids_at(ride.ray.point_at(1e-5), scene).has(solid)
   }
 }
 
@@ -77,7 +97,7 @@ test "every aim at every table lists just the boundaries on its trail, in order"
   for half_degrees in -360..360 {
     var ride = layout.launch(F64(half_degrees) / 2.0)
     ride.advance(layout.scene, 120.0, 0.0)
-    expect ride.ending is not none
+    check_ending(ride, layout.scene)
     check_stretches(ride, layout.scene)
     check_meetings(ride, layout.scene)
     check_corners(ride, layout.scene)
@@ -106,6 +126,7 @@ test "so does a ride that's steered, at any frame rate" (
   }
 
   ride.advance(layout.scene, 120.0, 0.0)
+  check_ending(ride, layout.scene)
   check_stretches(ride, layout.scene)
   check_meetings(ride, layout.scene)
 }

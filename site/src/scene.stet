@@ -49,6 +49,23 @@ fn Scene.body_at(self, point: Vector) -> Size? {
 
 // The ray has to start inside the room.
 pub fn Scene.next_surface(self, ray: Ray) -> Surface {
+  // Light never gets past anything opaque.
+  claim every prop in @props { is_not_past(result, prop.shape, ray) }
+  claim every prop in room { is_not_past(result, prop.shape, ray) }
+
+  // Nor does it get past a clear body's outline, unless it's inside a later body that hides it.
+  claim every i, body in @bodies {
+    is_not_past(result, body.shape, ray)
+      or any later in i + 1..@bodies.size { @bodies[later].shape.contains(ray.origin) }
+  }
+
+  // No surface is made up, or given another's name.
+  claim if result.solid is none {
+    any body in @bodies { identical(body.shape.first_hit(ray), some(result.hit)) }
+  } else {
+    any prop in @props + room { is_face_of(result, prop, ray) }
+  }
+
   var nearest = first_prop(@props + room, ray)
 
   // The bodies before the one that the ray is in are hidden by it.
@@ -58,6 +75,14 @@ pub fn Scene.next_surface(self, ray: Ray) -> Surface {
   }
 
   nearest
+}
+
+spec fn is_not_past(surface: Surface, outline: Shape, ray: Ray) -> Bool {
+  if outline.first_hit(ray) is some(hit) { surface.hit.distance <= hit.distance } else { true }
+}
+
+spec fn is_face_of(surface: Surface, prop: Prop, ray: Ray) -> Bool {
+  surface.solid == prop.solid and identical(prop.shape.first_hit(ray), some(surface.hit))
 }
 
 // Where a ray from inside the room would end if the room were empty.

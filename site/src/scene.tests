@@ -30,3 +30,14 @@ test "a ray that misses every body ends on something solid" {
   expect ahead(400.0, 350.0, 0.0) == (294.0, :ceiling)
   expect ahead(400.0, 350.0, 180.0) == (250.0, :tabletop)
 }
+
+test "every kind of opaque thing stops light that would have gone on to a glass behind it" {
+  solid = Solid.all[each(0..Solid.all.size)]
+  blocked = Scene {
+    bodies: [Body { material: :glass, shape: shape.box(700.0, 300.0, 800.0, 500.0) }],
+    props: [Prop { solid, shape: shape.box(600.0, 300.0, 650.0, 500.0) }],
+  }
+
+  surface = blocked.next_surface(Ray { origin: at(400.0, 400.0), heading: at(1.0, 0.0) })
+  expect surface.hit.distance == 200.0 and surface.solid == solid
+}

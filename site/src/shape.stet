@@ -7,8 +7,8 @@ pub type Shape = polygon(List<Vector>) | disc(center: Vector, radius: F64)
 // `heading` is a unit vector.
 pub data Ray { origin: Vector, heading: Vector }
 
-// `normal` is a unit vector that faces the side the ray came from.
-pub data Hit { distance: F64, normal: Vector }
+// A hit is ahead of its ray. `normal` is a unit vector that faces the side the ray came from.
+pub data Hit { distance: F64, normal: Vector } where distance > 0.0
 
 // Each side is a hair longer than it's drawn, so that no ray slips between two at their corner.
 const overlap = 1e-9
@@ -28,6 +28,15 @@ pub fn Shape.contains(self, point: Vector) -> Bool {
 
 // The nearest place ahead where the ray crosses the outline, going in or coming out.
 pub fn Shape.first_hit(self, ray: Ray) -> Hit? {
+  // No side of a polygon is overlooked, and that includes the one that closes it.
+  claim if self is :polygon(corners) {
+    every i, corner in corners {
+      if hit_side(corner, corners[(i + 1) % corners.size], ray) is some(crossing) {
+        result is some(hit) and hit.distance <= crossing.distance
+      }
+    }
+  }
+
   match self {
     :disc(center, radius) => hit_circle(center, radius, ray)
     :polygon(corners) => {
@@ -52,7 +61,7 @@ fn hit_side(a: Vector, b: Vector, ray: Ray) -> Hit? {
   if slant == 0.0 { return none }
   distance = (a - ray.origin).cross(side) / slant
   share = (a - ray.origin).cross(ray.heading) / slant
-  if distance <= 0.0 or not (-overlap <= share <= 1.0 + overlap) { return none }
+  if not (distance > 0.0 and -overlap <= share <= 1.0 + overlap) { return none }
   Hit { distance, normal: facing(side.quarter_turned(), ray) }
 }
 
