@@ -16,7 +16,7 @@ pub table Material | label: Str | index: F64 {
 const speed_in_air = 170.0
 
 pub fn Material.speed(self) -> F64 {
-  claim result > 0.0
+  claim 50.0 <= result <= speed_in_air
 
   speed_in_air / @index
 }
@@ -26,6 +26,12 @@ claim every dense: Material {
   every thin: Material {
     if dense.index > thin.index { dense.speed() < thin.speed() }
   }
+}
+
+// Within a millisecond it has fallen behind by far more than ride.stet's claims allow for rounding.
+pub proof fn denser_falls_behind(dense: Material, thin: Material, seconds: F64) {
+  require dense.index > thin.index, 0.001 <= seconds <= 3600.0
+  claim seconds * dense.speed() + 0.001 < seconds * thin.speed()
 }
 
 // An angle from the normal, held as its sine. 0 is head on, and 1 skims the surface.

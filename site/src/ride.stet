@@ -1,5 +1,6 @@
 // One glint's journey from the straw, a moment at a time.
 import ./logbook { Approach, Logbook }
+import ./rounding { arrives_in_time, is_along, is_in_range, is_in_room, reaches_as_far }
 import ./optics { Material }
 import ./scene { Scene, Solid }
 import ./shape { Hit, Ray }
@@ -13,7 +14,7 @@ pub const most_reflections = 10
 
 // The glint is set down this far from a surface, so that it's clearly on one side. That's why it
 // can't meet the same boundary twice over.
-const clearance = 1e-6
+pub const clearance = 1e-6
 
 // -1 is hard to the glint's left, and 1 is hard to its right.
 pub type Steering = F64 where -1.0 <= it <= 1.0
@@ -51,11 +52,37 @@ pub fn Ride.advance(edit self, scene: Scene, seconds: F64, steering: Steering) {
   claim extends(@log, old @log)
   claim if old @ending is not none { identical(self, old self) }
 
+  // The ride takes the time that it's given and no more, unless it ends sooner.
+  spec is_timed = old @ending is none and is_in_range(old @seconds, old @seconds + seconds)
+  claim if is_timed {
+    @seconds <= old @seconds + seconds + 1e-7
+      and (@ending is not none or @seconds >= old @seconds + seconds)
+  }
+
+  // With nothing in its way, the glint covers just what its material's speed allows in that time.
+  spec course = steered(old @ray, steering * turn_rate * seconds)
+  spec reach = seconds * old @log.material().speed()
+  spec is_clear =
+    is_timed and is_in_room(course) and scene.next_surface(course).hit.distance > reach + 1e-5
+  claim if is_clear { is_along(course, reach, @ray.origin) }
+
   if @ending is not none { return }
   @steer(steering * turn_rate * seconds)
   until = @seconds + seconds
+  proof reaches_as_far(@ray, @seconds, seconds, @log.material().speed())
   while @ending is none and @seconds < until {
     invariant extends(@log, old @log)
+    invariant if is_timed { old @seconds <= @seconds <= until + 1e-7 }
+    invariant if is_clear {
+      @ending is none
+        and if @seconds < until {
+          identical(@ray, course)
+            and identical(@log, old @log)
+            and identical(@seconds, old @seconds)
+        } else {
+          is_along(course, reach, @ray.origin)
+        }
+    }
 
     @fly(scene, until)
   }
@@ -66,7 +93,13 @@ spec fn extends(later: Logbook, earlier: Logbook) -> Bool {
     and every i, meeting in earlier.meetings { identical(later.meetings[i], meeting) }
 }
 
+spec fn steered(ray: Ray, degrees: F64) -> Ray {
+  if degrees == 0.0 { ray } else { Ray { ..ray, heading: ray.heading.turned(degrees).unit() } }
+}
+
 fn Ride.steer(edit self, degrees: F64) {
+  claim identical(@ray, steered(old @ray, degrees))
+
   if degrees == 0.0 { return }
   @mark()
   @ray.heading = @ray.heading.turned(degrees).unit()
@@ -75,6 +108,23 @@ fn Ride.steer(edit self, degrees: F64) {
 
 // Flies straight to the next surface, or as far as there's time for.
 fn Ride.fly(edit self, scene: Scene, until: F64) {
+  proved require @ending is none and @seconds < until
+
+  // Whatever stops it, the glint has gone straight on at the speed of the material that it was in.
+  claim if is_in_range(old @seconds, until) and is_in_room(old @ray) {
+    is_along(old @ray, (@seconds - old @seconds) * old @log.material().speed(), @ray.origin)
+  }
+
+  claim if is_in_range(old @seconds, until) { old @seconds <= @seconds <= until + 1e-7 }
+
+  // It doesn't stop short if there's nothing within reach.
+  spec reach_before = (until - old @seconds) * old @log.material().speed()
+  claim if scene.next_surface(old @ray).hit.distance > reach_before + clearance {
+    identical(@seconds, until)
+      and @ending is none
+      and identical(@ray.origin, old @ray.point_at(reach_before))
+  }
+
   speed = @log.material().speed()
   reach = (until - @seconds) * speed
   surface = scene.next_surface(@ray)
@@ -85,6 +135,7 @@ fn Ride.fly(edit self, scene: Scene, until: F64) {
   }
 
   @seconds += surface.hit.distance / speed
+  proof arrives_in_time(@ray, old @seconds, until, speed, surface.hit.distance)
   if surface.solid is some(solid) {
     @ray.origin = @ray.point_at(surface.hit.distance)
     @ending = :struck(solid)
@@ -106,6 +157,11 @@ fn Ride.meet(edit self, hit: Hit, beyond: Material) {
       and identical(listed.approach.normal, hit.normal)
       and identical(@ray.heading, listed.heading_after())
   }
+
+  // It's set down just to one side of the surface or the other.
+  spec ray = old @ray
+  claim identical(@ray.origin, ray.point_at(hit.distance + clearance))
+    or identical(@ray.origin, ray.point_at(max(hit.distance - clearance, 0.0)))
 
   far_side = @ray.point_at(hit.distance + clearance)
   if beyond == @log.material() {
