@@ -42,6 +42,10 @@ pub type Logbook { pub readonly source: Material, pub readonly meetings: List<Me
   // can't be dropped from the middle, or listed twice running.
   claim if @meetings.size > 0 { @meetings[0].from == @source }
   claim every i in 1..@meetings.size { @meetings[i].from == @meetings[i - 1].material_after() }
+  // They're in the order that they happened.
+  claim every i in 1..@meetings.size {
+    @meetings[i - 1].approach.seconds <= @meetings[i].approach.seconds
+  }
 
 pub fn Logbook.new(source: Material) -> Logbook { Logbook { source, meetings: [] } }
 
@@ -49,9 +53,15 @@ pub fn Logbook.material(self) -> Material {
   if @meetings.last() is some(meeting) { meeting.material_after() } else { @source }
 }
 
+// Whether everything that's listed had happened by then.
+pub spec fn Logbook.ends_by(self, seconds: F64) -> Bool {
+  if @meetings.last() is some(meeting) { meeting.approach.seconds <= seconds } else { true }
+}
+
 // Decides what happens at a boundary, and adds that to the end of the list.
 pub fn Logbook.record(edit self, approach: Approach, into: Material) -> Meeting {
   require into != @material()
+  proved require @ends_by(approach.seconds)
   claim identical(@meetings, old @meetings + [result])
   claim result.from == old @material() and result.into == into
   claim identical(result.approach, approach)

@@ -16,6 +16,10 @@ pub live rows = replay.rows(game.glint.log)
 // How many boundaries had been met by this moment, which is also the number of the latest.
 pub live boundaries_met = @rows.count(row => row.seconds <= @seconds)
 
+// Nothing is lost between the log and the list, and a moment hides only what's still to come.
+tested claim @rows == replay.rows(game.glint.log)
+tested claim @is_rewound or @boundaries_met == game.glint.log.meetings.size
+
 pub fn seek(seconds: F64) {
   if game.phase != :ended { return }
   @is_playing = false

@@ -54,6 +54,16 @@ test "the replay can be scrubbed, and plays on from there to the illusion" {
   expect tab.count(css(".phantom")) == 1 and not tab.is_visible("Stop")
 }
 
+test "the replay's trail and marks keep to the moment, when it's scrubbed back and forth" {
+  tab = open_tab("/")
+  ride_at(tab, 80.0)
+  for (seconds, met) in [("3", 2), ("0", 0), ("0.9", 1), ("0.8", 0), ("1", 2)] {
+    tab.type("Moment of the replay", seconds)
+    expect tab.count(css(".splash")) == met and cells(tab) == first_table
+    expect (tab.attribute(css(".trail"), "d") else "").bytes.count(byte => byte == 'L') == met + 1
+  }
+}
+
 test "a replay that's interrupted leaves nothing behind for the next ride" {
   tab = open_tab("/")
   ride_at(tab, 80.0)
@@ -93,4 +103,78 @@ test "a long list keeps up with the glint, and has every row in order" {
     expect becomes_true(3s, () => current(tab) == ["{number}"])
     expect is_in_view(tab, number)
   }
+}
+
+// The list draws only the rows that are in view, so this scrolls through it from the top.
+fn all_rows(tab: BrowserTab) -> List<Text> {
+  var listed = List<Text>()
+  for distance in [-2000.0, 256.0, 256.0, 256.0] {
+    tab.scroll_by(css("#boundary-rows"), 0.0, distance)
+    drawn = cells(tab).chunks(5).list().map(row => row.join(" "))
+    listed += drawn.filter(row => not listed.has(row))
+  }
+
+  listed
+}
+
+// No unsteered ride is longer. These were traced apart from the game, by Snell's law and the
+// tumbler's measurements.
+const longest_ride: List<Text> = [
+  "1 Syrup → Glass bends 43.0° 42.0°",
+  "2 Glass → Air reflects 42.0° 42.0°",
+  "3 Glass → Syrup bends 42.0° 43.0°",
+  "4 Syrup → Glass bends 47.0° 45.8°",
+  "5 Glass → Air reflects 45.8° 45.8°",
+  "6 Glass → Syrup bends 45.8° 47.0°",
+  "7 Syrup → Air reflects 43.0° 43.0°",
+  "8 Syrup → Glass bends 47.0° 45.8°",
+  "9 Glass → Air reflects 45.8° 45.8°",
+  "10 Glass → Syrup bends 45.8° 47.0°",
+  "11 Syrup → Glass bends 43.0° 42.0°",
+  "12 Glass → Air reflects 42.0° 42.0°",
+  "13 Glass → Syrup bends 42.0° 43.0°",
+  "14 Syrup → Glass bends 47.0° 45.8°",
+  "15 Glass → Air reflects 45.8° 45.8°",
+  "16 Glass → Syrup bends 45.8° 47.0°",
+  "17 Syrup → Air reflects 43.0° 43.0°",
+  "18 Syrup → Glass bends 43.0° 42.0°",
+  "19 Glass → Air reflects 42.0° 42.0°",
+  "20 Glass → Air reflects 48.0° 48.0°",
+  "21 Glass → Syrup bends 48.0° 49.3°",
+  "22 Syrup → Air bends 40.7° 76.1°",
+  "23 Air → Glass bends 13.9° 9.1°",
+  "24 Glass → Air bends 9.1° 13.9°",
+]
+
+test "the longest ride has every row, with the right materials and angles" {
+  set_time_limit(120s)
+  tab = open_tab("/")
+  helpers.sit_at(tab, "Neat Grenadine")
+  ride_at(tab, 137.0)
+  expect all_rows(tab) == longest_ride
+  expect tab.is_visible("24 boundaries") and current(tab) == ["24"]
+  expect tab.count(css(".splash")) == 24 and tab.is_visible("Boundary 24")
+}
+
+test "a steered ride that's longer still is listed as it goes, and a pause adds nothing" {
+  set_time_limit(120s)
+  tab = open_tab("/")
+  tab.set_frame_rate(10)
+  helpers.sit_at(tab, "Neat Grenadine")
+  helpers.set_aim(tab, 140.5)
+  tab.focus("Launch")
+
+  // The key takes half a degree off the aim, and then steers for the whole ride.
+  tab.key_down("left")
+  tab.click("Launch")
+  wait(1500ms)
+  tab.click("Pause")
+  so_far = all_rows(tab)
+  wait(2s)
+  expect so_far.size == 3 and all_rows(tab) == so_far
+  tab.click("Resume")
+  helpers.finish_ride(tab)
+  listed = all_rows(tab)
+  expect listed[..3] == so_far and tab.is_visible("25 boundaries")
+  expect listed.map(row => row.cut(' ').0.to_int() else 0) == List.filled_by(25, i => i + 1)
 }

@@ -28,6 +28,17 @@ pub fn rows(log: Logbook) -> List<Row> {
       and identical(result[i].seconds, meeting.approach.seconds)
   }
 
+  // Its angles are the one that was decided on and the one that came out. A mirror's are equal.
+  claim every i, meeting in log.meetings {
+    identical(result[i].angle_in, meeting.sine.asin().to_degrees()) and match meeting.outcome {
+      :bends(sine) => identical(result[i].angle_out, sine.asin().to_degrees())
+      :reflects => identical(result[i].angle_out, result[i].angle_in)
+    }
+  }
+
+  // No row is for an earlier moment than the one above it.
+  claim every i in 1..result.size { result[i - 1].seconds <= result[i].seconds }
+
   List.filled_by(log.meetings.size, i => {
     meeting = log.meetings[i]
     Row {

@@ -33,6 +33,8 @@ pub type Ride {
   pub readonly ending: Ending? = none,
   waypoints: List<Waypoint> = [],
 }
+  // Nothing is listed before it has happened.
+  claim @seconds >= 0.0 and @log.ends_by(@seconds)
 
 pub fn Ride.new(scene: Scene, launch: Ray) -> Ride {
   var ride = Ride { launch, ray: launch, log: Logbook(scene.material_at(launch.origin)) }
@@ -93,6 +95,11 @@ spec fn extends(later: Logbook, earlier: Logbook) -> Bool {
     and every i, meeting in earlier.meetings { identical(later.meetings[i], meeting) }
 }
 
+spec fn lists_one_more(later: Logbook, earlier: Logbook, into: Material) -> Bool {
+  later.meetings.size == earlier.meetings.size + 1
+    and later.meetings[earlier.meetings.size].into == into
+}
+
 spec fn steered(ray: Ray, degrees: F64) -> Ray {
   if degrees == 0.0 { ray } else { Ray { ..ray, heading: ray.heading.turned(degrees).unit() } }
 }
@@ -125,6 +132,17 @@ fn Ride.fly(edit self, scene: Scene, until: F64) {
       and identical(@ray.origin, old @ray.point_at(reach_before))
   }
 
+  // If there is, something opaque ends the ride, and a change of material is listed, just once.
+  spec next = scene.next_surface(old @ray)
+  spec is_reached = not (next.hit.distance > reach_before + clearance)
+  spec beyond = scene.material_at(old @ray.point_at(next.hit.distance + clearance))
+  claim if is_reached and next.solid is some(solid) { @ending == some(:struck(solid)) }
+  claim if is_reached and next.solid is none and beyond != old @log.material() {
+    lists_one_more(@log, old @log, beyond)
+  } else {
+    identical(@log, old @log)
+  }
+
   speed = @log.material().speed()
   reach = (until - @seconds) * speed
   surface = scene.next_surface(@ray)
@@ -153,6 +171,8 @@ fn Ride.meet(edit self, hit: Hit, beyond: Material) {
     spec listed = @log.meetings[@log.meetings.size - 1]
     @log.meetings.size == old @log.meetings.size + 1
       and listed.into == beyond
+      and identical(listed.approach.seconds, @seconds)
+      and identical(listed.approach.place, old @ray.point_at(hit.distance))
       and identical(listed.approach.heading, old @ray.heading)
       and identical(listed.approach.normal, hit.normal)
       and identical(@ray.heading, listed.heading_after())
