@@ -16,6 +16,22 @@ pub data Illusion { sight: Ray, place: Vector, whereabouts: Whereabouts, centime
 pub fn of(ride: Ride, room: Scene) -> Illusion? {
   claim (result is not none) == ride.is_seen()
 
+  // The eye looks from where the glint arrived, back along the heading that it arrived on.
+  spec back = Ray { origin: ride.ray.origin, heading: ride.ray.heading * -1.0 }
+  claim if result is some(seen) { identical(seen.sight, back) }
+
+  // The straw is on that line, at its apparent depth or on the edge of the room if that's nearer.
+  claim if result is some(seen) {
+    spec room_edge = scene.edge_of_room(back)
+    spec straw_depth = apparent_depth(ride.trail())
+    identical(seen.place, back.point_at(min(straw_depth, room_edge.hit.distance)))
+      and match seen.whereabouts {
+        :on(solid) => room_edge.solid == some(solid) and room_edge.hit.distance <= straw_depth
+        :within(material) =>
+          material == room.material_at(seen.place) and not (room_edge.hit.distance <= straw_depth)
+      }
+  }
+
   if not ride.is_seen() { return none }
   sight = Ray { origin: ride.ray.origin, heading: ride.ray.heading * -1.0 }
   depth = apparent_depth(ride.trail())

@@ -1,3 +1,4 @@
+import ./levels { Level }
 import ./scene { Body, Prop }
 import ./vector { at, toward }
 
@@ -49,4 +50,61 @@ test "a reflection shows the straw's mirror image" {
 test "there's no illusion if the eye is missed" {
   (ride, room) = ridden([], at(900.0, 300.0), at(200.0, 300.0), 80.0)
   expect of(ride, room) is none
+}
+
+test "light that comes a long way round puts the straw upright on the wall" {
+  down = prism(at(750.0, 250.0), at(750.0, 150.0), at(850.0, 250.0))
+  back = prism(at(750.0, 350.0), at(850.0, 350.0), at(750.0, 450.0))
+  (ride, room) = ridden([down, back], at(600.0, 400.0), at(200.0, 200.0), 90.0)
+  illusion = of(ride, room) else panic("it wasn't seen")
+  expect illusion.place.distance_to(at(1200.0, 400.0)) < 1e-3
+  expect illusion.whereabouts == :on(:wall) and illusion.lean(ride, -20.0) == 0.0
+
+  // Two reflections undo each other's mirror image.
+  expect flip(ride) == 1.0
+}
+
+// A stretch is 170 / index long for each second that it took, and seems shorter by its index again.
+fn depth_by_the_clock(ride: Ride) -> F64 {
+  var depth = 0.0, since = 0.0
+  for meeting in ride.log.meetings {
+    depth += 170.0 * (meeting.approach.seconds - since) / (meeting.from.index * meeting.from.index)
+    since = meeting.approach.seconds
+  }
+
+  depth + 170.0 * (ride.seconds - since)
+}
+
+fn check_illusion(ride: Ride, room: Scene) {
+  illusion = of(ride, room) else panic("it wasn't seen")
+  [.., last_turn, arrival] = ride.trail() else panic("it went nowhere")
+  expect illusion.sight.origin == arrival.place
+  (back, to_straw) = ((last_turn.place - arrival.place).unit(), illusion.place - arrival.place)
+  expect to_straw.unit().distance_to(back) < 1e-6
+
+  (x, y, depth) = (illusion.place.x, illusion.place.y, depth_by_the_clock(ride))
+  expect -1e-6 < x < 1200.000001 and 55.999999 < y < 600.000001 and to_straw.length() < depth + 1e-3
+  expect match illusion.whereabouts {
+    :within(_) => to_straw.length().is_near(depth, 1e-3)
+    :on(:ceiling) => y.is_near(56.0, 1e-6)
+    :on(:tabletop) => y.is_near(600.0, 1e-6)
+    :on(solid) => solid == :wall and (x - 600.0).abs().is_near(600.0, 1e-6)
+  }
+}
+
+test "at every table, the straw lies back along the last of the trail, however that was steered" {
+  level = Level.all[each(0..Level.all.size)]
+  turn = each(-1.0, 0.0, 1.0)
+  layout = level.layout()
+  var times_seen = 0
+  for half_degrees in -360..360 {
+    var ride = layout.launch(F64(half_degrees) / 2.0)
+    ride.advance(layout.scene, 4.5, 0.0)
+    while ride.ending is none { ride.advance(layout.scene, 0.1, turn) }
+    if not ride.is_seen() { continue }
+    check_illusion(ride, layout.scene)
+    times_seen += 1
+  }
+
+  expect times_seen > 0
 }

@@ -86,7 +86,12 @@ spec fn is_face_of(surface: Surface, prop: Prop, ray: Ray) -> Bool {
 }
 
 // Where a ray from inside the room would end if the room were empty.
-pub fn edge_of_room(ray: Ray) -> Surface { first_prop(room, ray) }
+pub fn edge_of_room(ray: Ray) -> Surface {
+  claim result.solid is not none
+  claim every prop in room { is_not_past(result, prop.shape, ray) }
+
+  first_prop(room, ray)
+}
 
 fn first_prop(props: [Prop], ray: Ray) -> Surface {
   surfaces =
