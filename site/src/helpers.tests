@@ -14,6 +14,10 @@ pub fn place_of(tab: BrowserTab, selector: Str) -> Vector {
   at(numbers[0], numbers[1])
 }
 
+pub fn path_of(tab: BrowserTab, selector: Str) -> Text {
+  tab.attribute(css(selector), "d") else panic("it has no path")
+}
+
 pub fn finish_ride(tab: BrowserTab) { expect becomes_true(60s, () => not tab.is_visible("Pause")) }
 
 pub fn set_aim(tab: BrowserTab, aim: F64) { tab.type(css("input[aria-label=Aim]"), "{aim}") }
