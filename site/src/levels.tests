@@ -67,8 +67,15 @@ fn check_meetings(ride: Ride, scene: Scene) {
     expect scene.material_at(place + nudge) == meeting.into
     expect meeting.approach.seconds > latest
     latest = meeting.approach.seconds
+
+    // The proof of Snell's law only speaks of unit vectors, and of a normal that faces the glint.
+    (heading, normal) = (meeting.approach.heading, meeting.approach.normal)
+    expect is_unit(heading) and is_unit(normal) and heading.dot(normal) < 0.0
+    expect is_unit(meeting.heading_after())
   }
 }
+
+fn is_unit(v: Vector) -> Bool { v.dot(v).is_near(1.0, 1e-12) }
 
 // With no steering, the trail has one corner for each meeting, and Snell's law holds at each.
 fn check_corners(ride: Ride, scene: Scene) {

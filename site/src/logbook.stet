@@ -1,5 +1,6 @@
 // The record of every boundary that a glint meets. The replay is drawn from it.
 import ./optics { Material, Outcome, Sine, decide }
+import ./snell
 import ./vector { Vector }
 
 // Where and when a glint comes to a boundary. `normal` faces the side that it comes from.
@@ -13,8 +14,9 @@ pub type Meeting {
   pub readonly outcome: Outcome,
 }
   // No meeting can be made whose outcome came from anything but its angle and its materials.
-  claim @outcome == decide(@from, @into, @sine)
+  claim identical(@outcome, decide(@from, @into, @sine))
   claim @from != @into
+  claim identical(@sine, optics.sine_between(@approach.heading, @approach.normal))
 
 pub fn Meeting.is_reflection(self) -> Bool { @outcome is :reflects }
 
@@ -25,6 +27,18 @@ pub fn Meeting.material_after(self) -> Material {
 }
 
 pub fn Meeting.heading_after(self) -> Vector {
+  // The glint leaves as in a mirror, or else gets through on the heading that Snell's law gives.
+  spec heading = @approach.heading
+  spec normal = @approach.normal
+  claim if snell.is_unit(heading) and snell.is_unit(normal) {
+    match @outcome {
+      :reflects => snell.is_mirrored(heading, normal, result)
+      :bends(_) => snell.is_refracted(@from, @into, heading, normal, result)
+    }
+  } by {
+    snell.holds(@from, @into, heading, normal)
+  }
+
   @outcome.deflect(@approach.heading, @approach.normal)
 }
 

@@ -86,7 +86,8 @@ pub fn Outcome.deflect(self, heading: Vector, normal: Vector) -> Vector {
     :reflects => heading - normal * (2.0 * heading.dot(normal))
     :bends(sine) => {
       along = normal.quarter_turned()
-      along * sine.copysign(heading.dot(along)) - normal * (1.0 - sine * sine).sqrt()
+      sideways = if heading.dot(along) < 0.0 { -sine } else { sine }
+      along * sideways - normal * (1.0 - sine * sine).sqrt()
     }
   }
 }
