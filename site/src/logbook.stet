@@ -81,6 +81,14 @@ pub fn Logbook.record(edit self, approach: Approach, into: Material) -> Meeting 
   claim identical(result.approach, approach)
   claim result.sine == optics.sine_between(approach.heading, approach.normal)
 
+  // Each reflection counts toward being trapped, and only the air starts that count again.
+  claim @reflections_since_air()
+    == if @material() == :air {
+      0
+    } else {
+      old @reflections_since_air() + if result.outcome is :reflects { 1 } else { 0 }
+    }
+
   from = @material()
   sine = optics.sine_between(approach.heading, approach.normal)
   meeting = Meeting { approach, from, into, sine, outcome: decide(from, into, sine) }

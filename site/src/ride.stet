@@ -35,6 +35,8 @@ pub type Ride {
 }
   // Nothing is listed before it has happened.
   claim @seconds >= 0.0 and @log.ends_by(@seconds)
+  // The tenth reflection without reaching the air traps it, and nothing else does.
+  claim (@ending is some(:trapped)) == (@log.reflections_since_air() >= 10)
 
 pub fn Ride.new(scene: Scene, launch: Ray) -> Ride {
   var ride = Ride { launch, ray: launch, log: Logbook(scene.material_at(launch.origin)) }
@@ -62,11 +64,21 @@ pub fn Ride.advance(edit self, scene: Scene, seconds: F64, steering: Steering) {
   }
 
   // With nothing in its way, the glint covers just what its material's speed allows in that time.
-  spec course = steered(old @ray, steering * turn_rate * seconds)
+  spec degrees = steering * 3.0 * seconds
+  spec course = steered(old @ray, degrees)
   spec reach = seconds * old @log.material().speed()
   spec is_clear =
     is_timed and is_in_room(course) and scene.next_surface(course).hit.distance > reach + 1e-5
   claim if is_clear { is_along(course, reach, @ray.origin) }
+
+  // Between boundaries only steering turns it, by at most 3° a second, and all of that is counted.
+  claim if old @ending is none {
+    (@log.meetings.size > old @log.meetings.size or identical(@ray.heading, course.heading))
+      and identical(
+        @degrees_steered,
+        if degrees == 0.0 { old @degrees_steered } else { old @degrees_steered + degrees.abs() },
+      )
+  }
 
   if @ending is not none { return }
   @steer(steering * turn_rate * seconds)
@@ -74,6 +86,7 @@ pub fn Ride.advance(edit self, scene: Scene, seconds: F64, steering: Steering) {
   proof reaches_as_far(@ray, @seconds, seconds, @log.material().speed())
   while @ending is none and @seconds < until {
     invariant extends(@log, old @log)
+    invariant @log.meetings.size > old @log.meetings.size or identical(@ray.heading, course.heading)
     invariant if is_timed { old @seconds <= @seconds <= until + 1e-7 }
     invariant if is_clear {
       @ending is none
@@ -95,9 +108,16 @@ spec fn extends(later: Logbook, earlier: Logbook) -> Bool {
     and every i, meeting in earlier.meetings { identical(later.meetings[i], meeting) }
 }
 
-spec fn lists_one_more(later: Logbook, earlier: Logbook, into: Material) -> Bool {
-  later.meetings.size == earlier.meetings.size + 1
-    and later.meetings[earlier.meetings.size].into == into
+// Exactly one meeting has been added, which is for that hit, and the glint has left it as it says.
+spec fn has_met(later: Ride, earlier: Ride, hit: Hit, beyond: Material) -> Bool {
+  if later.log.meetings.size != earlier.log.meetings.size + 1 { return false }
+  listed = later.log.meetings[earlier.log.meetings.size]
+  listed.into == beyond
+    and identical(listed.approach.seconds, later.seconds)
+    and identical(listed.approach.place, earlier.ray.point_at(hit.distance))
+    and identical(listed.approach.heading, earlier.ray.heading)
+    and identical(listed.approach.normal, hit.normal)
+    and identical(later.ray.heading, listed.heading_after())
 }
 
 spec fn steered(ray: Ray, degrees: F64) -> Ray {
@@ -136,11 +156,16 @@ fn Ride.fly(edit self, scene: Scene, until: F64) {
   spec next = scene.next_surface(old @ray)
   spec is_reached = not (next.hit.distance > reach_before + clearance)
   spec beyond = scene.material_at(old @ray.point_at(next.hit.distance + clearance))
-  claim if is_reached and next.solid is some(solid) { @ending == some(:struck(solid)) }
-  claim if is_reached and next.solid is none and beyond != old @log.material() {
-    lists_one_more(@log, old @log, beyond)
+  claim if is_reached and next.solid is some(solid) {
+    @ending == some(:struck(solid))
   } else {
-    identical(@log, old @log)
+    @ending is not some(:struck(_))
+  }
+
+  claim if is_reached and next.solid is none and beyond != old @log.material() {
+    has_met(self, old self, next.hit, beyond)
+  } else {
+    identical(@log, old @log) and identical(@ray.heading, old @ray.heading)
   }
 
   speed = @log.material().speed()
@@ -163,23 +188,19 @@ fn Ride.fly(edit self, scene: Scene, until: F64) {
 }
 
 fn Ride.meet(edit self, hit: Hit, beyond: Material) {
+  proved require @ending is none
+
   // A boundary adds exactly one meeting, and the glint leaves it as that meeting says. Where two
   // bodies of one material touch there's no boundary, and the glint goes straight on.
   claim if beyond == old @log.material() {
     identical(@log, old @log) and identical(@ray.heading, old @ray.heading)
   } else {
-    spec listed = @log.meetings[@log.meetings.size - 1]
-    @log.meetings.size == old @log.meetings.size + 1
-      and listed.into == beyond
-      and identical(listed.approach.seconds, @seconds)
-      and identical(listed.approach.place, old @ray.point_at(hit.distance))
-      and identical(listed.approach.heading, old @ray.heading)
-      and identical(listed.approach.normal, hit.normal)
-      and identical(@ray.heading, listed.heading_after())
+    has_met(self, old self, hit, beyond)
   }
 
-  // It's set down just to one side of the surface or the other.
+  // That takes no time, and it's set down just to one side of the surface or the other.
   spec ray = old @ray
+  claim identical(@seconds, old @seconds)
   claim identical(@ray.origin, ray.point_at(hit.distance + clearance))
     or identical(@ray.origin, ray.point_at(max(hit.distance - clearance, 0.0)))
 
@@ -198,8 +219,8 @@ fn Ride.meet(edit self, hit: Hit, beyond: Material) {
     heading: meeting.heading_after(),
   }
 
-  @mark()
   if @log.reflections_since_air() >= most_reflections { @ending = :trapped }
+  @mark()
 }
 
 fn Ride.mark(edit self) { @waypoints.push(@here()) }

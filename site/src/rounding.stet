@@ -16,6 +16,8 @@ pub spec fn is_in_room(ray: Ray) -> Bool {
 
 // Whether `place` is that far along the ray, give or take a little more than the clearance.
 pub spec fn is_along(ray: Ray, distance: F64, place: Vector) -> Bool {
+  opaque
+
   (place.x - (ray.origin.x + ray.heading.x * distance)).abs() <= 1e-5
     and (place.y - (ray.origin.y + ray.heading.y * distance)).abs() <= 1e-5
 }

@@ -29,6 +29,7 @@ pub table special_of(level: Level) -> Special {
 
 pub fn won_by(ride: Ride, level: Level) -> List<Star> {
   claim result.is_empty() == not ride.is_seen()
+  claim result.has(:seen) == ride.is_seen()
   claim result.has(:hands_off) == (ride.is_seen() and ride.degrees_steered == 0.0)
 
   if not ride.is_seen() { return [] }
