@@ -45,6 +45,14 @@ test "the cat sees the straw on the ceiling" {
   expect place_of(tab, ".phantom").y == 56.0 and tab.is_visible("Mrrrp?!")
 }
 
+test "through the middle of the carafe, the straw seems to float" {
+  tab = open_tab("/")
+  sit_at(tab, "The Round Carafe")
+  ride_at(tab, 88.0)
+  expect caption(tab).starts_with("Seen! The straw seems to be in mid-air, ")
+  expect tab.is_visible("That straw's floating!")
+}
+
 test "the grenadine traps a glint that's launched as it's first aimed" {
   tab = open_tab("/")
   sit_at(tab, "Neat Grenadine")

@@ -14,8 +14,9 @@ pub fn place_of(tab: BrowserTab, selector: Str) -> Vector {
   at(numbers[0], numbers[1])
 }
 
+// A coordinate that's a hair under zero is written as -0.0, and is the same place.
 pub fn path_of(tab: BrowserTab, selector: Str) -> Text {
-  tab.attribute(css(selector), "d") else panic("it has no path")
+  (tab.attribute(css(selector), "d") else panic("it has no path")).replace("-0.0", "0.0")
 }
 
 pub fn finish_ride(tab: BrowserTab) { expect becomes_true(60s, () => not tab.is_visible("Pause")) }

@@ -26,6 +26,18 @@ test "the replay lists each boundary once, however often it's played" {
   expect cells(tab) == first_table and tab.is_visible("2 boundaries")
 }
 
+test "the list's headings name its columns, and can't put it out of order" {
+  tab = open_tab("/")
+  ride_at(tab, 80.0)
+  expect tab.texts(css(".boundaries th")) == ["No.", "Boundary", "Light", "In", "Out"]
+  for column in 1..=5 {
+    for _ in 0..2 {
+      tab.click(css(".boundaries th:nth-child({column})"))
+      expect cells(tab) == first_table
+    }
+  }
+}
+
 test "a row takes the glint back to its boundary" {
   tab = open_tab("/")
   ride_at(tab, 80.0)
@@ -154,6 +166,12 @@ test "the longest ride has every row, with the right materials and angles" {
   expect all_rows(tab) == longest_ride
   expect tab.is_visible("24 boundaries") and current(tab) == ["24"]
   expect tab.count(css(".splash")) == 24 and tab.is_visible("Boundary 24")
+
+  // The slider spans all of it.
+  tab.press_in("Moment of the replay", "home")
+  expect tab.count(css(".splash")) == 0
+  tab.press_in("Moment of the replay", "end")
+  expect current(tab) == ["24"] and tab.count(css(".phantom")) == 1
 }
 
 test "a steered ride that's longer still is listed as it goes, and a pause adds nothing" {

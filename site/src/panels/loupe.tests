@@ -1,5 +1,5 @@
 import test_tabs { BrowserTab, css, open_tab, wait }
-import ../helpers { ride_at, set_aim }
+import ../helpers { path_of, ride_at, set_aim }
 
 with test_tabs
 
@@ -41,4 +41,22 @@ test "in a replay, the loupe shows the boundary that was chosen" {
   expect readings(tab)[..3] == ["Glass → Air", "Comes in at 13.7°", "Bends to 21.2°"]
   tab.click("Go to boundary 1")
   expect readings(tab)[0] == "Water → Glass" and tab.is_visible("In glass, at 66% speed")
+}
+
+test "the loupe shows a shallow approach coming back on the side that it came from" {
+  tab = open_tab("/")
+  helpers.sit_at(tab, "Neat Grenadine")
+  expect readings(tab) == [
+    "Syrup → Air",
+    "Comes in at 45.0°",
+    "Reflects",
+    "Only light within the bright wedge, under 42.2°, gets through.",
+  ]
+
+  // The surface is level, with syrup in the half of the lens below it and air in the half above.
+  expect path_of(tab, ".loupe .ray") == "M -56.6 56.6 L 0.0 0.0 L 50.9 50.9"
+  expect path_of(tab, ".loupe .surface") == "M -80.0 0.0 L 80.0 0.0"
+  expect path_of(tab, ".loupe .normal") == "M 0.0 80.0 L 0.0 -80.0"
+  expect path_of(tab, ".side.material-syrup") == "M 0 0 L 80.0 0.0 A 80 80 0 0 1 -80.0 0.0 Z"
+  expect path_of(tab, ".side.material-air") == "M 0 0 L -80.0 0.0 A 80 80 0 0 1 80.0 0.0 Z"
 }

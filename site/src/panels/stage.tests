@@ -44,6 +44,8 @@ test "the guest looks along a dashed line to where the straw seems to be" {
 
   // It's the part of the straw that the glint left from that's put there, and labeled.
   expect place_of(tab, ".phantom > g") == at(-285.7, -480.0)
+  straw = "M 330.0 570.0 L 169.9 245.0 L 117.9 225.0"
+  expect path_of(tab, ".phantom .stripes") == straw and path_of(tab, ".stage > .stripes") == straw
   expect path_of(tab, ".leader") == "M 317.9 483.2 L 487.9 539.2"
   expect place_of(tab, ".illusion .label") == at(487.9, 539.2)
 }
@@ -97,6 +99,17 @@ test "the dots show the way ahead, and the hint's fan spreads from the straw" {
   tab.click("Launch")
   wait(500ms)
   expect path_of(tab, ".forecast").starts_with("M 348.6 468.9 L 393.8 460.9 ")
+}
+
+test "the ceiling and the table are drawn where a glint ends on them" {
+  tab = open_tab("/")
+  ride_at(tab, 0.0)
+  expect caption(tab) == "Missed. You hit the ceiling." and place_of(tab, ".glint").y == 56.0
+  expect tab.attribute(css(".ceiling"), "height") == "56"
+  tab.click("Aim again")
+  ride_at(tab, 180.0)
+  expect caption(tab) == "Missed. You hit the table." and place_of(tab, ".glint").y == 600.0
+  expect tab.attribute(css(".table-edge"), "y") == "600"
 }
 
 test "a round body is drawn at its full size" {
