@@ -141,3 +141,21 @@ test "an arrow key that's still held when the ride ends doesn't scroll the page"
   wait(1s)
   expect tab.bounding_box(stage()).y == top
 }
+
+test "an arrow key that's part of a browser's shortcut is left to the browser" {
+  tab = open_tab("/")
+  tab.press(each("ctrl+right", "alt+up", "meta+down"))
+  expect aim(tab) == "75.0°"
+}
+
+test "two keys and a button together steer no harder than one" {
+  tab = open_tab("/")
+  tab.set_frame_rate(10)
+  tab.click("Launch")
+  tab.key_down("down")
+  tab.key_down("right")
+  tab.point_at("Steer right", 5.0, 5.0)
+  tab.pointer_down()
+  wait(1s)
+  expect steered(tab) == "Steered 3.0°"
+}

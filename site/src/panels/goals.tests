@@ -21,6 +21,33 @@ test "a star is counted once, and isn't lost by a later miss" {
   expect total(tab) == "2 of 24"
 }
 
+test "each table says what its second star is for" {
+  tab = open_tab("/")
+  for goal in [
+    "Get there steering 10° or more",
+    "Make the straw seem to be on the table",
+    "Get there entering ice 2 times",
+    "Get there with 2 or more reflections",
+    "Make the straw seem to be on the ceiling",
+    "Get there meeting 6 or more boundaries",
+    "Get there with 4 or more reflections",
+    "Get there through the diamond",
+  ] {
+    expect tab.texts(css(".goals li"))[1] == goal
+    tab.press("n")
+  }
+}
+
+test "a ride lights up the stars that it has just won, and they're kept if storage is full" {
+  tab = open_tab("/")
+  tab.set_storage_full(true)
+  ride_at(tab, 80.0)
+  won: List<Text> = ["Reach the eye", "Get there without steering"]
+  expect tab.texts(css(".just-won")) == won
+  tab.click("Aim again")
+  expect tab.count(css(".just-won")) == 0 and earned(tab) == won
+}
+
 test "stars outlast a reload, which opens the first table that's still to win" {
   tab = open_tab("/")
   ride_at(tab, 80.0)
@@ -66,4 +93,8 @@ test "playing every table in turn ends with an ovation" {
 
   // That's two at each table, and the cat's special, which its only route wins.
   expect tab.count(css(".ovation")) == 1 and total(tab) == "17 of 24"
+
+  // With none left to win, a reload goes back to the first table.
+  tab.reload()
+  expect tab.texts(css("h2")) == ["Table 1 Tap Water"] and total(tab) == "17 of 24"
 }
