@@ -1,6 +1,9 @@
 import test_tabs { BrowserTab, css, open_tab, wait }
-import ./helpers { finish_ride, place_of }
+import ./helpers { caption, finish_ride, path_of, place_of }
+import ./picture/paths
+import ./scene { Solid }
 import ./optics
+import ./logbook
 
 with test_tabs
 
@@ -74,4 +77,76 @@ test "a ride waits while its tab is hidden, and the gap counts as a tenth of a s
 
   // That makes 0.3 seconds in water.
   expect place_of(tab, ".glint").distance_to(start).is_near(38.35, 0.15)
+}
+
+// The same ride by the rules alone, with no page.
+fn by_the_rules(table: Level, bearing: F64) -> Ride {
+  laid = table.layout()
+  var ride = laid.launch(bearing)
+  ride.advance(laid.scene, 120.0, 0.0)
+  ride
+}
+
+fn first_aim_to(solid: Solid, table: Level) -> F64 {
+  aims = List.filled_by(361, half_degrees => F64(half_degrees) / 2.0)
+  aims.first_where(bearing => by_the_rules(table, bearing).ending == :struck(solid))
+    else panic("no aim gets there")
+}
+
+test "on the page, each opaque thing ends the ride and is named" {
+  set_time_limit(120s)
+  tab = open_tab("/")
+  for (table, solid, name) in [
+    (Level.tap_water, Solid.guest, "the guest, but not the eye"),
+    (:tap_water, :wall, "the wall"),
+    (:round_carafe, :cup, "the coffee cup"),
+    (:on_the_rocks, :menu, "the menu"),
+    (:grenadine, :books, "the books"),
+    (:glass_bridge, :lamp, "the lampshade"),
+    (:proposal, :ring, "the ring's band"),
+  ] {
+    helpers.sit_at(tab, table.title)
+    helpers.ride_at(tab, first_aim_to(solid, table))
+    expect caption(tab) == "Missed. You hit {name}."
+  }
+}
+
+fn row_for(number: Int, meeting: logbook.Meeting) -> Text {
+  verdict = if meeting.is_reflection() { "reflects" } else { "bends" }
+  angles = "{meeting.angle_in().to_fixed(1)}° {meeting.angle_out().to_fixed(1)}°"
+  "{number} {meeting.from.label} → {meeting.into.label} {verdict} {angles}"
+}
+
+fn check_shown(tab: BrowserTab, ride: Ride, table: Level) {
+  meetings = ride.log.meetings
+  expect helpers.all_rows(tab) == List.filled_by(meetings.size, i => row_for(i + 1, meetings[i]))
+  expect path_of(tab, ".trail") == paths.line(ride.trail().map(waypoint => waypoint.place))
+  straw = illusion.of(ride, table.layout().scene) else panic("it wasn't seen")
+  expect path_of(tab, ".sight") == paths.line([ride.ray.origin, straw.place])
+}
+
+test "at every table, the page shows the rows, the trail and the straw that the rules give" {
+  set_time_limit(120s)
+  table = Level.all[each(0..Level.all.size)]
+  bearing = if table == :tap_water { 80.0 } else { hints.special_aim(table) }
+  tab = open_tab("/")
+  helpers.sit_at(tab, table.title)
+  helpers.ride_at(tab, bearing)
+  check_shown(tab, by_the_rules(table, bearing), table)
+}
+
+test "so it does when steering has changed the way into an eye that would have been reached anyway" {
+  tab = open_tab("/")
+  tab.set_frame_rate(10)
+  helpers.set_aim(tab, 80.0)
+  tab.click("Launch")
+  wait(3s)
+  tab.key_down("up")
+  finish_ride(tab)
+
+  laid = Level.tap_water.layout()
+  var ride = laid.launch(80.0)
+  for _ in 0..30 { ride.advance(laid.scene, 0.1, 0.0) }
+  while ride.ending is none { ride.advance(laid.scene, 0.1, -1.0) }
+  check_shown(tab, ride, :tap_water)
 }

@@ -19,6 +19,20 @@ pub fn path_of(tab: BrowserTab, selector: Str) -> Text {
   (tab.attribute(css(selector), "d") else panic("it has no path")).replace("-0.0", "0.0")
 }
 
+pub fn cells(tab: BrowserTab) -> List<Text> { tab.texts(css(".boundaries tbody td")) }
+
+// The list draws only the rows that are in view, so this scrolls through it from the top.
+pub fn all_rows(tab: BrowserTab) -> List<Text> {
+  var listed = List<Text>()
+  for distance in [-2000.0, 256.0, 256.0, 256.0] {
+    tab.scroll_by(css("#boundary-rows"), 0.0, distance)
+    drawn = cells(tab).chunks(5).list().map(row => row.join(" "))
+    listed += drawn.filter(row => not listed.has(row))
+  }
+
+  listed
+}
+
 pub fn finish_ride(tab: BrowserTab) { expect becomes_true(60s, () => not tab.is_visible("Pause")) }
 
 pub fn set_aim(tab: BrowserTab, aim: F64) { tab.type(css("input[aria-label=Aim]"), "{aim}") }

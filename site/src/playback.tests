@@ -1,10 +1,9 @@
 import test_tabs { BrowserTab, becomes_true, css, open_tab, wait }
-import ./helpers { place_of, ride_at }
+import ./helpers { all_rows, cells, place_of, ride_at }
 import ./vector { at }
 
 with test_tabs
 
-fn cells(tab: BrowserTab) -> List<Text> { tab.texts(css(".boundaries tbody td")) }
 fn current(tab: BrowserTab) -> List<Text> { tab.texts(css(".boundaries [aria-current]")) }
 
 // The figures here come from Snell's law, worked for a wall that leans out by 5.75 degrees.
@@ -115,18 +114,6 @@ test "a long list keeps up with the glint, and has every row in order" {
     expect becomes_true(3s, () => current(tab) == ["{number}"])
     expect is_in_view(tab, number)
   }
-}
-
-// The list draws only the rows that are in view, so this scrolls through it from the top.
-fn all_rows(tab: BrowserTab) -> List<Text> {
-  var listed = List<Text>()
-  for distance in [-2000.0, 256.0, 256.0, 256.0] {
-    tab.scroll_by(css("#boundary-rows"), 0.0, distance)
-    drawn = cells(tab).chunks(5).list().map(row => row.join(" "))
-    listed += drawn.filter(row => not listed.has(row))
-  }
-
-  listed
 }
 
 // No unsteered ride is longer. These were traced apart from the game, by Snell's law and the
