@@ -1,6 +1,8 @@
 // One glint's journey from the straw, a moment at a time.
 import ./logbook { Approach, Logbook }
-import ./rounding { arrives_in_time, is_along, is_in_range, is_in_room, reaches_as_far }
+import ./rounding {
+  arrives_in_time, is_along, is_in_range, is_in_room, reaches_as_far, runs_out_of_time,
+}
 import ./optics { Material }
 import ./scene { Scene, Solid }
 import ./shape { Hit, Ray }
@@ -86,8 +88,8 @@ pub fn Ride.advance(edit self, scene: Scene, seconds: F64, steering: Steering) {
   proof reaches_as_far(@ray, @seconds, seconds, @log.material().speed())
   while @ending is none and @seconds < until {
     invariant extends(@log, old @log)
-    invariant @log.meetings.size > old @log.meetings.size or identical(@ray.heading, course.heading)
-    invariant if is_timed { old @seconds <= @seconds <= until + 1e-7 }
+
+    // A clear way takes one flight, so the glint has either not set off or has got there.
     invariant if is_clear {
       @ending is none
         and if @seconds < until {
@@ -172,6 +174,7 @@ fn Ride.fly(edit self, scene: Scene, until: F64) {
   reach = (until - @seconds) * speed
   surface = scene.next_surface(@ray)
   if surface.hit.distance > reach + clearance {
+    proof runs_out_of_time(@ray, @seconds, until, speed)
     @ray.origin = @ray.point_at(reach)
     @seconds = until
     return

@@ -45,6 +45,18 @@ pub proof fn arrives_in_time(ray: Ray, from: F64, until: F64, speed: F64, distan
   }
 }
 
+// With no surface within reach, the glint flies for all of the time that's left.
+pub proof fn runs_out_of_time(ray: Ray, from: F64, until: F64, speed: F64) {
+  require 50.0 <= speed <= 170.0
+
+  spec reach = (until - from) * speed
+  claim if is_in_range(from, until) and is_in_room(ray) {
+    is_along(ray, reach, ray.point_at(reach))
+  }
+
+  if is_in_range(from, until) and is_in_room(ray) { stays_close(ray, reach, reach) }
+}
+
 // Nearly the same distance leads to nearly the same place.
 proof fn stays_close(ray: Ray, distance: F64, nearly: F64) {
   require is_in_room(ray), 0.0 <= distance <= 1e6, (distance - nearly).abs() <= 2e-6
@@ -63,7 +75,6 @@ pub proof fn reaches_as_far(ray: Ray, from: F64, seconds: F64, speed: F64) {
   }
 
   if is_in_range(from, from + seconds) and is_in_room(ray) {
-    prove seconds <= 3601.0
     stays_close(ray, reach, seconds * speed)
   }
 }

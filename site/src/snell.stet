@@ -109,11 +109,10 @@ proof fn scales(from: F64, into: F64, before: F64, sine: Sine, out: Sine, after:
   require (sine - before.abs()).abs() <= 1e-10, (into * out - from * sine).abs() <= 1e-12
   claim (into * after - from * before).abs() <= 1e-9
 
+  // The light runs one way along the surface or the other.
   if before >= 0.0 and (after - out).abs() <= 1e-11 {
-    prove (from * sine - from * before).abs() <= 4e-10
     prove (into * after - into * out).abs() <= 1e-10
   } else {
-    prove (from * sine + from * before).abs() <= 4e-10
     prove (into * after + into * out).abs() <= 1e-10
   }
 }
