@@ -20,19 +20,34 @@ Stars are kept in the browser.
 
 ## The rules, and how they're kept
 
+The proofs are about the rules' files, and are of calls that return. None says what the page does with them or what it draws, so tests read that back.
+
 **At every boundary, the angle and the two materials alone decide whether the light bends through or reflects.**
-- Proved: the function that decides is given nothing else. It reflects exactly when Snell's law has no answer, and otherwise follows that law to within 1e-12. It never reflects light that comes head on or is entering something denser, and if one approach reflects, so does every shallower one. Every logged boundary has that function's outcome, and the glint leaves on the heading that's worked out from it.
-- Only tested: measuring the angle, and turning an outcome into a heading.
+- Proved: the function that decides is given nothing else. It reflects exactly when Snell's law has no answer. It never reflects light that comes head on or is entering something denser, and if one approach reflects, so does every shallower one. Every logged boundary has that function's outcome. The glint leaves as in a mirror, or else crosses on a heading that follows Snell's law to within 1e-9.
+- That last proof is for a heading and a normal of length 1. That they have that length, and that the normal is square to the surface and faces the glint, is only tested.
 
 **Light always travels slower in the optically denser material.**
-- Proved: of any two materials, the one with the higher index has the lower speed.
-- Only tested: that the glint moves at that speed.
+- Proved: of any two materials, the one with the higher index has the lower speed. Each straight flight, to a surface or to the end of a frame, moves the glint along its heading by its material's speed times the time taken. A ride takes just the time that it's given, unless it ends sooner, and with nothing in the way it uses all of that to fly.
+- Those proofs allow 0.00001 of a unit for rounding, and stop at rides of an hour.
+- Only tested: that the heading keeps its length, that the flights add up along a whole trail, and that the page gives the ride each frame's true time. The glint is timed on the page in all seven materials, in the ride and in the replay.
 
 **The replay lists every boundary met, once each and in order.**
-- Proved: meeting a boundary adds exactly one entry to the end of the log, and moving the glint on never changes or removes an earlier one. Each entry starts in the material that the one before left the glint in. The replay has one numbered row for each entry, in the same order, with its materials and its outcome.
-- Only tested: finding the boundaries, the angles in each row, and drawing the rows. The tests ride all 720 aims at every table, and generated rides that steer. They walk along each trail, a few units at a time, to see that no boundary was missed or made up.
+- Proved: a flight stops at the next surface within reach. If the material beyond is different it adds exactly one entry to the log, with that place and time, and otherwise it adds none. Moving on never changes or removes an entry. Entries are in order of time, and each starts in the material that the one before left the glint in. The replay's rows are one for each entry, in the same order, with its number, materials, outcome and both angles.
+- Also proved: the next surface belongs to something in the scene, and no opaque thing is nearer. Nor is any clear body, unless the glint is inside a later one, which is taken to hide it. An opaque surface ends the ride.
+- Only tested: where a ray crosses one side or one circle, and which material a point is in. The tests ride all 720 aims at every table, and generated rides that steer. They walk along each trail, a few units at a time, to see that no boundary was missed or made up, and nothing opaque was passed through.
+- Only tested: that the page shows those rows. They're read back at every table, and for the longest unsteered ride, which has 24.
 
-It's also proved that a ride wins stars just when it reaches the eye, and that adding a star to those saved loses no other. Where the straw seems to be, each table's second star, the hints, the camera and the controls are only tested. So is the fact that every star can be won. No test listens to the sound.
+**On reaching the eye, the page draws where the straw would seem to be.**
+- Proved: there's such a place just when the eye is reached. It's straight back along the heading that the glint arrived on, at its apparent depth or at the edge of the room, whichever is nearer.
+- Only tested: working out that depth, the straw's lean, and drawing it and the line of sight.
+
+**Steering is feeble, and shallow approaches can trap the glint.**
+- Proved: between boundaries, the heading changes only by steering. That asks for a turn of at most 3° a second, and all of it is counted. A glint is trapped exactly when it has reflected ten times since it was last in the air.
+- Only tested: turning a heading by an angle, and that a tumbler really can trap it.
+
+It's also proved that a ride wins stars just when it reaches the eye, that the third is for getting there unsteered, and that adding a star to those saved loses no other. Each table's second star, the hints, the camera, the controls and the rest of the picture are only tested. So is the fact that every star can be won. No test listens to the sound.
+
+Where the prover can't rule out a failure, these are checked as the page runs: a sine is from 0 to 1, steering is from -1 to 1, a frame's time isn't negative, and a ray has something ahead of it to end on.
 
 ## Choices that the brief left open
 
@@ -50,6 +65,7 @@ It's all in site/src.
 | | |
 |-|-|
 | The rules, with no vars or views | optics, shape, scene, logbook, ride, illusion, replay, stars, hints, camera |
+| Proofs about rounding, which never run | snell, rounding |
 | The tables | levels, layouts, tableware |
 | The state | game, pilot, playback, viewpoint, commands, chimes |
 | The page | app, words, panels/ and the drawings in picture/ |
