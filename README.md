@@ -33,7 +33,7 @@ The proofs are about the rules' files, and are of calls that return. None says w
 
 **The replay lists every boundary met, once each and in order.**
 - Proved: a flight stops at the next surface within reach. If the material beyond is different it adds exactly one entry to the log, with that place and time, and otherwise it adds none. Moving on never changes or removes an entry. Entries are in order of time, and each starts in the material that the one before left the glint in. The replay's rows are one for each entry, in the same order, with its number, materials, outcome and both angles.
-- Also proved: the next surface belongs to something in the scene, and no opaque thing is nearer. Nor is any clear body, unless the glint is inside a later one, which is taken to hide it. An opaque surface ends the ride.
+- Also proved: the next surface belongs to the room or to something on the table, and no opaque thing is nearer. Nor is any clear body, unless the glint is inside a later one, which is taken to hide it. An opaque surface ends the ride.
 - Only tested: where a ray crosses one side or one circle, and which material a point is in. The tests ride all 720 aims at every table, and generated rides that steer. They walk along each trail, a few units at a time, to see that no boundary was missed or made up, and nothing opaque was passed through.
 - Only tested: that the page shows those rows. They're read back at every table, and for the longest unsteered ride, which has 24.
 

@@ -61,7 +61,12 @@ pub type Logbook { pub readonly source: Material, pub readonly meetings: List<Me
     @meetings[i - 1].approach.seconds <= @meetings[i].approach.seconds
   }
 
-pub fn Logbook.new(source: Material) -> Logbook { Logbook { source, meetings: [] } }
+pub fn Logbook.new(source: Material) -> Logbook {
+  claim result.meetings.is_empty() and result.material() == source
+  claim result.reflections_since_air() == 0
+
+  Logbook { source, meetings: [] }
+}
 
 pub fn Logbook.material(self) -> Material {
   if @meetings.last() is some(meeting) { meeting.material_after() } else { @source }

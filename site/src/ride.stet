@@ -122,6 +122,12 @@ spec fn has_met(later: Ride, earlier: Ride, hit: Hit, beyond: Material) -> Bool 
     and identical(later.ray.heading, listed.heading_after())
 }
 
+// Whether `place` is just to one side of the surface or the other.
+spec fn is_set_down(ray: Ray, hit: Hit, place: Vector) -> Bool {
+  identical(place, ray.point_at(hit.distance + clearance))
+    or identical(place, ray.point_at(max(hit.distance - clearance, 0.0)))
+}
+
 spec fn steered(ray: Ray, degrees: F64) -> Ray {
   if degrees == 0.0 { ray } else { Ray { ..ray, heading: ray.heading.turned(degrees).unit() } }
 }
@@ -154,10 +160,16 @@ fn Ride.fly(edit self, scene: Scene, until: F64) {
       and identical(@ray.origin, old @ray.point_at(reach_before))
   }
 
-  // If there is, something opaque ends the ride, and a change of material is listed, just once.
+  // If there is, it stops there. Something opaque ends the ride, and a change of material is
+  // listed, just once.
   spec next = scene.next_surface(old @ray)
   spec is_reached = not (next.hit.distance > reach_before + clearance)
   spec beyond = scene.material_at(old @ray.point_at(next.hit.distance + clearance))
+  claim if is_reached {
+    identical(@ray.origin, old @ray.point_at(next.hit.distance))
+      or is_set_down(old @ray, next.hit, @ray.origin)
+  }
+
   claim if is_reached and next.solid is some(solid) {
     @ending == some(:struck(solid))
   } else {
@@ -201,11 +213,7 @@ fn Ride.meet(edit self, hit: Hit, beyond: Material) {
     has_met(self, old self, hit, beyond)
   }
 
-  // That takes no time, and it's set down just to one side of the surface or the other.
-  spec ray = old @ray
-  claim identical(@seconds, old @seconds)
-  claim identical(@ray.origin, ray.point_at(hit.distance + clearance))
-    or identical(@ray.origin, ray.point_at(max(hit.distance - clearance, 0.0)))
+  claim identical(@seconds, old @seconds) and is_set_down(old @ray, hit, @ray.origin)
 
   far_side = @ray.point_at(hit.distance + clearance)
   if beyond == @log.material() {

@@ -87,13 +87,16 @@ spec fn is_face_of(surface: Surface, prop: Prop, ray: Ray) -> Bool {
 
 // Where a ray from inside the room would end if the room were empty.
 pub fn edge_of_room(ray: Ray) -> Surface {
-  claim result.solid is not none
+  claim any prop in room { is_face_of(result, prop, ray) }
   claim every prop in room { is_not_past(result, prop.shape, ray) }
 
   first_prop(room, ray)
 }
 
 fn first_prop(props: [Prop], ray: Ray) -> Surface {
+  claim any prop in props { is_face_of(result, prop, ray) }
+  claim every prop in props { is_not_past(result, prop.shape, ray) }
+
   surfaces =
     props.filter_map(prop => Surface { hit: try prop.shape.first_hit(ray), solid: prop.solid })
   surfaces.min_by(surface => surface.hit.distance) else panic("a ray has left the room")
