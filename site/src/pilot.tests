@@ -159,3 +159,20 @@ test "two keys and a button together steer no harder than one" {
   wait(1s)
   expect steered(tab) == "Steered 3.0°"
 }
+
+test "a finger that's still down goes on steering when another is lifted" {
+  tab = open_tab("/")
+  tab.set_frame_rate(10)
+  tab.click("Launch")
+  if each(true, false) {
+    tab.finger_down("Steer left", 5.0, 5.0, finger: 1)
+    tab.finger_down("Steer right", 5.0, 5.0, finger: 2)
+  } else {
+    tab.finger_down(stage(), 300.0, 250.0, finger: 1)
+    tab.finger_down(stage(), 400.0, 560.0, finger: 2)
+  }
+
+  tab.finger_up(finger: 2)
+  wait(1s)
+  expect steered(tab) == "Steered 3.0°" and tab.attribute("Steer left", "aria-pressed") == "true"
+}
