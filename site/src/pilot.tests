@@ -176,3 +176,48 @@ test "a finger that's still down goes on steering when another is lifted" {
   wait(1s)
   expect steered(tab) == "Steered 3.0°" and tab.attribute("Steer left", "aria-pressed") == "true"
 }
+
+type Finger = Int where 1 <= it <= 3
+
+table Touchable | is_on_picture: Bool | button: Str {
+  left_button   | false               | "Steer left"
+  right_button  | false               | "Steer right"
+  above         | true                | "Steer left"
+  below         | true                | "Steer right"
+}
+
+// This puts the finger down there, or lifts it if it's down already.
+data Touch { finger: Finger, place: Touchable }
+type Touches = List<Touch> where it.size <= 10
+
+fn put_down(tab: BrowserTab, touch: Touch) {
+  match touch.place {
+    :above => tab.finger_down(stage(), 600.0, 200.0, finger: touch.finger)
+    :below => tab.finger_down(stage(), 600.0, 560.0, finger: touch.finger)
+    else => tab.finger_down(touch.place.button, 5.0, 5.0, finger: touch.finger)
+  }
+}
+
+test "only the fingers that are down steer: the latest on the picture, or else on a button" (
+  touches: Touches,
+) {
+  set_time_limit(120s)
+  tab = open_tab("/")
+  tab.set_frame_rate(10)
+  for key in ["f", "space", "space"] { tab.press(key) }
+  var down = List<Touch>()
+  for touch in touches {
+    if down.find_where(other => other.finger == touch.finger) is some(position) {
+      tab.finger_up(finger: touch.finger)
+      _ = down.remove(position)
+    } else {
+      put_down(tab, touch)
+      down.push(touch)
+    }
+
+    leader = down.last_where(other => other.place.is_on_picture) else down.last()
+    for button in ["Steer left", "Steer right"] {
+      expect tab.attribute(button, "aria-pressed") == "{leader?.place.button == button}"
+    }
+  }
+}
