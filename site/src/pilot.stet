@@ -14,19 +14,22 @@ table turn_of(key: Str) -> F64? {
 
 var held_keys = Set<Text>()
 
-// The way that the steering button that's down turns, or 0 if neither is.
-var button_turn = 0.0
+// A finger, pen or mouse that's down on a steering button, or on a spot of the picture that's given
+// from 0 to 1 each way.
+data ButtonPress { pointer: Int, turn: F64 }
+data PicturePress { pointer: Int, spot: Vector }
 
-// The spot on the picture that's being pressed, from 0 to 1 each way.
-var pointer: Vector? = none
+// The latest in each list leads, and when it's lifted the one before takes over again.
+var on_buttons: List<ButtonPress> = []
+var on_picture: List<PicturePress> = []
 
-pub live steering: Steering = if @pointer is some(spot) {
-  place = viewpoint.current.place_at(spot)
+pub live steering: Steering = if @on_picture.last() is some(press) {
+  place = viewpoint.current.place_at(press.spot)
 
   // The turn eases off as the glint lines up, so that it doesn't wobble.
   (game.glint.ray.heading.cross(place - game.glint.ray.origin) / 4.0).clamp(-1.0, 1.0)
 } else {
-  (@button_turn + keys_turn()).clamp(-1.0, 1.0)
+  ((@on_buttons.last()?.turn else 0.0) + keys_turn()).clamp(-1.0, 1.0)
 }
 
 fn keys_turn() -> F64 {
@@ -35,10 +38,9 @@ fn keys_turn() -> F64 {
   total
 }
 
-pub fn hold_button(turn: F64) { @button_turn = turn }
-
-pub fn release_button(turn: F64) {
-  if @button_turn == turn { @button_turn = 0.0 }
+pub fn hold_button(pointer: Int, turn: F64) {
+  lift(pointer)
+  @on_buttons.push(ButtonPress { pointer, turn })
 }
 
 pub fn release_key(key: Str) { _ = @held_keys.swap_remove(key) }
@@ -54,21 +56,31 @@ pub fn press_key(event: KeyEvent) {
   game.set_aim(game.aim + turn * if event.shift { 5.0 } else { 0.5 })
 }
 
-pub fn press_at(spot: Vector) {
-  @pointer = spot
+pub fn press_at(pointer: Int, spot: Vector) {
+  lift(pointer)
+  @on_picture.push(PicturePress { pointer, spot })
+  aim_at(spot)
+}
+
+pub fn drag_to(pointer: Int, spot: Vector) {
+  position = @on_picture.find_where(press => press.pointer == pointer) else return
+  @on_picture[position].spot = spot
+  if position == @on_picture.size - 1 { aim_at(spot) }
+}
+
+fn aim_at(spot: Vector) {
   game.set_aim((viewpoint.current.place_at(spot) - game.layout.straw.source).bearing())
 }
 
-pub fn drag_to(spot: Vector) {
-  if @pointer is not none { press_at(spot) }
+pub fn lift(pointer: Int) {
+  @on_buttons.retain(press => press.pointer != pointer)
+  @on_picture.retain(press => press.pointer != pointer)
 }
-
-pub fn lift() { @pointer = none }
 
 pub fn let_go() {
   @held_keys = Set()
-  @button_turn = 0.0
-  lift()
+  @on_buttons = []
+  @on_picture = []
 }
 
 task fly {
@@ -93,5 +105,5 @@ task let_go_on_blur {
 task let_go_between_rides {
   run while game.phase == :aiming
 
-  @button_turn = 0.0
+  @on_buttons = []
 }

@@ -1,3 +1,4 @@
+import random
 import test_tabs { BrowserTab, css, open_tab, wait }
 import ./helpers { caption, finish_ride, place_of, ride_at, stage }
 
@@ -177,7 +178,16 @@ test "a finger that's still down goes on steering when another is lifted" {
   expect steered(tab) == "Steered 3.0°" and tab.attribute("Steer left", "aria-pressed") == "true"
 }
 
-type Finger = Int where 1 <= it <= 3
+test "a drag goes on aiming after a second finger has come and gone" {
+  tab = open_tab("/")
+  tab.finger_down(stage(), 585.7, 180.0, finger: 1)
+  tab.finger_down(stage(), 900.0, 480.0, finger: 2)
+  tab.finger_move(stage(), 485.7, 280.0, finger: 1)
+  expect aim(tab) == "90.0°"
+  tab.finger_up(finger: 2)
+  tab.finger_move(stage(), 585.7, 180.0, finger: 1)
+  expect aim(tab) == "45.0°"
+}
 
 table Touchable | is_on_picture: Bool | button: Str {
   left_button   | false               | "Steer left"
@@ -187,8 +197,7 @@ table Touchable | is_on_picture: Bool | button: Str {
 }
 
 // This puts the finger down there, or lifts it if it's down already.
-data Touch { finger: Finger, place: Touchable }
-type Touches = List<Touch> where it.size <= 10
+data Touch { finger: Int, place: Touchable }
 
 fn put_down(tab: BrowserTab, touch: Touch) {
   match touch.place {
@@ -198,15 +207,14 @@ fn put_down(tab: BrowserTab, touch: Touch) {
   }
 }
 
-test "only the fingers that are down steer: the latest on the picture, or else on a button" (
-  touches: Touches,
-) {
+test "only the fingers that are down steer: the latest on the picture, or else on a button" {
   set_time_limit(120s)
   tab = open_tab("/")
   tab.set_frame_rate(10)
   for key in ["f", "space", "space"] { tab.press(key) }
-  var down = List<Touch>()
-  for touch in touches {
+  var down = List<Touch>(), dice = random.new(1)
+  for _ in 0..200 {
+    touch = Touch { finger: dice.below(3) + 1, place: Touchable.all[dice.below(4)] }
     if down.find_where(other => other.finger == touch.finger) is some(position) {
       tab.finger_up(finger: touch.finger)
       _ = down.remove(position)

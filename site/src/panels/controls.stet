@@ -95,10 +95,10 @@ view SteerButton(label: Str, turn: F64, children: view()) {
     aria-label={label}
     aria-pressed={pilot.steering * turn > 0.0}
     on.mousedown.prevent={}
-    on.pointerdown={if event.button == 0 { pilot.hold_button(turn) }}
+    on.pointerdown={if event.button == 0 { pilot.hold_button(event.id, turn) }}
     on.pointermove={}
-    on.pointerup={pilot.release_button(turn)}
-    on.pointercancel={pilot.release_button(turn)}
+    on.pointerup={pilot.lift(event.id)}
+    on.pointercancel={pilot.lift(event.id)}
   >
     children()
   </button>

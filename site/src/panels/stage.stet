@@ -19,10 +19,10 @@ pub view Stage() {
     viewBox="{paths.pair(viewpoint.current.corner())} {paths.pair(viewpoint.current.size())}"
     role="img"
     aria-label="The cafe table"
-    on.pointerdown={if event.button == 0 { pilot.press_at(spot_of(event)) }}
-    on.pointermove={pilot.drag_to(spot_of(event))}
-    on.pointerup={pilot.lift()}
-    on.pointercancel={pilot.lift()}
+    on.pointerdown={if event.button == 0 { pilot.press_at(event.id, spot_of(event)) }}
+    on.pointermove={pilot.drag_to(event.id, spot_of(event))}
+    on.pointerup={pilot.lift(event.id)}
+    on.pointercancel={pilot.lift(event.id)}
   >
     <StillLife level={game.level} illusion={@illusion}/>
     if game.phase != :ended {
