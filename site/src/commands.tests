@@ -1,4 +1,4 @@
-import test_tabs { css, open_tab, wait }
+import test_tabs { BrowserTab, css, open_tab, wait }
 import ./helpers { caption, ride_at }
 
 with test_tabs
@@ -67,4 +67,24 @@ test "the sound stays off after a reload" {
   tab.press("s")
   tab.reload()
   expect tab.attribute("Sound", "aria-pressed") == "false"
+}
+
+// A key that's held for a moment too long repeats.
+fn hold(tab: BrowserTab, key: Str, repeats: Int) {
+  tab.key_down(key)
+  for _ in 0..repeats { tab.key_repeat(key) }
+  tab.key_up(key)
+}
+
+test "holding N moves on by one table" {
+  tab = open_tab("/")
+  hold(tab, "n", 2)
+  expect tab.texts(css("h2")) == ["Table 2 The Round Carafe"]
+}
+
+test "holding Space on the slider launches, and doesn't pause as well" {
+  tab = open_tab("/")
+  tab.focus(css("input[aria-label=Aim]"))
+  hold(tab, "space", 1)
+  expect tab.is_visible("Pause")
 }
