@@ -88,3 +88,19 @@ test "holding Space on the slider launches, and doesn't pause as well" {
   hold(tab, "space", 1)
   expect tab.is_visible("Pause")
 }
+
+test "every shortcut leaves the page the same whether it's tapped or held" {
+  set_time_limit(120s)
+  is_after_ride = each(false, true)
+  (tapped, held) = (open_tab("/"), open_tab("/", browser: "other"))
+  for key in Order.all.map(order => Text(order.keys)) + ["space"] {
+    for tab in [tapped, held] {
+      tab.reload()
+      if is_after_ride { ride_at(tab, 180.0) } else { tab.focus(css("input[aria-label=Aim]")) }
+    }
+
+    tapped.press(key)
+    hold(held, key, 3)
+    expect held.screen() == tapped.screen()
+  }
+}
