@@ -57,7 +57,7 @@ fn open(dialog: Dialog) {
 pub fn close_dialog() { @open_dialog = none }
 
 pub fn press_key(event: KeyEvent) {
-  if @listener.press(event, @all) is some(order) { run(order) }
+  if @listener.press(event, @all) is some(order) and not event.repeat { run(order) }
 
   // On a button, Space is left to press that button.
   if event.key == " " and event.target_is_self { press_space(event) }

@@ -82,9 +82,9 @@ test "holding N moves on by one table" {
   expect tab.texts(css("h2")) == ["Table 2 The Round Carafe"]
 }
 
-test "holding Space on the slider launches, and doesn't pause as well" {
+test "holding Space on the slider or the main button launches, and doesn't pause as well" {
   tab = open_tab("/")
-  tab.focus(css("input[aria-label=Aim]"))
+  tab.focus(css(each("input[aria-label=Aim]", "#proceed")))
   hold(tab, "space", 1)
   expect tab.is_visible("Pause")
 }

@@ -25,7 +25,13 @@ pub view Controls() {
       }
       :ended => <div class="instruments"><Playback/></div>
     }
-    <button id="proceed" class.primary={not game.glint.is_seen()} on.click={game.proceed()}>
+    <button
+      id="proceed"
+      class.primary={not game.glint.is_seen()}
+      on.click={game.proceed()}
+      // A Space that was already down when the focus came here has done its job.
+      on.keydown.space={if event.repeat { event.prevent_default() }}
+    >
       {next_step(game.phase)}
     </button>
     if game.glint.is_seen() { <MoveOn/> }
