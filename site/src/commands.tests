@@ -104,3 +104,13 @@ test "every shortcut leaves the page the same whether it's tapped or held" {
     expect held.screen() == tapped.screen()
   }
 }
+
+test "Space pauses a ride after a click on the list of boundaries" {
+  tab = open_tab("/")
+  tab.set_frame_rate(10)
+  tab.click("Launch")
+  wait(1500ms)
+  tab.click(css(".boundaries th", text: "Boundary"))
+  tab.press("space")
+  expect caption(tab) == "Paused."
+}
