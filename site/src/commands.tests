@@ -114,3 +114,27 @@ test "Space pauses a ride after a click on the list of boundaries" {
   tab.press("space")
   expect caption(tab) == "Paused."
 }
+
+test "until a ride ends, Space does what the main button says from every stop that isn't a button" {
+  set_time_limit(120s)
+  is_riding = each(false, true)
+  tab = open_tab("/")
+  tab.set_frame_rate(10)
+  var stops_tried = 0
+  for tabs in 1..=9 {
+    tab.reload()
+    if is_riding {
+      tab.click("Launch")
+      wait(1500ms)
+    }
+
+    tab.focus("Follow the glint")
+    for _ in 0..tabs { tab.press("tab") }
+    if tab.count(css("button:focus")) > 0 { continue }
+    tab.press("space")
+    expect tab.is_visible(if is_riding { "Resume" } else { "Pause" })
+    stops_tried += 1
+  }
+
+  expect stops_tried > 0
+}
