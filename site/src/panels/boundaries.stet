@@ -1,5 +1,6 @@
 // The replay's list of boundaries, which fills in as the glint meets them.
 import extra/data_table
+import ../commands
 import ../game
 import ../playback
 import ../replay { Row }
@@ -46,6 +47,8 @@ view Rows() {
     cards={false}
     id="boundary-rows"
     class="rows"
+    // After a ride, Space is left to scroll the list or pick a row.
+    on.keydown.space={if game.phase != :ended { commands.press_space(event) }}
   >
     view cell(row, field) {
       match field {
