@@ -4,6 +4,7 @@ import ./picture/paths
 import ./scene { Solid }
 import ./optics
 import ./logbook
+import ./vector { Vector, at }
 
 with test_tabs
 
@@ -149,4 +150,22 @@ test "so it does when steering has changed the way into an eye that would have b
   for _ in 0..30 { ride.advance(laid.scene, 0.1, 0.0) }
   while ride.ending is none { ride.advance(laid.scene, 0.1, -1.0) }
   check_shown(tab, ride, :tap_water)
+}
+
+fn end_of_dots(tab: BrowserTab) -> Vector {
+  [.., x, y] = path_of(tab, ".forecast").words().list().filter_map(word => word.to_float())
+    else panic("there are no dots")
+  at(x, y)
+}
+
+test "the dots stop where the glint is about to be trapped" {
+  tab = open_tab("/")
+  tab.set_frame_rate(10)
+  helpers.sit_at(tab, "The Round Carafe")
+  helpers.set_aim(tab, 43.0)
+  tab.click("Launch")
+  wait(2s)
+  foretold = end_of_dots(tab)
+  finish_ride(tab)
+  expect caption(tab).starts_with("Trapped!") and foretold == place_of(tab, ".glint")
 }
