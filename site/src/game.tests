@@ -169,3 +169,30 @@ test "the dots stop where the glint is about to be trapped" {
   finish_ride(tab)
   expect caption(tab).starts_with("Trapped!") and foretold == place_of(tab, ".glint")
 }
+
+test "at every frame, the dots end where the glint is 1.7 seconds later, however the ride ends" {
+  set_time_limit(120s)
+  (title, bearing, ending) = each(
+    ("Tap Water", 80.0, "Seen!"),
+    ("Tap Water", 180.0, "Missed."),
+    ("The Round Carafe", 43.0, "Trapped!"),
+    ("The Proposal", -27.0, "Trapped!"),
+  )
+
+  tab = open_tab("/")
+  tab.set_frame_rate(10)
+  helpers.sit_at(tab, title)
+  helpers.set_aim(tab, bearing)
+  tab.click("Launch")
+  var foretold = List<Vector>(), reached = List<Vector>()
+  while tab.is_visible("Pause") {
+    foretold.push(end_of_dots(tab))
+    wait(100ms)
+    reached.push(place_of(tab, ".glint"))
+  }
+
+  expect caption(tab).starts_with(ending)
+  for frame, place in foretold {
+    expect place.distance_to(reached[min(frame + 16, reached.size - 1)]) < 0.15
+  }
+}
