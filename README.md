@@ -64,7 +64,7 @@ It's all in site/src.
 
 | | |
 |-|-|
-| The rules, with no vars or views | optics, shape, scene, logbook, ride, illusion, replay, stars, hints, camera |
+| The rules, with no vars or views | optics, shape, scene, logbook, ride, forecast, illusion, replay, stars, hints, camera |
 | Proofs about rounding, which never run | snell, rounding |
 | The tables | levels, layouts, tableware |
 | The state | game, pilot, playback, viewpoint, commands, chimes |

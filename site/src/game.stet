@@ -1,13 +1,11 @@
 // The state of play: the table, the aim and the ride.
 import storage
+import ./forecast { Forecast }
 import ./hints { Hint }
 import ./illusion { Illusion }
 import ./levels { Level }
 import ./ride { Ride, Steering, Waypoint }
 import ./stars { Progress }
-
-// The player is shown this many seconds of the way ahead, and has to judge the rest.
-const foresight = 1.7
 
 const old_trails_kept = 3
 
@@ -41,15 +39,7 @@ pub live phase: Phase = if @launched is none {
 }
 
 pub live apparent_straw: Illusion? = illusion.of(@glint, @layout.scene)
-
-// Where the glint will go next if it isn't steered.
-pub live forecast = look_ahead()
-
-fn look_ahead() -> Ride {
-  var scout = Ride(@layout.scene, @glint.ray)
-  scout.advance(@layout.scene, foresight, 0.0)
-  scout
-}
+pub live way_ahead: Forecast = forecast.of(@glint, @layout.scene)
 
 // The aim is kept to half degrees, so that a good one can be found again.
 pub fn set_aim(bearing: F64) {

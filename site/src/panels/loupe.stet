@@ -13,7 +13,7 @@ const radius = 80.0
 live meeting: Meeting? = if game.phase == :ended {
   game.glint.log.meetings[..playback.boundaries_met].last()
 } else {
-  game.forecast.log.meetings.first()
+  game.way_ahead.next_meeting
 }
 
 live title: Text = if game.phase != :ended {

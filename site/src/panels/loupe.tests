@@ -35,6 +35,17 @@ test "the loupe gives the speed in whatever the glint is in" {
   expect tab.is_visible("In air, at 100% speed") and tab.is_visible("There's none close ahead.")
 }
 
+test "during a ride, the loupe moves on to the next boundary once one has been met" {
+  tab = open_tab("/")
+  tab.set_frame_rate(10)
+  set_aim(tab, 80.0)
+  tab.click("Launch")
+  wait(800ms)
+  expect readings(tab)[..2] == ["Water → Glass", "Comes in at 15.7°"]
+  wait(100ms)
+  expect readings(tab)[..2] == ["Glass → Air", "Comes in at 13.7°"]
+}
+
 test "in a replay, the loupe shows the boundary that was chosen" {
   tab = open_tab("/")
   ride_at(tab, 80.0)

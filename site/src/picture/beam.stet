@@ -1,7 +1,7 @@
 // The glint, and the lines that show where it has been and where it's going.
 import ../hints { Hint }
 import ../logbook { Meeting }
-import ../ride { Ride, Waypoint }
+import ../ride { Waypoint }
 import ../vector { Vector }
 import ./paths
 
@@ -26,8 +26,8 @@ pub view HintFan(hint: Hint, source: Vector) {
   />
 }
 
-pub view Forecast(scout: Ride) {
-  <path class="forecast" d={course(scout.trail())}/>
+pub view Forecast(trail: [Waypoint]) {
+  <path class="forecast" d={course(trail)}/>
 }
 
 // Marks a boundary that has been met, with a ripple as it happens.
