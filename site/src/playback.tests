@@ -183,3 +183,23 @@ test "a steered ride that's longer still is listed as it goes, and a pause adds 
   expect listed[..3] == so_far and tab.is_visible("25 boundaries")
   expect listed.map(row => row.cut(' ').0.to_int() else 0) == List.filled_by(25, i => i + 1)
 }
+
+// It's trapped in a corner of the tumbler, where its last two boundaries are 0.5 ms apart.
+fn ride_into_corner(tab: BrowserTab) {
+  tab.set_frame_rate(10)
+  helpers.sit_at(tab, "The Proposal")
+  helpers.set_aim(tab, -22.0)
+  tab.click("Launch")
+  tab.key_down("left")
+  wait(2200ms)
+  tab.key_up("left")
+  helpers.finish_ride(tab)
+}
+
+test "a row can be picked however soon after it the ride ended" {
+  tab = open_tab("/")
+  ride_into_corner(tab)
+  expect current(tab) == ["15"]
+  tab.click("Go to boundary 14")
+  expect current(tab) == ["14"]
+}
