@@ -21,6 +21,9 @@ tested claim @rows == replay.rows(game.glint.log)
 tested claim @is_rewound or @boundaries_met == game.glint.log.meetings.size
 
 pub fn seek(seconds: F64) {
+  // The replay shows the very moment that was asked for.
+  tested claim if game.phase == :ended { @seconds == min(seconds, game.glint.seconds) }
+
   if game.phase != :ended { return }
   @is_playing = false
   move_to(seconds)
