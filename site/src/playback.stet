@@ -29,6 +29,11 @@ pub fn seek(seconds: F64) {
   move_to(seconds)
 }
 
+// A slider rounds its end, so it's enough to come close.
+pub fn slide_to(seconds: F64) {
+  seek(if seconds < game.glint.seconds - 1e-3 { seconds } else { game.glint.seconds })
+}
+
 pub fn play_or_pause() {
   if game.phase != :ended { return }
   if not @is_rewound { @cursor = 0.0 }
@@ -36,8 +41,7 @@ pub fn play_or_pause() {
 }
 
 fn move_to(seconds: F64) {
-  // A slider rounds its end, so it's enough to come close.
-  @cursor = if seconds < game.glint.seconds - 1e-3 { seconds } else { none }
+  @cursor = if seconds < game.glint.seconds { seconds } else { none }
 }
 
 task play {

@@ -82,7 +82,7 @@ view Playback() {
     max={game.glint.seconds}
     step="any"
     value={playback.seconds}
-    on.input={playback.seek(value)}
+    on.input={playback.slide_to(value)}
   />
   <span class="clock">"{playback.seconds.to_fixed(1)} s"</span>
 }
