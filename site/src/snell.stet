@@ -16,6 +16,9 @@ spec fn outward(heading: Vector, normal: Vector) -> F64 {
   normal.x * heading.x + normal.y * heading.y
 }
 
+// The sideways part of a heading is the sine of its angle only if it has this length.
+spec fn is_full_length(v: Vector) -> Bool { (v.x * v.x + v.y * v.y - 1.0).abs() <= 1e-9 }
+
 // Light keeps going the same way along the surface, by a sine that changes as the indexes do.
 pub spec fn is_refracted(
   from: Material,
@@ -26,6 +29,7 @@ pub spec fn is_refracted(
 ) -> Bool {
   (into.index * sideways(onward, normal) - from.index * sideways(heading, normal)).abs() <= 1e-9
     and outward(onward, normal) <= 1e-9
+    and is_full_length(onward)
 }
 
 pub spec fn is_mirrored(heading: Vector, normal: Vector, onward: Vector) -> Bool {
@@ -77,12 +81,15 @@ proof fn bends(heading: Vector, normal: Vector, sine: Sine) {
   spec onward = Outcome.bends(sine).deflect(heading, normal)
   claim goes_the_same_way(sideways(heading, normal), sine, sideways(onward, normal))
   claim outward(onward, normal) <= 1e-9
+  claim is_full_length(onward)
 
   spec signed = if sideways(heading, normal) < 0.0 { -sine } else { sine }
   spec cosine = (1.0 - sine * sine).sqrt()
   prove 0.0 <= cosine <= 1.001
   prove sideways(heading, normal).abs() <= 3.0
+  prove (signed * signed + cosine * cosine - 1.0).abs() <= 1e-12
   composes(normal, signed, cosine)
+  keeps_length(normal, signed, cosine)
 }
 
 // Whether `after` is that sine, with the sign of `before`.
@@ -101,6 +108,12 @@ proof fn composes(normal: Vector, along: F64, through: F64) {
   claim sideways(onward, normal).abs() <= 3.0
   claim (sideways(onward, normal) - along).abs() <= 1e-11
   claim outward(onward, normal) <= 1e-9
+}
+
+proof fn keeps_length(normal: Vector, along: F64, through: F64) {
+  require is_unit(normal), along.abs() <= 1.0, 0.0 <= through <= 1.001
+  require (along * along + through * through - 1.0).abs() <= 1e-12
+  claim is_full_length(normal.quarter_turned() * along - normal * through)
 }
 
 // The errors stay small when each side is multiplied by its index.
