@@ -41,6 +41,11 @@ pub type Ride {
   claim (@ending is some(:trapped)) == (@log.reflections_since_air() >= 10)
 
 pub fn Ride.new(scene: Scene, launch: Ray) -> Ride {
+  // It sets off as it's aimed, in whatever is there, with nothing listed, timed or steered yet.
+  claim identical(result.ray, launch) and result.log.material() == scene.material_at(launch.origin)
+  claim result.log.meetings.is_empty() and result.ending is none
+  claim result.seconds == 0.0 and result.degrees_steered == 0.0
+
   var ride = Ride { launch, ray: launch, log: Logbook(scene.material_at(launch.origin)) }
   ride.mark()
   ride
@@ -120,12 +125,16 @@ spec fn has_met(later: Ride, earlier: Ride, hit: Hit, beyond: Material) -> Bool 
     and identical(listed.approach.heading, earlier.ray.heading)
     and identical(listed.approach.normal, hit.normal)
     and identical(later.ray.heading, listed.heading_after())
+    and is_set_down(earlier.ray, hit, later.ray.origin, is_through: listed.outcome is :bends(_))
 }
 
-// Whether `place` is just to one side of the surface or the other.
-spec fn is_set_down(ray: Ray, hit: Hit, place: Vector) -> Bool {
-  identical(place, ray.point_at(hit.distance + clearance))
-    or identical(place, ray.point_at(max(hit.distance - clearance, 0.0)))
+// Whether `place` is just past the surface, or else just short of it.
+spec fn is_set_down(ray: Ray, hit: Hit, place: Vector, is_through: Bool) -> Bool {
+  if is_through {
+    identical(place, ray.point_at(hit.distance + clearance))
+  } else {
+    identical(place, ray.point_at(max(hit.distance - clearance, 0.0)))
+  }
 }
 
 spec fn steered(ray: Ray, degrees: F64) -> Ray {
@@ -165,13 +174,12 @@ fn Ride.fly(edit self, scene: Scene, until: F64) {
   spec next = scene.next_surface(old @ray)
   spec is_reached = not (next.hit.distance > reach_before + clearance)
   spec beyond = scene.material_at(old @ray.point_at(next.hit.distance + clearance))
-  claim if is_reached {
-    identical(@ray.origin, old @ray.point_at(next.hit.distance))
-      or is_set_down(old @ray, next.hit, @ray.origin)
+  claim if is_reached and next.solid is none and beyond == old @log.material() {
+    is_set_down(old @ray, next.hit, @ray.origin, is_through: true)
   }
 
   claim if is_reached and next.solid is some(solid) {
-    @ending == some(:struck(solid))
+    @ending == some(:struck(solid)) and identical(@ray.origin, old @ray.point_at(next.hit.distance))
   } else {
     @ending is not some(:struck(_))
   }
@@ -208,12 +216,14 @@ fn Ride.meet(edit self, hit: Hit, beyond: Material) {
   // A boundary adds exactly one meeting, and the glint leaves it as that meeting says. Where two
   // bodies of one material touch there's no boundary, and the glint goes straight on.
   claim if beyond == old @log.material() {
-    identical(@log, old @log) and identical(@ray.heading, old @ray.heading)
+    identical(@log, old @log)
+      and identical(@ray.heading, old @ray.heading)
+      and is_set_down(old @ray, hit, @ray.origin, is_through: true)
   } else {
     has_met(self, old self, hit, beyond)
   }
 
-  claim identical(@seconds, old @seconds) and is_set_down(old @ray, hit, @ray.origin)
+  claim identical(@seconds, old @seconds)
 
   far_side = @ray.point_at(hit.distance + clearance)
   if beyond == @log.material() {
