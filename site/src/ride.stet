@@ -92,6 +92,7 @@ pub fn Ride.advance(edit self, scene: Scene, seconds: F64, steering: Steering) {
   until = @seconds + seconds
   proof reaches_as_far(@ray, @seconds, seconds, @log.material().speed())
   while @ending is none and @seconds < until {
+    // Each flight only adds to the log.
     invariant extends(@log, old @log)
 
     // A clear way takes one flight, so the glint has either not set off or has got there.

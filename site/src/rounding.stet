@@ -54,6 +54,7 @@ pub proof fn runs_out_of_time(ray: Ray, from: F64, until: F64, speed: F64) {
     is_along(ray, reach, ray.point_at(reach))
   }
 
+  // Only the rounding of the place itself is left to allow for.
   if is_in_range(from, until) and is_in_room(ray) { stays_close(ray, reach, reach) }
 }
 
