@@ -12,8 +12,8 @@ It's written in Stet, whose pages are experimental. It needs Node 22.15 or later
 ## Playing
 
 - **Aim** by dragging on the picture, or with the slider or the arrow keys. The dots show the first part of the way, and the loupe shows what the next boundary will do.
-- **Launch** and pause with Space or the main button.
-- **Steer** by holding an arrow key or a steering button, or by pressing where you want to go. You turn at most 3° a second.
+- **Launch** and pause with Space or the main button. If another button has the focus, Space presses that one.
+- **Steer** by holding an arrow key or a steering button, or by pressing where you want to go. You turn at most 3° a second. With several fingers down, the latest on the picture leads, or else the latest on a button.
 - **Replay** a finished ride with its slider, or pick a boundary from the list. `?` shows the other keys.
 
 Stars are kept in the browser.
@@ -23,8 +23,8 @@ Stars are kept in the browser.
 The proofs are about the rules' files, and are of calls that return. None says what the page does with them or what it draws, so tests read that back.
 
 **At every boundary, the angle and the two materials alone decide whether the light bends through or reflects.**
-- Proved: the function that decides is given nothing else. It reflects exactly when Snell's law has no answer. It never reflects light that comes head on or is entering something denser, and if one approach reflects, so does every shallower one. Every logged boundary has that function's outcome. The glint leaves as in a mirror, or else crosses on a heading that follows Snell's law to within 1e-9.
-- That last proof is for a heading and a normal of length 1. That they have that length, and that the normal is square to the surface and faces the glint, is only tested.
+- Proved: the function that decides is given nothing else. It reflects exactly when Snell's law has no answer. It never reflects light that comes head on or is entering something denser, and if one approach reflects, so does every shallower one. Every logged boundary has that function's outcome. The glint stays on its own side and leaves as in a mirror, or else crosses at the angle that Snell's law gives, to within 1e-9.
+- The proof of those angles is for an arriving heading and a normal of length 1. That they have that length, and that the normal is square to the surface and faces the glint, is only tested.
 
 **Light always travels slower in the optically denser material.**
 - Proved: of any two materials, the one with the higher index has the lower speed. Each straight flight, to a surface or to the end of a frame, moves the glint along its heading by its material's speed times the time taken. A ride takes just the time that it's given, unless it ends sooner, and with nothing in the way it uses all of that to fly.
@@ -32,10 +32,10 @@ The proofs are about the rules' files, and are of calls that return. None says w
 - Only tested: that the heading keeps its length, that the flights add up along a whole trail, and that the page gives the ride each frame's true time. The glint is timed on the page in all seven materials, in the ride and in the replay.
 
 **The replay lists every boundary met, once each and in order.**
-- Proved: a flight stops at the next surface within reach. If the material beyond is different it adds exactly one entry to the log, with that place and time, and otherwise it adds none. Moving on never changes or removes an entry. Entries are in order of time, and each starts in the material that the one before left the glint in. The replay's rows are one for each entry, in the same order, with its number, materials, outcome and both angles.
+- Proved: a flight stops at the next surface within reach. If the material beyond is different it adds exactly one entry to the log, with that place and time, and otherwise it adds none. Moving on never changes or removes an entry. Entries are in order of time. The first starts in the material round the straw, and each other in the one that the entry before left the glint in. The replay's rows are one for each entry, in the same order, with its number, materials, outcome and both angles.
 - Also proved: the next surface belongs to the room or to something on the table, and no opaque thing is nearer. Nor is any clear body, unless the glint is inside a later one, which is taken to hide it. An opaque surface ends the ride.
-- Only tested: where a ray crosses one side or one circle, and which material a point is in. The tests ride all 720 aims at every table, and generated rides that steer. They walk along each trail, a few units at a time, to see that no boundary was missed or made up, and nothing opaque was passed through.
-- Only tested: that the page shows those rows. They're read back at every table, and for the longest unsteered ride, which has 24.
+- Only tested: where a ray crosses one side or one circle, which material a point is in, and that a ride is made of nothing but such flights. The tests ride all 720 aims at every table, and generated rides that steer. They walk along each trail, a few units at a time, to see that no boundary was missed or made up, and nothing opaque was passed through.
+- Only tested: that the page shows those rows. They're read back at every table, and for the longest unsteered ride, which has 24. Picking a row, to go to its moment, is only tested too.
 
 **On reaching the eye, the page draws where the straw would seem to be.**
 - Proved: there's such a place just when the eye is reached. It's straight back along the heading that the glint arrived on, at its apparent depth or at the edge of the room, whichever is nearer.
@@ -45,7 +45,7 @@ The proofs are about the rules' files, and are of calls that return. None says w
 - Proved: between boundaries, the heading changes only by steering. That asks for a turn of at most 3° a second, and all of it is counted. A glint is trapped exactly when it has reflected ten times since it was last in the air.
 - Only tested: turning a heading by an angle, and that a tumbler really can trap it.
 
-It's also proved that a ride wins stars just when it reaches the eye, that the third is for getting there unsteered, and that adding a star to those saved loses no other. Each table's second star, the hints, the camera, the controls and the rest of the picture are only tested. So is the fact that every star can be won. No test listens to the sound.
+It's also proved that a ride wins stars just when it reaches the eye, that the third is for getting there unsteered, and that adding a star to those saved loses no other. Each table's second star, the hints, the dots, the camera, the controls and the rest of the picture are only tested. So is the fact that every star can be won. No test listens to the sound.
 
 Where the prover can't rule out a failure, these are checked as the page runs: a sine is from 0 to 1, steering is from -1 to 1, a frame's time isn't negative, and a ray has something ahead of it to end on.
 
@@ -54,7 +54,7 @@ Where the prover can't rule out a failure, these are checked as the page runs: a
 - Light never splits. Real glass reflects a little at every angle, but here a glint either gets through or doesn't.
 - Opaque things, such as the menu, have no far side to bend into. They end the ride, and aren't listed as boundaries. Nor is a place where two pieces of one material touch.
 - The straw and the scenery don't get in the light's way, and nor do trimmings such as a cup's handle or a cat's ears. Glassware stands on a film of air.
-- A glint that reflects ten times without getting out into the air is trapped, and its ride ends.
+- A glint that reflects ten times without getting out into the air is trapped, and its ride ends, even if it would have got out later.
 - The straw seems to lie straight back along the way that the light arrived. Its distance is the length of the path, with each stretch divided by its material's index, but no further than the edge of the room. That's the textbook's apparent depth, and it ignores how a curved surface focuses.
 - The view follows the glint, unless the device asks for less motion.
 
