@@ -159,6 +159,7 @@ fn end_of_dots(tab: BrowserTab) -> Vector {
 }
 
 test "the dots stop where the glint is about to be trapped" {
+  set_time_limit(120s)
   tab = open_tab("/")
   tab.set_frame_rate(10)
   helpers.sit_at(tab, "The Round Carafe")

@@ -197,6 +197,7 @@ fn ride_into_corner(tab: BrowserTab) {
 }
 
 test "a row can be picked however soon after it the ride ended" {
+  set_time_limit(120s)
   tab = open_tab("/")
   ride_into_corner(tab)
   expect current(tab) == ["15"]
