@@ -16,7 +16,11 @@ It's written in Stet, whose pages are experimental. It needs Node 22.15 or later
 - **Steer** by holding an arrow key or a steering button, or by pressing where you want to go. You turn at most 3° a second. With several fingers down, the latest on the picture leads, or else the latest on a button.
 - **Replay** a finished ride with its slider, or pick a boundary from the list. `?` shows the other keys.
 
-Stars are kept in the browser.
+Once the glint has reflected since it was last in the air, a corner of the picture counts those reflections toward the 10 that trap it. In the replay, that's the count at the moment shown.
+
+When the eye is reached, the straw looks broken. Its wet part fades, and is drawn boldly where it seems to be. That piece may lie on the table, the ceiling or a wall, but is cut short where it would run into one.
+
+On a phone the loupe comes before the goals, so that it's in view while you aim. With the sound off, no note plays. Stars are kept in the browser.
 
 ## The rules, and how they're kept
 
