@@ -138,3 +138,30 @@ test "until a ride ends, Space does what the main button says from every stop th
 
   expect stops_tried > 0
 }
+
+test "Space launches after a click on an aim button, and pauses after a click on Sound" {
+  tab = open_tab("/")
+  tab.set_frame_rate(10)
+  helpers.set_aim(tab, 79.0)
+  tab.click("Aim clockwise")
+  tab.press("space")
+  expect tab.is_visible("Pause")
+  tab.click("Sound")
+  tab.press("space")
+  expect caption(tab) == "Paused." and tab.attribute("Sound", "aria-pressed") == "false"
+  tab.press("space")
+  helpers.finish_ride(tab)
+  expect caption(tab).starts_with("Seen!")
+  tab.click("Aim again")
+  expect tab.texts(css(".aim")) == ["79.5°"]
+}
+
+test "a button that's reached with Tab takes Space itself, even if it was clicked before" {
+  tab = open_tab("/")
+  if each(false, true) { tab.click("Aim clockwise") }
+  helpers.set_aim(tab, 79.0)
+  tab.press("tab")
+  expect tab.is_focused("Aim clockwise")
+  tab.press("space")
+  expect tab.texts(css(".aim")) == ["79.5°"] and tab.is_visible("Launch")
+}
