@@ -165,3 +165,73 @@ test "a button that's reached with Tab takes Space itself, even if it was clicke
   tab.press("space")
   expect tab.texts(css(".aim")) == ["79.5°"] and tab.is_visible("Launch")
 }
+
+// The screen writes these as [Launch], [Sound, on] or [Go to boundary 1, disabled].
+fn enabled_buttons(tab: BrowserTab) -> List<Text> {
+  shown = tab.screen().split('[').list()[1..].map(rest => Text(rest.cut(']').0))
+  shown.filter(button => not button.ends_with("disabled")).map(button => Text(button.cut(',').0))
+}
+
+fn main_button(tab: BrowserTab) -> Text { tab.texts(css("#proceed")).join("") }
+
+// No presses of Space leave the player aiming, one riding, and two paused.
+fn start_over(tab: BrowserTab, presses: Int) {
+  tab.reload()
+  for _ in 0..presses { tab.press("space") }
+}
+
+test "until a ride ends, Space does what the main button says, whatever was clicked or tapped" {
+  set_time_limit(240s)
+  (presses, is_tapped) = (each(0..3), each(false, true))
+  tab = open_tab("/")
+  start_over(tab, presses)
+  buttons = enabled_buttons(tab)
+  expect buttons.size >= 8
+  for button in buttons {
+    start_over(tab, presses)
+    tab.press_in("Follow the glint", "tab")
+    if is_tapped { tab.tap(button) } else { tab.click(button) }
+    if tab.count(css("dialog[open]")) > 0 {
+      for key in ["tab", "escape"] { tab.press(key) }
+    }
+
+    for _ in 0..2 {
+      next = if main_button(tab) == "Pause" { "Resume" } else { "Pause" }
+      switched_on = tab.count(css("header [aria-pressed=true]"))
+      hold(tab, "space", 1)
+      expect main_button(tab) == next and tab.count(css("dialog[open]")) == 0
+      expect tab.count(css("header [aria-pressed=true]")) == switched_on
+    }
+  }
+}
+
+test "after a click on the slider, Space launches and doesn't pause as well" {
+  tab = open_tab("/")
+  tab.click(css("input[aria-label=Aim]"))
+  tab.press("space")
+  expect main_button(tab) == "Pause"
+}
+
+test "in a dialog and after a ride, Space presses the button that has the focus" {
+  tab = open_tab("/")
+  tab.click("How to play")
+  tab.press_in("Close", "space")
+  expect tab.count(css("dialog[open]")) == 0 and main_button(tab) == "Launch"
+  ride_at(tab, 180.0)
+  tab.click("Sound")
+  hold(tab, "space", 1)
+  expect tab.attribute("Sound", "aria-pressed") == "true" and main_button(tab) == "Aim again"
+}
+
+test "a Space that's held until the ride has ended doesn't repeat the last click either" {
+  tab = open_tab("/")
+  tab.set_frame_rate(10)
+  helpers.set_aim(tab, 180.0)
+  for button in ["Launch", "Pause", "Follow the glint"] { tab.click(button) }
+  tab.key_down("space")
+  helpers.finish_ride(tab)
+  tab.key_repeat("space")
+  tab.key_up("space")
+  expect main_button(tab) == "Aim again"
+  expect tab.attribute("Follow the glint", "aria-pressed") == "false"
+}
