@@ -18,6 +18,7 @@ import ./pilot
 view Page() {
   <div
     class="cafe dark"
+    on.pointerdown={commands.note_click()}
     on.keydown={commands.press_key(event)}
     on.keyup={pilot.release_key(event.key)}
   >

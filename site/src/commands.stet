@@ -23,6 +23,9 @@ pub live all = Order.all.map(order => Command { id: order, label: order.label, k
 pub var open_dialog: Dialog? = none
 var listener = shortcuts.Listener()
 
+// Whether there has been a click or a tap since Tab last moved the focus.
+var has_clicked = false
+
 pub fn run(order: Order) {
   match order {
     :aim_again => {
@@ -56,15 +59,22 @@ fn open(dialog: Dialog) {
 
 pub fn close_dialog() { @open_dialog = none }
 
+pub fn note_click() { @has_clicked = true }
+
 pub fn press_key(event: KeyEvent) {
   if @listener.press(event, @all) is some(order) and not event.repeat { run(order) }
-
-  // On a button, Space is left to press that button.
-  if event.key == " " and event.target_is_self { press_space(event) }
+  if event.key == "Tab" and not (event.alt or event.ctrl or event.meta) { @has_clicked = false }
+  if event.key == " " and is_space_for_game(event) { press_space(event) }
   pilot.press_key(event)
+}
+
+// A button takes Space itself if it was reached with Tab, or if the press began after the ride.
+fn is_space_for_game(event: KeyEvent) -> Bool {
+  event.target_is_self or (@has_clicked and (game.phase != :ended or event.repeat))
 }
 
 pub fn press_space(event: KeyEvent) {
   event.prevent_default()
+  event.stop_propagation()
   if not event.repeat { game.proceed() }
 }
