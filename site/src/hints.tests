@@ -30,3 +30,11 @@ test "the last three trails stay on the table, until another table is chosen" wi
   sit_at(tab, "Soda")
   expect tab.count(css(".old-trail")) == 0
 }
+
+test "after a miss, H or the button shows the hint beside the ending" with test_tabs {
+  tab = open_tab("/")
+  ride_at(tab, 0.0)
+  if each(true, false) { tab.press("h") } else { tab.click("Hint") }
+  expect caption(tab) == "Missed. You hit the ceiling. Try aiming between 75° and 85°."
+  expect tab.is_visible("1 boundary") and helpers.cells(tab).size == 5
+}
