@@ -1,4 +1,4 @@
-import test_tabs { css, open_tab }
+import test_tabs { BrowserTab, css, open_tab, wait }
 import ./helpers { caption, ride_at, sit_at }
 
 test "a hint always has its aim inside it" (level: Level, progress: Progress) {
@@ -37,4 +37,71 @@ test "after a miss, H or the button shows the hint beside the ending" with test_
   if each(true, false) { tab.press("h") } else { tab.click("Hint") }
   expect caption(tab) == "Missed. You hit the ceiling. Try aiming between 75° and 85°."
   expect tab.is_visible("1 boundary") and helpers.cells(tab).size == 5
+}
+
+// These are all at The Round Carafe.
+table Situation | aim: F64 | has_button: Bool {
+  aiming        | 180.0    | true
+  riding        | 180.0    | false
+  paused        | 180.0    | false
+  missed        | 180.0    | true
+  trapped       | 43.0     | true
+  seen          | 88.0     | false
+  replaying     | 180.0    | true
+}
+
+fn get_into(tab: BrowserTab, situation: Situation) {
+  tab.set_frame_rate(10)
+  tab.press("n")
+  helpers.set_aim(tab, situation.aim)
+  if situation == :aiming { return }
+  tab.click("Launch")
+  wait(300ms)
+  match situation {
+    :riding => {}
+    :paused => tab.click("Pause")
+    else => helpers.finish_ride(tab)
+  }
+
+  if situation == :replaying {
+    tab.press("r")
+    wait(300ms)
+  }
+}
+
+fn ride_on_show(tab: BrowserTab) -> List<Text> {
+  tab.texts(css(".controls, .loupe, .boundaries")) + [helpers.path_of(tab, ".trail")]
+}
+
+test "in every situation, H shows the hint at once and changes nothing else" with test_tabs {
+  set_time_limit(120s)
+  situation = Situation.all[each(0..Situation.all.size)]
+  tab = open_tab("/")
+  get_into(tab, situation)
+  expect tab.is_visible("Hint") == situation.has_button and tab.count(css(".hint-fan")) == 0
+  (said, shown) = (caption(tab), ride_on_show(tab))
+  tab.press("h")
+  advice = if situation == :seen {
+    "For the second star, try aiming between 95° and 105°."
+  } else {
+    "Try aiming between 85° and 95°."
+  }
+
+  expect caption(tab) == if situation == :aiming { Text(advice) } else { "{said} {advice}" }
+  expect tab.count(css(".hint-fan")) == 1 and ride_on_show(tab) == shown
+}
+
+test "a hint is put away for the next ride, and comes back for aiming" with test_tabs {
+  tab = open_tab("/")
+  tab.press("h")
+  ride_at(tab, 180.0)
+  expect caption(tab) == "Missed. You hit the table." and tab.count(css(".hint-fan")) == 0
+  tab.click("Aim again")
+  expect caption(tab) == "Try aiming between 75° and 85°."
+}
+
+test "H does nothing in a dialog" with test_tabs {
+  tab = open_tab("/")
+  for key in ["?", "h", "escape"] { tab.press(key) }
+  expect tab.count(css(".hint-fan")) == 0
 }
