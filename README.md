@@ -14,6 +14,7 @@ It's written in Stet, whose pages are experimental. It needs Node 22.15 or later
 - **Aim** by dragging on the picture, or with the slider or the arrow keys. The dots show the first part of the way, and the loupe shows what the next boundary will do.
 - **Launch** and pause with Space or the main button. Space does that whichever button was last clicked or tapped. It presses another button only if you've reached that with Tab, or in a dialog, or once the ride has ended.
 - **Steer** by holding an arrow key or a steering button, or by pressing where you want to go. You turn at most 3° a second. With several fingers down, the latest on the picture leads, or else the latest on a button.
+- **Ask for a hint** with H, whenever no dialog is open, or with its button while aiming or after a miss or a trap. It shows at once, and the ride stays as it is. A launch puts it away until you aim again.
 - **Replay** a finished ride with its slider, or pick a boundary from the list. `?` shows the other keys.
 
 Once the glint has reflected since it was last in the air, a corner of the picture counts those reflections toward the 10 that trap it. In the replay, that's the count at the moment shown.

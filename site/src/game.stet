@@ -18,7 +18,10 @@ pub var level = @progress.first_unfinished() else Level.tap_water
 pub var aim = @level.layout().first_aim
 var launched: Ride? = none
 var is_paused = false
-pub var hint: Hint? = none
+var asked_hint: Hint? = none
+
+// A launch puts the hint away, until it's asked for again or there's another aim to take.
+var is_hint_put_away = false
 
 // The latest tries at this table stay in the picture, to aim the next one by.
 pub var old_trails: List<List<Waypoint>> = []
@@ -38,6 +41,7 @@ pub live phase: Phase = if @launched is none {
   :riding
 }
 
+pub live hint: Hint? = if @is_hint_put_away { none } else { @asked_hint }
 pub live apparent_straw: Illusion? = illusion.of(@glint, @layout.scene)
 pub live way_ahead: Forecast = forecast.of(@glint, @layout.scene)
 
@@ -51,7 +55,10 @@ pub fn set_aim(bearing: F64) {
 // Does what the main button says.
 pub fn proceed() {
   match @phase {
-    :aiming => @launched = @layout.launch(@aim)
+    :aiming => {
+      @launched = @layout.launch(@aim)
+      @is_hint_put_away = true
+    }
     :riding => pause()
     :paused => @is_paused = false
     :ended => aim_again()
@@ -62,19 +69,23 @@ pub fn pause() {
   if @phase == :riding { @is_paused = true }
 }
 
-pub fn show_hint() { @hint = hints.hint_for(@level, @progress) }
+pub fn show_hint() {
+  @asked_hint = hints.hint_for(@level, @progress)
+  @is_hint_put_away = false
+}
 
 pub fn aim_again() {
   if @phase != :aiming { @old_trails.push(@glint.trail()) }
   if @old_trails.size > old_trails_kept { _ = @old_trails.remove(0) }
   @launched = none
+  @is_hint_put_away = false
   @is_paused = false
 }
 
 pub fn sit_at(chosen: Level) {
   aim_again()
   @level = chosen
-  @hint = none
+  @asked_hint = none
   @old_trails = []
   @aim = chosen.layout().first_aim
 }
@@ -91,5 +102,5 @@ fn award_stars() {
   })
 
   // A hint stays up through any number of misses, but now it has done its job.
-  @hint = none
+  @asked_hint = none
 }

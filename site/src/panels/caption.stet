@@ -7,14 +7,13 @@ pub view Caption() {
     if game.glint.ending is some(ending) {
       <strong>{words.ending_of(ending)}</strong>
       if game.apparent_straw is some(illusion) { " {words.illusion_of(illusion)}" }
-    } else if game.phase == :aiming and game.hint is some(hint) {
-      {words.advice(hint)}
     } else if game.phase == :aiming {
-      "Drag on the picture or use the arrow keys to aim, and then launch."
+      if game.hint is none { "Drag on the picture or use the arrow keys to aim, and then launch." }
     } else if game.phase == :paused {
       "Paused."
     } else {
       "Hold an arrow key, or press where you want to go. Light hardly steers."
     }
+    if game.hint is some(hint) { " " <span>{words.advice(hint)}</span> }
   </p>
 }

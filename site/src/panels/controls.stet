@@ -17,13 +17,16 @@ pub view Controls() {
     match game.phase {
       :aiming => {
         <div class="instruments"><Aim/></div>
-        <button on.click={commands.run(:hint)}><Icon name={icons.lightbulb}/>"Hint"</button>
+        <HintButton/>
       }
       :riding | :paused => {
         <div class="instruments"><Steering/></div>
         <button on.click={commands.run(:aim_again)}>"Aim again"</button>
       }
-      :ended => <div class="instruments"><Playback/></div>
+      :ended => {
+        <div class="instruments"><Playback/></div>
+        if not game.glint.is_seen() { <HintButton/> }
+      }
     }
     <button
       id="proceed"
@@ -36,6 +39,10 @@ pub view Controls() {
     </button>
     if game.glint.is_seen() { <MoveOn/> }
   </div>
+}
+
+view HintButton() {
+  <button on.click={commands.run(:hint)}><Icon name={icons.lightbulb}/>"Hint"</button>
 }
 
 view MoveOn() {

@@ -28,7 +28,7 @@ pub view Stage() {
     if game.phase != :ended {
       for i, trail in game.old_trails key i { <beam.OldTrail trail={trail}/> }
     }
-    if game.hint is some(hint) and game.phase == :aiming {
+    if game.hint is some(hint) {
       <beam.HintFan hint={hint} source={game.layout.straw.source}/>
     }
     <beam.Trail trail={playback.trail}/>
