@@ -8,7 +8,7 @@
   outline: none;
 }
 
-
+.play { position: relative }
 h2 small { margin-right: 0.3rem; color: var(--muted-foreground); font-size: inherit; font-weight: 400 }
 main, aside { display: flex; flex-direction: column; gap: 0.75rem; min-width: 0 }
 

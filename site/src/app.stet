@@ -12,6 +12,7 @@ import ./panels/loupe { Loupe }
 import ./panels/masthead { Masthead }
 import ./panels/stage { Stage }
 import ./panels/tables { Tables }
+import ./panels/trap_warning { TrapWarning }
 import ./picture/room { Paints }
 import ./pilot
 
@@ -29,8 +30,9 @@ view Page() {
         <h2><small>"Table {game.level.number()}"</small> " {game.level.title}"</h2>
         <p>{levels.brief(game.level)}</p>
       </hgroup>
-      <div class="panel">
+      <div class="panel play">
         <Stage/>
+        <TrapWarning/>
         <Caption/>
         <Controls/>
       </div>

@@ -75,6 +75,16 @@ fn check_meetings(ride: Ride, scene: Scene) {
   }
 }
 
+// At every boundary, the replay counts the reflections since the air, and only a trap makes it 10.
+fn check_trap_counts(ride: Ride) {
+  var count = 0
+  for i, meeting in ride.log.meetings {
+    if meeting.is_reflection() { count += 1 } else if meeting.into == :air { count = 0 }
+    expect ride.log.up_to(i + 1).reflections_since_air() == count
+    expect (count == 10) == (ride.ending == :trapped and i + 1 == ride.log.meetings.size)
+  }
+}
+
 fn is_unit(v: Vector) -> Bool { v.dot(v).is_near(1.0, 1e-12) }
 
 // With no steering, the trail has one corner for each meeting, and Snell's law holds at each.
@@ -108,6 +118,7 @@ test "every aim at every table lists just the boundaries on its trail, in order"
     check_stretches(ride, layout.scene)
     check_meetings(ride, layout.scene)
     check_corners(ride, layout.scene)
+    check_trap_counts(ride)
   }
 }
 
@@ -136,6 +147,7 @@ test "so does a ride that's steered, at any frame rate" (
   check_ending(ride, layout.scene)
   check_stretches(ride, layout.scene)
   check_meetings(ride, layout.scene)
+  check_trap_counts(ride)
 }
 
 test "the frame rate makes no difference to where an unsteered ride goes" (level: Level) {

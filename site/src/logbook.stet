@@ -72,6 +72,15 @@ pub fn Logbook.material(self) -> Material {
   if @meetings.last() is some(meeting) { meeting.material_after() } else { @source }
 }
 
+// The log as it stood when it had this many meetings.
+pub fn Logbook.up_to(self, count: Size) -> Logbook {
+  require count <= @meetings.size
+  claim result.source == @source and identical(result.meetings, @meetings[..count])
+  claim if count == @meetings.size { result.reflections_since_air() == @reflections_since_air() }
+
+  Logbook { source: @source, meetings: @meetings[..count] }
+}
+
 // Whether everything that's listed had happened by then.
 pub spec fn Logbook.ends_by(self, seconds: F64) -> Bool {
   if @meetings.last() is some(meeting) { meeting.approach.seconds <= seconds } else { true }

@@ -16,6 +16,12 @@ pub live rows = replay.rows(game.glint.log)
 // How many boundaries had been met by this moment, which is also the number of the latest.
 pub live boundaries_met = @rows.count(row => row.seconds <= @seconds)
 
+// The reflections that counted toward being trapped, at this moment.
+pub live trap_count = game.glint.log.up_to(@boundaries_met).reflections_since_air()
+
+// It reads 10 just when the glint on show is trapped.
+tested claim (@trap_count == 10) == (game.glint.ending == :trapped and not @is_rewound)
+
 // Nothing is lost between the log and the list, and a moment hides only what's still to come.
 tested claim @rows == replay.rows(game.glint.log)
 tested claim @is_rewound or @boundaries_met == game.glint.log.meetings.size

@@ -39,6 +39,7 @@ pub type Ride {
   claim @seconds >= 0.0 and @log.ends_by(@seconds)
   // The tenth reflection without reaching the air traps it, and nothing else does.
   claim (@ending is some(:trapped)) == (@log.reflections_since_air() >= 10)
+  claim @log.reflections_since_air() <= 10
 
 pub fn Ride.new(scene: Scene, launch: Ray) -> Ride {
   // It sets off as it's aimed, in whatever is there, with nothing listed, timed or steered yet.
