@@ -15,5 +15,9 @@ main, aside { display: flex; flex-direction: column; gap: 0.75rem; min-width: 0 
 @media (max-width: 58rem) {
   /* A finger on the picture doesn't scroll, so on a phone that's sideways it mustn't fill the screen. */
   .cafe { grid-template-columns: minmax(0, max(24rem, (100dvh - 7rem) * 1200 / 680)); padding-inline: 0.5rem }
-  aside { margin-top: 0.75rem }
+
+  /* It's all one column, where the loupe comes straight after the controls that it helps to aim. */
+  main, aside { display: contents }
+  .cafe :global(:is(.play, .loupe, .goals, .boundaries)) { margin-top: 0.75rem }
+  .cafe :global(:is(.goals, .boundaries)) { order: 1 }
 }

@@ -70,6 +70,21 @@ test "the page fits a phone, upright or sideways" {
   expect tab.bounding_box(css(".stage")).height < F64(height) - 100.0
 }
 
+test "on a phone, the picture, Launch and the loupe are all in view at every table" {
+  tab = open_tab("/")
+  tab.resize(390, 800)
+  for _ in levels.Level.all {
+    for part in [".stage", "#proceed", ".loupe svg"] {
+      box = tab.bounding_box(css(part))
+      expect box.y >= 0.0 and box.y + box.height <= 800.0
+    }
+
+    column = [".play", ".loupe", ".goals", ".boundaries"].map(part => tab.bounding_box(css(part)))
+    for i in 1..column.size { expect column[i].y > column[i - 1].y + column[i - 1].height }
+    tab.press("n")
+  }
+}
+
 test "clicking about at random breaks nothing" {
   set_time_limit(120s)
   tab = open_tab("/")
