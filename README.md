@@ -50,7 +50,11 @@ The proofs are about the rules' files, and are of calls that return. None says w
 - Proved: between boundaries, the heading changes only by steering. That asks for a turn of at most 3° a second, and all of it is counted. A glint is trapped exactly when it has reflected ten times since it was last in the air, and that count never passes ten. The log up to a ride's latest boundary gives that very count.
 - Only tested: turning a heading by an angle, and that a tumbler really can trap it. So is the count that the page shows: that it's the one for the moment on show, and reads 10 at no moment before the trap.
 
-It's also proved that a ride wins stars just when it reaches the eye, that the third is for getting there unsteered, and that adding a star to those saved loses no other. Each table's second star, the hints, the dots, the camera, the controls and the rest of the picture are only tested. So is the fact that every star can be won. No test listens to the sound.
+It's also proved that a ride wins stars just when it reaches the eye, that the third is for getting there unsteered, and that adding a star to those saved loses no other. Each table's second star, the hints, the dots, the camera, the controls and the rest of the picture are only tested. So is the fact that every star can be won.
+
+**With the sound off, no note plays.**
+- Proved: the one function that sends notes to the speaker sends none while the sound is off.
+- Only tested: that the right notes are sent while it's on. The tests listen in the speaker's place, so none hears what the browser then plays.
 
 Where the prover can't rule out a failure, these are checked as the page runs: a sine is from 0 to 1, steering is from -1 to 1, a frame's time isn't negative, and a ray has something ahead of it to end on.
 

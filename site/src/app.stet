@@ -1,5 +1,6 @@
 // A game in which the player rides a glint of light from a drinking straw to someone's eye.
 import widgets/tooltips
+import ./chimes
 import ./commands
 import ./game
 import ./levels
@@ -15,6 +16,12 @@ import ./panels/tables { Tables }
 import ./panels/trap_warning { TrapWarning }
 import ./picture/room { Paints }
 import ./pilot
+import ./speaker { Speaker, WebAudio }
+
+with Speaker = WebAudio {}
+
+// Every note goes through the one function that keeps quiet while the sound is off.
+claim never uses Speaker.play except [chimes.ring]
 
 view Page() {
   <div

@@ -1,16 +1,13 @@
 // Rings a note at each boundary, so that a ride plays a tune, and another at its end.
-import browser
 import storage
 import ./game
 import ./optics { Material }
 import ./playback
 import ./ride { Ending }
+import ./speaker { Speaker }
 
 live muted = storage.slot("muted", false)
 pub live is_on = not @muted.value
-
-// A browser allows sound only after a click or a key press, so this is made for the first note.
-var audio: AudioContext? = none
 
 pub fn toggle() { @muted.set(@is_on) }
 
@@ -47,17 +44,9 @@ task ring_at_end {
   for i, pitch in tune_for(ending) { ring(pitch, delay: 0.1 * F64(i)) }
 }
 
-fn ring(pitch: F64, delay: F64 = 0.0) {
+pub fn ring(pitch: F64, delay: F64 = 0.0) {
+  claim before Speaker.play(_, _) { @is_on }
+
   if not @is_on { return }
-  if @audio is none and window.supports("AudioContext") { @audio = AudioContext() }
-  context = @audio else return
-  start = context.current_time + delay
-  tone = OscillatorNode(context, frequency: pitch, type: :sine)
-  volume = GainNode(context)
-  volume.gain.set_value_at_time(0.09, start)
-  volume.gain.exponential_ramp_to_value_at_time(0.0005, start + 0.9)
-  tone.connect(volume)
-  volume.connect(context.destination)
-  tone.start(start)
-  tone.stop(start + 0.9)
+  Speaker.play(pitch, delay)
 }
