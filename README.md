@@ -44,7 +44,7 @@ The proofs are about the rules' files, and are of calls that return. None says w
 
 **On reaching the eye, the page draws where the straw would seem to be.**
 - Proved: there's such a place just when the eye is reached. It's straight back along the heading that the glint arrived on, at its apparent depth or at the edge of the room, whichever is nearer.
-- Only tested: working out that depth, the straw's lean, and drawing it and the line of sight.
+- Only tested: working out that depth, the straw's lean, cutting its wet part to fit the room, and drawing that and the line of sight.
 
 **Steering is feeble, and shallow approaches can trap the glint.**
 - Proved: between boundaries, the heading changes only by steering. That asks for a turn of at most 3° a second, and all of it is counted. A glint is trapped exactly when it has reflected ten times since it was last in the air, and that count never passes ten. The log up to a ride's latest boundary gives that very count.
@@ -73,10 +73,10 @@ It's all in site/src.
 
 | | |
 |-|-|
-| The rules, with no vars or views | optics, shape, scene, logbook, ride, forecast, illusion, replay, stars, hints, camera |
+| The rules, with no vars or views | optics, shape, scene, logbook, ride, forecast, illusion, piece, replay, stars, hints, camera |
 | Proofs about rounding, which never run | snell, rounding |
 | The tables | levels, layouts, tableware |
-| The state | game, pilot, playback, viewpoint, commands, chimes |
+| The state | game, pilot, playback, viewpoint, commands, chimes, speaker |
 | The page | app, words, panels/ and the drawings in picture/ |
 
 Of Stet's own parts it uses the look, icons, dialogs, tooltips, shortcuts, and extra/data_table for the replay. It leaves out three that might have fitted. Tabs would take the arrow keys, which aim and steer, so tables are chosen in a dialog. extra/zoomable would take drags and the arrow keys too, and here the camera moves by itself. Toasts would repeat what the caption under the picture already says.

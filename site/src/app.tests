@@ -1,5 +1,6 @@
 import test_tabs { css, open_tab }
 import ./helpers { caption, place_of, ride_at, sit_at }
+import ./vector { at }
 
 with test_tabs
 
@@ -16,8 +17,9 @@ test "on reaching the eye, the page draws the straw where it seems to be" {
   expect caption(tab) == "Seen! The straw seems to be in the water, 1.6 cm from where it is."
 
   // The straw leans back by 26.2 degrees, and the glass has turned the light by 5.4 more.
-  pose = "translate(317.9 483.2) rotate(-31.6) scale(1 1) rotate(26.2)"
-  expect tab.attribute(css(".phantom"), "transform") == pose
+  [foot, top] = helpers.points_of(tab, ".phantom .stripes") else panic("it isn't straight")
+  expect (top - foot).bearing().to_fixed(1) == "-31.6"
+  expect place_of(tab, ".phantom circle") == at(317.9, 483.2)
   expect tab.is_visible("Is that straw broken?")
   tab.click("Aim again")
   expect tab.count(css(".phantom")) == 0
@@ -42,7 +44,7 @@ test "the cat sees the straw on the ceiling" {
   sit_at(tab, "The Cat's Crystal")
   ride_at(tab, 67.0)
   expect caption(tab).starts_with("Seen! The straw seems to be on the ceiling, ")
-  expect place_of(tab, ".phantom").y == 56.0 and tab.is_visible("Mrrrp?!")
+  expect place_of(tab, ".phantom circle").y == 56.0 and tab.is_visible("Mrrrp?!")
 }
 
 test "through the middle of the carafe, the straw seems to float" {

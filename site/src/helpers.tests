@@ -1,5 +1,7 @@
 // What the page's tests share.
 import test_tabs { BrowserTab, becomes_true, css, role }
+import ./layouts { Layout }
+import ./ride { Ride }
 import ./vector { Vector, at }
 
 pub fn stage() -> Text { role(:img, "The cafe table") }
@@ -17,6 +19,12 @@ pub fn place_of(tab: BrowserTab, selector: Str) -> Vector {
 // A coordinate that's a hair under zero is written as -0.0, and is the same place.
 pub fn path_of(tab: BrowserTab, selector: Str) -> Text {
   (tab.attribute(css(selector), "d") else panic("it has no path")).replace("-0.0", "0.0")
+}
+
+// The corners of a path that's made of straight lines.
+pub fn points_of(tab: BrowserTab, selector: Str) -> List<Vector> {
+  numbers = path_of(tab, selector).words().list().filter_map(word => word.to_float())
+  numbers.chunks(2).list().map(pair => at(pair[0], pair[1]))
 }
 
 pub fn cells(tab: BrowserTab) -> List<Text> { tab.texts(css(".boundaries tbody td")) }
@@ -48,4 +56,16 @@ pub fn ride_at(tab: BrowserTab, aim: F64) {
 pub fn sit_at(tab: BrowserTab, title: Str) {
   tab.click("Tables")
   tab.click(title)
+}
+
+// Rides every aim, holding one turn all the way, and keeps the rides that reach the eye.
+pub fn rides_seen(layout: Layout, turn: F64) -> List<Ride> {
+  var seen = List<Ride>()
+  for half_degrees in -360..360 {
+    var ride = layout.launch(F64(half_degrees) / 2.0)
+    while ride.ending is none { ride.advance(layout.scene, 0.1, turn) }
+    if ride.is_seen() { seen.push(ride) }
+  }
+
+  seen
 }

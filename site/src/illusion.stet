@@ -69,6 +69,6 @@ pub fn Illusion.lean(self, ride: Ride, lean: F64) -> F64 {
 }
 
 // This is -1 if the straw is seen as its mirror image, and otherwise 1.
-pub fn flip(ride: Ride) -> F64 {
+fn flip(ride: Ride) -> F64 {
   if ride.log.reflections() % 2 == 0 { 1.0 } else { -1.0 }
 }

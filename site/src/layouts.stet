@@ -16,57 +16,63 @@ pub fn Layout.launch(self, aim: F64) -> Ride {
 
 pub fn tap_water() -> Layout {
   tumbler = Tumbler { x: 300.0, foot: 90.0, mouth: 120.0, rim: 300.0 }
+  drink = tumbler.drink(:water, 370.0)
   eye = at(1010.0, 290.0)
-  bodies = [tumbler.drink(:water, 370.0), tumbler.glass()]
+  bodies = [drink, tumbler.glass()]
   scene = Scene { bodies, props: guest(eye) }
-  Layout { scene, straw: tumbler.straw(330.0, 480.0), eye, first_aim: 75.0 }
+  Layout { scene, straw: tumbler.straw(330.0, 480.0, drink), eye, first_aim: 75.0 }
 }
 
 pub fn round_carafe() -> Layout {
   tumbler = Tumbler { x: 170.0, foot: 70.0, mouth: 90.0, rim: 360.0 }
+  drink = tumbler.drink(:water, 400.0)
   eye = at(1030.0, 400.0)
-  bodies = carafe(560.0, 150.0) + [tumbler.drink(:water, 400.0), tumbler.glass()]
+  bodies = carafe(560.0, 150.0) + [drink, tumbler.glass()]
   scene = Scene { bodies, props: guest(eye) + [cup(860.0)] }
-  Layout { scene, straw: tumbler.straw(190.0, 500.0), eye, first_aim: 62.0 }
+  Layout { scene, straw: tumbler.straw(190.0, 500.0, drink), eye, first_aim: 62.0 }
 }
 
 pub fn on_the_rocks() -> Layout {
   tumbler = Tumbler { x: 260.0, foot: 125.0, mouth: 145.0, rim: 350.0 }
+  drink = tumbler.drink(:water, 376.0)
   eye = at(1010.0, 275.0)
   bodies = [
-    tumbler.drink(:water, 376.0),
+    drink,
     ice_cube(at(297.0, 400.0), 90.0, 53.0),
     ice_cube(at(250.0, 512.0), 70.0, 10.0),
     tumbler.glass(),
   ]
 
   scene = Scene { bodies, props: guest(eye) + [menu(540.0, 356.0)] }
-  Layout { scene, straw: tumbler.straw(195.0, 533.0), eye, first_aim: 20.0 }
+  Layout { scene, straw: tumbler.straw(195.0, 533.0, drink), eye, first_aim: 20.0 }
 }
 
 // Its sides are upright, so a glint at 45 degrees is too shallow for every face.
 pub fn grenadine() -> Layout {
   tumbler = Tumbler { x: 280.0, foot: 117.0, mouth: 117.0, rim: 372.0 }
+  drink = tumbler.drink(:syrup, 403.0)
   eye = at(1010.0, 223.0)
-  bodies = [tumbler.drink(:syrup, 403.0), tumbler.glass()]
+  bodies = [drink, tumbler.glass()]
   scene = Scene { bodies, props: guest(eye) + [books(500.0, 70.0, 428.0)] }
-  Layout { scene, straw: tumbler.straw(317.0, 504.0), eye, first_aim: 45.0 }
+  Layout { scene, straw: tumbler.straw(317.0, 504.0, drink), eye, first_aim: 45.0 }
 }
 
 pub fn cats_chandelier() -> Layout {
   tumbler = Tumbler { x: 200.0, foot: 75.0, mouth: 100.0, rim: 340.0 }
+  drink = tumbler.drink(:water, 390.0)
   eye = at(1000.0, 426.0)
   pendant = prism(:crystal, at(640.0, 192.0), 3, 87.0, 64.0)
-  bodies = [tumbler.drink(:water, 390.0), tumbler.glass(), pendant]
+  bodies = [drink, tumbler.glass(), pendant]
   scene = Scene { bodies, props: guest(eye) + [menu(797.0, 346.0)] }
-  Layout { scene, straw: tumbler.straw(220.0, 461.0), eye, first_aim: 85.0 }
+  Layout { scene, straw: tumbler.straw(220.0, 461.0, drink), eye, first_aim: 85.0 }
 }
 
 pub fn soda() -> Layout {
   tumbler = Tumbler { x: 290.0, foot: 125.0, mouth: 145.0, rim: 230.0 }
+  drink = tumbler.drink(:water, 280.0)
   eye = at(1010.0, 236.0)
   bodies = [
-    tumbler.drink(:water, 280.0),
+    drink,
     ball(:air, at(290.0, 468.0), 44.0),
     ball(:air, at(292.0, 366.0), 34.0),
     ball(:air, at(356.0, 320.0), 28.0),
@@ -75,18 +81,19 @@ pub fn soda() -> Layout {
   ]
 
   scene = Scene { bodies, props: guest(eye) + [menu(640.0, 379.0)] }
-  Layout { scene, straw: tumbler.straw(220.0, 492.0), eye, first_aim: 66.0 }
+  Layout { scene, straw: tumbler.straw(220.0, 492.0, drink), eye, first_aim: 66.0 }
 }
 
 pub fn glass_bridge() -> Layout {
   tumbler = Tumbler { x: 150.0, foot: 70.0, mouth: 85.0, rim: 380.0 }
+  drink = tumbler.drink(:water, 420.0)
   eye = at(997.0, 399.0)
   bridge = arch(at(627.0, 793.0), 444.0, 505.0, -42.0, 25.0)
-  bodies = [tumbler.drink(:water, 420.0), tumbler.glass(), bridge]
+  bodies = [drink, tumbler.glass(), bridge]
   props = guest(eye) + [books(627.0, 60.0, 355.0), lamp(627.0, 274.0)]
   Layout {
     scene: Scene { bodies, props },
-    straw: tumbler.straw(170.0, 517.0),
+    straw: tumbler.straw(170.0, 517.0, drink),
     eye,
     first_aim: 82.0,
   }
@@ -94,9 +101,10 @@ pub fn glass_bridge() -> Layout {
 
 pub fn proposal() -> Layout {
   tumbler = Tumbler { x: 170.0, foot: 80.0, mouth: 100.0, rim: 340.0 }
+  drink = tumbler.drink(:water, 375.0, bottom: 470.0)
   eye = at(1030.0, 280.0)
   bodies = [
-    tumbler.drink(:water, 375.0, bottom: 470.0),
+    drink,
     tumbler.drink(:syrup, 470.0),
     ice_cube(at(205.0, 385.0), 64.0, 56.0),
     tumbler.glass(),
@@ -108,7 +116,7 @@ pub fn proposal() -> Layout {
   props = guest(eye) + [books(480.0, 90.0, 543.0), band, menu(830.0, 370.0)]
   Layout {
     scene: Scene { bodies, props },
-    straw: tumbler.straw(170.0, 507.0),
+    straw: tumbler.straw(170.0, 507.0, drink),
     eye,
     first_aim: 50.0,
   }

@@ -37,17 +37,18 @@ fn Tumbler.edge(self, side: F64, y: F64, inset: F64) -> Vector {
   at(@x + side * (reach - inset), y)
 }
 
-// The glint sets off from `source`, which lies between the straw's foot and its bend.
-pub data Straw { foot: Vector, bend: Vector, source: Vector }
+// It's wet from its foot to its waterline. The glint sets off from `source`, between the two.
+pub data Straw { foot: Vector, bend: Vector, source: Vector, waterline: Vector }
 
-// A straw that stands at `x` on the tumbler's floor and leans on its left rim.
-pub fn Tumbler.straw(self, x: F64, source_y: F64) -> Straw {
+// A straw that stands at `x` on the tumbler's floor, comes out of `drink` and leans on the left rim.
+pub fn Tumbler.straw(self, x: F64, source_y: F64, drink: Body) -> Straw {
   foot = at(x, tumbler_floor - 4.0)
   lean = @edge(-1.0, @rim, wall_thickness + 7.0) - foot
   Straw {
     foot,
     bend: foot + lean * ((@rim - 55.0 - foot.y) / lean.y),
     source: foot + lean * ((source_y - foot.y) / lean.y),
+    waterline: foot + lean * ((drink.shape.bounds().top - foot.y) / lean.y),
   }
 }
 

@@ -41,13 +41,28 @@ test "the guest looks along a dashed line to where the straw seems to be" {
   ride_at(tab, 80.0)
   expect path_of(tab, ".sight") == "M 983.7 299.7 L 317.9 483.2"
   expect place_of(tab, ".iris") == at(-6.7, 1.9)
-
-  // It's the part of the straw that the glint left from that's put there, and labeled.
-  expect place_of(tab, ".phantom > g") == at(-285.7, -480.0)
-  straw = "M 330.0 570.0 L 169.9 245.0 L 117.9 225.0"
-  expect path_of(tab, ".phantom .stripes") == straw and path_of(tab, ".stage > .stripes") == straw
   expect path_of(tab, ".leader") == "M 317.9 483.2 L 487.9 539.2"
   expect place_of(tab, ".illusion .label") == at(487.9, 539.2)
+}
+
+fn is_straw_whole(tab: BrowserTab) -> Bool {
+  path_of(tab, ".stage > .stripes") == "M 330.0 570.0 L 169.9 245.0 L 117.9 225.0"
+    and tab.count(css(".faded, .phantom")) == 0
+}
+
+test "the straw looks broken at the waterline, just while the glint is in the eye" {
+  tab = open_tab("/")
+  ride_at(tab, 80.0)
+  expect path_of(tab, ".stage > .stripes") == "M 231.5 370.0 L 169.9 245.0 L 117.9 225.0"
+  expect path_of(tab, ".faded .stripes") == "M 330.0 570.0 L 231.5 370.0"
+
+  // It's the part of the straw that the glint left from that's put at the end of the line of sight.
+  [foot, top] = helpers.points_of(tab, ".phantom .stripes") else panic("it isn't straight")
+  expect foot.distance_to(top).is_near(222.9, 0.15)
+  expect foot.distance_to(at(317.9, 483.2)).is_near(100.3, 0.15)
+  expect top.distance_to(at(317.9, 483.2)).is_near(122.6, 0.15)
+  tab.click(each("Go to boundary 2", "Aim again"))
+  expect is_straw_whole(tab)
 }
 
 test "on the screen, the marks are on the trail's corners and the straw is on the ceiling" {
@@ -62,8 +77,8 @@ test "on the screen, the marks are on the trail's corners and the straw is on th
   expect are_at(middles(tab, ".phantom > circle"), [at(583.6, 56.0)])
   expect path_of(tab, ".sight") == "M 977.4 409.4 L 583.6 56.0"
 
-  // It lies flat, and the one reflection has mirrored it.
-  expect (tab.attribute(css(".phantom"), "transform") else "").contains("rotate(-90.0) scale(-1 1)")
+  // It lies flat with its top to the left. 119.4 of it is below the glint's start, and 77.8 above.
+  expect path_of(tab, ".phantom .stripes") == "M 703.1 56.0 L 505.8 56.0"
 }
 
 test "a straw that seems to be on the table is drawn lying there" {
@@ -72,7 +87,8 @@ test "a straw that seems to be on the table is drawn lying there" {
   ride_at(tab, 98.0)
   expect caption(tab) == "Seen! The straw seems to be on the table, 15.9 cm from where it is."
   expect path_of(tab, ".sight") == "M 1007.3 416.4 L 461.8 600.0"
-  expect place_of(tab, ".phantom") == at(461.8, 600.0) and tab.is_visible("Who dropped it?")
+  expect place_of(tab, ".phantom circle") == at(461.8, 600.0) and tab.is_visible("Who dropped it?")
+  expect path_of(tab, ".phantom .stripes") == "M 538.4 600.0 L 352.5 600.0"
 }
 
 test "a straw that seems to be on the wall is drawn just inside the picture" {
@@ -80,7 +96,7 @@ test "a straw that seems to be on the wall is drawn just inside the picture" {
   sit_at(tab, "Soda")
   ride_at(tab, 93.0)
   expect caption(tab).starts_with("Seen! The straw seems to be on the wall, ")
-  straw = place_of(tab, ".phantom")
+  straw = place_of(tab, ".phantom circle")
   expect straw.x == 14.0 and path_of(tab, ".sight").ends_with("L 0.0 {straw.y.to_fixed(1)}")
   expect tab.is_visible("It's on the wall!")
 }

@@ -1,20 +1,16 @@
 // The straw as the guest believes it to be, and the line that they look along.
-import ../illusion { Illusion, flip }
+import ../illusion { Illusion }
+import ../piece
 import ../ride { Ride }
 import ../scene
 import ../tableware { Straw }
 import ../vector { at }
 import ./paths
-import ./still_life { DrinkingStraw }
+import ./still_life { Striped }
 
 pub view Phantom(illusion: Illusion, ride: Ride, straw: Straw) {
-  live real_lean = (straw.bend - straw.foot).bearing()
-  live lean = illusion.lean(ride, @real_lean)
-  live pose =
-    "rotate({@lean.to_fixed(1)}) scale({flip(ride)} 1) rotate({(-@real_lean).to_fixed(1)})"
-
-  // The walls are the picture's edges, so a straw on one is drawn just in from it.
-  live place = at(illusion.place.x.clamp(14.0, scene.width - 14.0), illusion.place.y)
+  live broken_off = piece.of(illusion, ride, straw)
+  live course = paths.line([@broken_off.foot, @broken_off.top])
 
   // The label goes to one side of the straw, and stays inside the picture.
   live label_place = at(
@@ -24,14 +20,12 @@ pub view Phantom(illusion: Illusion, ride: Ride, straw: Straw) {
 
   <g class="illusion">
     <path class="sight" d={paths.line([illusion.sight.origin, illusion.place])}/>
-    <g class="phantom" transform="{paths.moved_to(@place)} {@pose}">
-      <g transform={paths.moved_to(straw.source * -1.0)}>
-        <path class="aura" d={paths.line([straw.foot, straw.bend])}/>
-        <DrinkingStraw straw={straw}/>
-      </g>
-      <circle r="7"/>
+    <g class="phantom">
+      <path class="aura" d={@course} stroke-width={2.0 * piece.half_width}/>
+      <Striped course={@course}/>
+      <circle r="7" transform={paths.moved_to(@broken_off.place)}/>
     </g>
-    <path class="leader" d={paths.line([@place, @label_place])}/>
+    <path class="leader" d={paths.line([@broken_off.place, @label_place])}/>
     <g class="label" transform={paths.moved_to(@label_place)}>
       <rect x="-88" y="-16" width="176" height="32" rx="16"/>
       <text y="6">"Seems to be here"</text>

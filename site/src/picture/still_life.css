@@ -6,3 +6,4 @@
 .thread { stroke: #cfd3e8; opacity: 0.35 }
 .straw { fill: none; stroke: #f7efe2; stroke-width: 12; stroke-linejoin: round }
 .stripes { stroke: #e5484d; stroke-dasharray: 13 13 }
+.faded { opacity: 0.2 }

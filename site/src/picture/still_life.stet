@@ -24,7 +24,7 @@ pub view StillLife(level: Level, illusion: Illusion? = none) {
   />
   <Tabletop/>
   for i, prop in @layout.scene.props key i { <Opaque prop={prop}/> }
-  <DrinkingStraw straw={@layout.straw}/>
+  <DrinkingStraw straw={@layout.straw} is_broken={illusion is not none}/>
   for i, body in @layout.scene.bodies key i {
     if body.material == :crystal { <Threads shape={body.shape}/> }
     <path class="body material-{body.material.name}" d={paths.outline(body.shape)}/>
@@ -50,9 +50,23 @@ view Threads(shape: Shape) {
   }
 }
 
-pub view DrinkingStraw(straw: Straw) {
-  live course = paths.line([straw.foot, straw.bend, straw.bend + at(-52.0, -20.0)])
+// A broken straw's wet part fades, since the guest sees that somewhere else.
+view DrinkingStraw(straw: Straw, is_broken: Bool) {
+  live tip = straw.bend + at(-52.0, -20.0)
 
-  <path class="straw" d={@course}/>
-  <path class="straw stripes" d={@course}/>
+  if is_broken {
+    <g class="faded"><Striped course={paths.line([straw.foot, straw.waterline])}/></g>
+    <Striped
+      course={paths.line([straw.waterline, straw.bend, @tip])}
+      from_foot={straw.foot.distance_to(straw.waterline)}
+    />
+  } else {
+    <Striped course={paths.line([straw.foot, straw.bend, @tip])}/>
+  }
+}
+
+// A length of straw. Its stripes are counted from the foot, so that a break doesn't move them.
+pub view Striped(course: Str, from_foot: F64 = 0.0) {
+  <path class="straw" d={course}/>
+  <path class="straw stripes" d={course} stroke-dashoffset={from_foot}/>
 }
