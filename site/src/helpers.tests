@@ -27,6 +27,18 @@ pub fn points_of(tab: BrowserTab, selector: Str) -> List<Vector> {
   numbers.chunks(2).list().map(pair => at(pair[0], pair[1]))
 }
 
+// Walks along a line, by steps of 2 units at most.
+pub fn steps_along(corners: [Vector]) -> List<Vector> {
+  var points: List<Vector> = [corners[0]]
+  for i in 1..corners.size {
+    stretch = corners[i] - corners[i - 1]
+    steps = (stretch.length() / 2.0).ceil().to_int_clamped(0, 1000)
+    for step in 1..=steps { points.push(corners[i - 1] + stretch * (F64(step) / F64(steps))) }
+  }
+
+  points
+}
+
 pub fn cells(tab: BrowserTab) -> List<Text> { tab.texts(css(".boundaries tbody td")) }
 
 // The list draws only the rows that are in view, so this scrolls through it from the top.
