@@ -1,4 +1,5 @@
 // The straw as the guest believes it to be, and the line that they look along.
+import ../callout
 import ../illusion { Illusion }
 import ../piece
 import ../ride { Ride }
@@ -11,12 +12,7 @@ import ./still_life { Striped }
 pub view Phantom(illusion: Illusion, ride: Ride, straw: Straw) {
   live broken_off = piece.of(illusion, ride, straw)
   live course = paths.line([@broken_off.foot, @broken_off.top])
-
-  // The label goes to one side of the straw, and stays inside the picture.
-  live label_place = at(
-    min(illusion.place.x + 170.0, scene.width - 100.0),
-    min(illusion.place.y + 56.0, scene.height - 24.0),
-  )
+  live label = callout.of(illusion)
 
   <g class="illusion">
     <path class="sight" d={paths.line([illusion.sight.origin, illusion.place])}/>
@@ -25,8 +21,8 @@ pub view Phantom(illusion: Illusion, ride: Ride, straw: Straw) {
       <Striped course={@course}/>
       <circle r="7" transform={paths.moved_to(@broken_off.place)}/>
     </g>
-    <path class="leader" d={paths.line([@broken_off.place, @label_place])}/>
-    <g class="label" transform={paths.moved_to(@label_place)}>
+    <path class="leader" d={paths.line([@broken_off.place, @label.anchor])}/>
+    <g class="label" transform={paths.moved_to(@label.center)}>
       <rect x="-88" y="-16" width="176" height="32" rx="16"/>
       <text y="6">"Seems to be here"</text>
     </g>
