@@ -19,7 +19,7 @@ It's written in Stet, whose pages are experimental. It needs Node 22.15 or later
 
 Once the glint has reflected since it was last in the air, a corner of the picture counts those reflections toward the 10 that trap it. In the replay, that's the count at the moment shown.
 
-When the eye is reached, the straw looks broken. Its wet part fades, and is drawn boldly where it seems to be. That piece may lie on the table, the ceiling or a wall, but is cut short where it would run into one.
+When the eye is reached, the straw looks broken. Its wet part fades, and is drawn boldly where it seems to be. That piece may lie on the table, the ceiling or a wall, but is cut short where it would run into one. Its label points to it from a nearby spot that's clear of the trail, the line of sight, the piece, the guest's face and their remark.
 
 On a phone the loupe comes before the goals, so that it's in view while you aim. With the sound off, no note plays. Stars are kept in the browser.
 
@@ -45,6 +45,7 @@ The proofs are about the rules' files, and are of calls that return. None says w
 **On reaching the eye, the page draws where the straw would seem to be.**
 - Proved: there's such a place just when the eye is reached. It's straight back along the heading that the glint arrived on, at its apparent depth or at the edge of the room, whichever is nearer.
 - Only tested: working out that depth, the straw's lean, cutting its wet part to fit the room, and drawing that and the line of sight.
+- Only tested: that the piece and its label are inside the picture once the view has pulled back, and that the label hides none of the result. The tests try all 720 aims at every table, unsteered and steered hard each way.
 
 **Steering is feeble, and shallow approaches can trap the glint.**
 - Proved: between boundaries, the heading changes only by steering. That asks for a turn of at most 3° a second, and all of it is counted. A glint is trapped exactly when it has reflected ten times since it was last in the air, and that count never passes ten. The log up to a ride's latest boundary gives that very count.
@@ -56,7 +57,7 @@ It's also proved that a ride wins stars just when it reaches the eye, that the t
 - Proved: the one function that sends notes to the speaker sends none while the sound is off.
 - Only tested: that the right notes are sent while it's on. The tests listen in the speaker's place, so none hears what the browser then plays.
 
-Where the prover can't rule out a failure, these are checked as the page runs: a sine is from 0 to 1, steering is from -1 to 1, a frame's time isn't negative, and a ray has something ahead of it to end on.
+Where the prover can't rule out a failure, these are checked as the page runs: a sine is from 0 to 1, steering is from -1 to 1, a frame's time isn't negative, a ray has something ahead of it to end on, and there's a clear spot for the label.
 
 ## Choices that the brief left open
 
@@ -73,7 +74,7 @@ It's all in site/src.
 
 | | |
 |-|-|
-| The rules, with no vars or views | optics, shape, scene, logbook, ride, forecast, illusion, piece, replay, stars, hints, camera |
+| The rules, with no vars or views | optics, shape, scene, logbook, ride, forecast, illusion, piece, callout, replay, stars, hints, camera |
 | Proofs about rounding, which never run | snell, rounding |
 | The tables | levels, layouts, tableware |
 | The state | game, pilot, playback, viewpoint, commands, chimes, speaker |

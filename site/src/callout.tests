@@ -1,8 +1,7 @@
 import ./helpers { rides_seen, steps_along }
-import ./layouts { Layout }
 import ./levels { Level }
-import ./piece
 import ./ride { Ride }
+import ./illusion
 
 // Whether a point is under a label, which is 176 by 32, or within `reach` of that each way.
 fn is_under(center: Vector, point: Vector, reach: Vector) -> Bool {
@@ -13,20 +12,24 @@ fn hides(center: Vector, line: [Vector], half_width: F64) -> Bool {
   steps_along(line).any(point => is_under(center, point, at(half_width, half_width)))
 }
 
+// These are the head and the remark, as guest.stet draws them.
+fn hides_guest(center: Vector, eye: Vector) -> Bool {
+  is_under(center, eye + at(50.0, 0.0), at(80.0, 78.0))
+    or is_under(center, eye + at(45.0, -117.0), at(117.0, 33.0))
+}
+
 fn check_label(ride: Ride, layout: Layout) {
   seen = illusion.of(ride, layout.scene) else panic("it wasn't seen")
   straw = piece.of(seen, ride, layout.straw)
-  label = of(seen)
+  trail = ride.trail().map(waypoint => waypoint.place)
+  label = of(trail + [seen.place], straw, layout)
   center = label.center
   expect 88.0 <= center.x <= 1112.0 and 16.0 <= center.y <= 664.0
-  expect not hides(center, ride.trail().map(waypoint => waypoint.place), 5.0)
+  expect not hides(center, trail, 5.0)
   expect not hides(center, [seen.sight.origin, seen.place], 1.0)
   expect not hides(center, [straw.foot, straw.top], 10.0)
-
-  // These are the head and the remark, as guest.stet draws them.
-  expect not is_under(center, layout.eye + at(50.0, 0.0), at(80.0, 78.0))
-  expect not is_under(center, layout.eye + at(45.0, -117.0), at(117.0, 33.0))
-  expect is_under(center, label.anchor, Vector {})
+  expect not hides_guest(center, layout.eye)
+  expect is_under(center, label.anchor, Vector {}) and label.anchor.distance_to(straw.place) < 250.0
 }
 
 test "on every ride that's seen, the label is in the picture and hides none of the result" {
@@ -35,4 +38,23 @@ test "on every ride that's seen, the label is in the picture and hides none of t
   rides = [-1.0, 0.0, 1.0].flat_map(turn => rides_seen(layout, turn))
   expect not rides.is_empty()
   for ride in rides { check_label(ride, layout) }
+}
+
+test "a trail that fills the room leaves the label the rafters or the front of the table" {
+  layout = Level.tap_water.layout()
+  trail = List.filled_by(61, i => at(20.0 * F64(i), if i % 2 == 0 { 56.0 } else { 600.0 }))
+  place = each(at(14.0, 56.0), at(600.0, 600.0), at(1186.0, 300.0))
+  label = of(trail, Piece { foot: place, place, top: place }, layout)
+  expect 16.0 <= label.center.y < 40.0 or 616.0 < label.center.y <= 664.0
+  expect 88.0 <= label.center.x <= 1112.0
+  expect not hides(label.center, trail, 5.0)
+}
+
+test "a straw that seems to be by the guest isn't labeled over their face or their remark" {
+  layout = Level.tap_water.layout()
+  for bearing in 0..360 by 20 {
+    place = layout.eye + vector.toward(F64(bearing)) * 120.0
+    label = of([place, layout.eye], Piece { foot: place, place, top: place }, layout)
+    expect not hides_guest(label.center, layout.eye)
+  }
 }

@@ -37,7 +37,7 @@ pub view Stage() {
       <beam.Splash meeting={meeting}/>
     }
     if @illusion is some(illusion) {
-      <Phantom illusion={illusion} ride={game.glint} straw={game.layout.straw}/>
+      <Phantom illusion={illusion} ride={game.glint} layout={game.layout}/>
     }
     <beam.Glint place={playback.glint.place}/>
   </svg>

@@ -41,8 +41,8 @@ test "the guest looks along a dashed line to where the straw seems to be" {
   ride_at(tab, 80.0)
   expect path_of(tab, ".sight") == "M 983.7 299.7 L 317.9 483.2"
   expect place_of(tab, ".iris") == at(-6.7, 1.9)
-  expect path_of(tab, ".leader") == "M 317.9 483.2 L 487.9 539.2"
-  expect place_of(tab, ".illusion .label") == at(487.9, 539.2)
+  expect path_of(tab, ".leader") == "M 317.9 483.2 L 408.0 504.0"
+  expect place_of(tab, ".illusion .label") == at(480.0, 504.0)
 }
 
 fn is_straw_whole(tab: BrowserTab) -> Bool {

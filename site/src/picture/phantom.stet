@@ -1,18 +1,17 @@
 // The straw as the guest believes it to be, and the line that they look along.
-import ../callout
+import ../callout { label_reach }
 import ../illusion { Illusion }
+import ../layouts { Layout }
 import ../piece
 import ../ride { Ride }
-import ../scene
-import ../tableware { Straw }
-import ../vector { at }
 import ./paths
 import ./still_life { Striped }
 
-pub view Phantom(illusion: Illusion, ride: Ride, straw: Straw) {
-  live broken_off = piece.of(illusion, ride, straw)
+pub view Phantom(illusion: Illusion, ride: Ride, layout: Layout) {
+  live broken_off = piece.of(illusion, ride, layout.straw)
   live course = paths.line([@broken_off.foot, @broken_off.top])
-  live label = callout.of(illusion)
+  live way = ride.trail().map(waypoint => waypoint.place) + [illusion.place]
+  live label = callout.of(@way, @broken_off, layout)
 
   <g class="illusion">
     <path class="sight" d={paths.line([illusion.sight.origin, illusion.place])}/>
@@ -23,7 +22,13 @@ pub view Phantom(illusion: Illusion, ride: Ride, straw: Straw) {
     </g>
     <path class="leader" d={paths.line([@broken_off.place, @label.anchor])}/>
     <g class="label" transform={paths.moved_to(@label.center)}>
-      <rect x="-88" y="-16" width="176" height="32" rx="16"/>
+      <rect
+        x={-label_reach.x}
+        y={-label_reach.y}
+        width={2.0 * label_reach.x}
+        height={2.0 * label_reach.y}
+        rx={label_reach.y}
+      />
       <text y="6">"Seems to be here"</text>
     </g>
   </g>
