@@ -25,7 +25,7 @@ On a phone the loupe comes before the goals, so that it's in view while you aim.
 
 ## The rules, and how they're kept
 
-The proofs are about the rules' files, and are of calls that return. None says what the page does with them or what it draws, so tests read that back.
+The proofs are about the rules' files, apart from the one on sound, and are of calls that return. None says what the page does with them or what it draws, so tests read that back.
 
 **At every boundary, the angle and the two materials alone decide whether the light bends through or reflects.**
 - Proved: the function that decides is given nothing else. It reflects exactly when Snell's law has no answer. It never reflects light that comes head on or is entering something denser, and if one approach reflects, so does every shallower one. Every logged boundary has that function's outcome. The glint stays on its own side and leaves as in a mirror, or else crosses at the angle that Snell's law gives, to within 1e-9.
@@ -57,7 +57,7 @@ It's also proved that a ride wins stars just when it reaches the eye, that the t
 - Proved: the one function that sends notes to the speaker sends none while the sound is off.
 - Only tested: that the right notes are sent while it's on. The tests listen in the speaker's place, so none hears what the browser then plays.
 
-Where the prover can't rule out a failure, these are checked as the page runs: a sine is from 0 to 1, steering is from -1 to 1, a frame's time isn't negative, a ray has something ahead of it to end on, and there's a clear spot for the label.
+Where the prover can't rule out a failure, these are checked as the page runs: a sine is from 0 to 1, steering is from -1 to 1, a frame's time isn't negative, the replay asks for no more of the log than there is, a ray has something ahead of it to end on, and there's a clear spot for the label.
 
 ## Choices that the brief left open
 
