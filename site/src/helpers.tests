@@ -33,7 +33,9 @@ pub fn steps_along(corners: [Vector]) -> List<Vector> {
   for i in 1..corners.size {
     stretch = corners[i] - corners[i - 1]
     steps = (stretch.length() / 2.0).ceil().to_int_clamped(0, 1000)
-    for step in 1..=steps { points.push(corners[i - 1] + stretch * (F64(step) / F64(steps))) }
+    for step in 1..=steps {
+      points.push(corners[i - 1] + stretch * (F64(step) / F64(steps)))
+    }
   }
 
   points

@@ -2,7 +2,9 @@
 import browser
 
 // The pitch is in hertz, and the delay in seconds.
-pub port Speaker { play(pitch: F64, delay: F64) }
+pub port Speaker {
+  play(pitch: F64, delay: F64)
+}
 
 // A browser allows sound only after a click or a key press, so this is made for the first note.
 var audio: AudioContext? = none

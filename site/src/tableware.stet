@@ -40,7 +40,8 @@ fn Tumbler.edge(self, side: F64, y: F64, inset: F64) -> Vector {
 // It's wet from its foot to its waterline. The glint sets off from `source`, between the two.
 pub data Straw { foot: Vector, bend: Vector, source: Vector, waterline: Vector }
 
-// A straw that stands at `x` on the tumbler's floor, comes out of `drink` and leans on the left rim.
+// A straw that stands at `x` on the tumbler's floor, comes out of `drink` and leans on the left
+// rim.
 pub fn Tumbler.straw(self, x: F64, source_y: F64, drink: Body) -> Straw {
   foot = at(x, tumbler_floor - 4.0)
   lean = @edge(-1.0, @rim, wall_thickness + 7.0) - foot

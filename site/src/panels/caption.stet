@@ -8,7 +8,9 @@ pub view Caption() {
       <strong>{words.ending_of(ending)}</strong>
       if game.apparent_straw is some(illusion) { " {words.illusion_of(illusion)}" }
     } else if game.phase == :aiming {
-      if game.hint is none { "Drag on the picture or use the arrow keys to aim, and then launch." }
+      if game.hint is none {
+        "Drag on the picture or use the arrow keys to aim, and then launch."
+      }
     } else if game.phase == :paused {
       "Paused."
     } else {
