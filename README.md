@@ -1,6 +1,6 @@
 # Riding the Bent Light
 
-A game in a web page. You are a glint of light on a drinking straw, and you have to reach the eye of someone across a cafe table. You can hardly steer, so you get there by choosing your angle into water, ice, syrup, glass, crystal and diamond. When you arrive, the page draws where the straw seems to be, which is sometimes on the ceiling. There are eight tables, with three stars at each.
+A game in a web page. You are a glint of light on a drinking straw, and you have to reach the eye of someone across a cafe table. You can hardly steer, so you get there by choosing your angle into water, ice, syrup, glass, crystal and diamond. When you arrive, the page draws where the straw seems to be, which is sometimes on the ceiling. There are eight tables, with three stars at each, and one more that you lay yourself and can share.
 
 It's written in Stet, whose pages are experimental. It needs Node 22.15 or later, and its tests need Chromium, the only browser that it has been tried in.
 
@@ -14,7 +14,7 @@ It's written in Stet, whose pages are experimental. It needs Node 22.15 or later
 - **Aim** by dragging on the picture, or with the slider or the arrow keys. The dots show the first part of the way, and the loupe shows what the next boundary will do.
 - **Launch** and pause with Space or the main button. Space does that whichever button was last clicked or tapped. It presses another button only if you've reached that with Tab, or in a dialog, or once the ride has ended.
 - **Steer** by holding an arrow key or a steering button, or by pressing where you want to go. You turn at most 3° a second. With several fingers down, the latest on the picture leads, or else the latest on a button.
-- **Ask for a hint** with H, whenever no dialog is open, or with its button while aiming or after a miss or a trap. It shows at once, and the ride stays as it is. A launch puts it away until you aim again.
+- **Ask for a hint** with H, whenever no dialog is open and you aren't arranging, or with its button while aiming or after a miss or a trap. It shows at once, and the ride stays as it is. A launch puts it away until you aim again.
 - **Replay** a finished ride with its slider, or pick a boundary from the list. `?` shows the other keys.
 
 Once the glint has reflected since it was last in the air, a corner of the picture counts those reflections toward the 10 that trap it. In the replay, that's the count at the moment shown.
@@ -22,6 +22,23 @@ Once the glint has reflected since it was last in the air, a corner of the pictu
 When the eye is reached, the straw looks broken. Its wet part fades, and is drawn boldly where it seems to be. That piece may lie on the table, the ceiling or a wall, but is cut short where it would run into one. Its label points to it from a nearby spot that's clear of the trail, the line of sight, the piece, the guest's face and their remark.
 
 On a phone the loupe comes before the goals, so that it's in view while you aim. With the sound off, no note plays. Stars are kept in the browser.
+
+## My Table
+
+It's the last card under Tables, and starts as Tap Water. It has no stars. In their place it says how many of the 720 aims reach the eye unsteered within a minute, or "Counting…" until it knows that for the table on show. Hint gives ten degrees that hold such an aim, or says that there's none.
+
+- **Arrange** puts away the ride, the old trails and the hint, and **Done** returns to aiming. In between, nothing aims or launches, and Space and the arrow keys belong to whichever control has the focus.
+- **Choose** water or syrup, and an eye from 9 to 19 cm up. **Add** up to eight balls, blocks and prisms, of any material or of wood, from 2 to 12 cm in size. Drag one, or pick it from the list and type its numbers. A prism's center is equally far from its three corners.
+- **The limits.** A piece lies between the left wall and 48 cm across, and between the table and the ceiling, and may touch those. It stays 0.5 cm from where the glint starts. Lengths go by half centimeters and turns by whole degrees. Anything else is refused with the reason, and isn't rounded. A turn of -10° is kept as 350°.
+- **A drag** is one change, made when you let go. Let go where the piece isn't allowed, and it stays where it was.
+- **Undo** takes back each change since the page was loaded, including **Clear** and **Keep**. If another tab changes My Table, this one follows, puts away any ride on it, and has nothing left to undo.
+- **Share** shows a link that holds the whole table, and copies it if it may. The link opens **A Shared Table**, which leaves My Table alone until you press **Keep**. A link that's cut short, unreadable or beyond a limit gets "That link isn't a table."
+
+My Table is kept in the browser, apart from the stars, and starts afresh if it's damaged.
+
+Where pieces overlap, the later one fills the space, but wood always stops the glint. Faces that touch are one boundary, or none if they're of one material. A face that touches wood, the table or the wall is no boundary, and the ride ends there.
+
+**Exactly along a face or into a corner, the glint goes as it would from a hair further up the straw.** That's where it sets off on a laid table, by about a two-thousandth of a millimeter. So a level glint passes over a top face, runs inside a bottom one, and meets the upper face of a corner.
 
 ## The rules, and how they're kept
 
