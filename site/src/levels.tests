@@ -159,3 +159,25 @@ test "the frame rate makes no difference to where an unsteered ride goes" (level
   expect ride.log.meetings.size == at_once.log.meetings.size
   expect ride.ray.origin.distance_to(at_once.ray.origin) < 1e-6
 }
+
+// What all 720 unsteered rides come to: how many are seen, how many are trapped, the boundaries
+// that they meet and the seconds that they take.
+fn totals(level: Level) -> Text {
+  rides = List.filled_by(720, i => ridden(level, F64(i - 360) / 2.0))
+  (seen, trapped) = (rides.count(it => it.is_seen()), rides.count(it => it.ending == :trapped))
+  var seconds = 0.0
+  for ride in rides { seconds += ride.seconds }
+  "{seen} {trapped} {rides.sum(it => it.log.meetings.size)} {seconds.to_fixed(6)}"
+}
+
+// These were taken before a table could be laid by hand.
+test totals {
+  :tap_water       => "5 0 1527 1820.673812"
+  :round_carafe    => "27 5 1883 1714.296356"
+  :on_the_rocks    => "12 0 2118 1702.924461"
+  :grenadine       => "7 40 2243 1973.611398"
+  :cats_chandelier => "9 3 1771 1737.716179"
+  :soda            => "10 0 2202 1773.111568"
+  :glass_bridge    => "16 4 1762 1515.353440"
+  :proposal        => "16 7 2242 1726.469356"
+}
