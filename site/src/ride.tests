@@ -86,3 +86,24 @@ test "steering turns the glint three degrees a second" {
   expect ride.ray.heading.bearing().is_near(94.5, 1e-9)
   expect ride.degrees_steered.is_near(7.5, 1e-9)
 }
+
+test "a face that touches something opaque is no boundary, whichever way rounding falls" {
+  gap = each(-1e-12, 0.0, 1e-12)
+  blocked = Scene {
+    bodies: [Body { material: :diamond, shape: shape.box(gap, 400.0, 300.0 - gap, 600.0 - gap) }],
+    props: [scene.Prop { solid: :wood, shape: shape.box(300.0, 400.0, 400.0, 600.0) }],
+  }
+
+  // The second of each pair is shallow enough to reflect, if there were air beyond.
+  for (bearings, solid) in [
+    ([90.0, 120.0], scene.Solid.wood),
+    ([180.0, 210.0], :tabletop),
+    ([270.0, 300.0], :wall),
+  ] {
+    for bearing in bearings {
+      var ride = launched(blocked, 150.0, 500.0, bearing)
+      ride.advance(blocked, 60.0, 0.0)
+      expect ride.ending == :struck(solid) and ride.log.meetings.is_empty()
+    }
+  }
+}

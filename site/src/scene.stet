@@ -1,5 +1,6 @@
 // What stands on a cafe table, seen from the side.
 import ./optics { Material }
+import ./ride { clearance }
 import ./shape { Hit, Ray, Shape }
 import ./vector { Vector, at }
 
@@ -23,6 +24,7 @@ pub table Solid | label: Str {
   lamp          | "the lampshade"
   books         | "the books"
   ring          | "the ring's band"
+  wood          | "the wood"
 }
 
 pub data Prop { solid: Solid, shape: Shape }
@@ -53,9 +55,16 @@ pub fn Scene.next_surface(self, ray: Ray) -> Surface {
   claim every prop in @props { is_not_past(result, prop.shape, ray) }
   claim every prop in room { is_not_past(result, prop.shape, ray) }
 
-  // Nor does it get past a clear body's outline, unless it's inside a later body that hides it.
+  // Nor is it set down inside anything opaque, on the far side of a clear body's outline.
+  claim if result.solid is none {
+    every prop in @props + room { is_well_short_of(result, prop.shape, ray) }
+  }
+
+  // Nor does it get past a clear body's outline, unless that touches the first opaque thing
+  // ahead, or it's inside a later body that hides it.
   claim every i, body in @bodies {
     is_not_past(result, body.shape, ray)
+      or is_touching(body.shape, first_prop(@props + room, ray), ray)
       or any later in i + 1..@bodies.size { @bodies[later].shape.contains(ray.origin) }
   }
 
@@ -66,19 +75,39 @@ pub fn Scene.next_surface(self, ray: Ray) -> Surface {
     any prop in @props + room { is_face_of(result, prop, ray) }
   }
 
-  var nearest = first_prop(@props + room, ray)
+  dead_end = first_prop(@props + room, ray)
+  var nearest = dead_end
 
   // The bodies before the one that the ray is in are hidden by it.
   for body in @bodies[(@body_at(ray.origin) else 0)..] {
     hit = body.shape.first_hit(ray) else continue
-    if hit.distance < nearest.hit.distance { nearest = Surface { hit } }
+    if hit.distance < nearest.hit.distance and not touches(hit, dead_end) {
+      nearest = Surface { hit }
+    }
   }
 
   nearest
 }
 
+// A face that touches something opaque has no far side, even if rounding puts it in front.
+fn touches(face: Hit, dead_end: Surface) -> Bool {
+  dead_end.hit.distance <= face.distance + clearance
+}
+
 spec fn is_not_past(surface: Surface, outline: Shape, ray: Ray) -> Bool {
   if outline.first_hit(ray) is some(hit) { surface.hit.distance <= hit.distance } else { true }
+}
+
+spec fn is_well_short_of(surface: Surface, outline: Shape, ray: Ray) -> Bool {
+  if outline.first_hit(ray) is some(hit) {
+    surface.hit.distance + clearance < hit.distance
+  } else {
+    true
+  }
+}
+
+spec fn is_touching(outline: Shape, surface: Surface, ray: Ray) -> Bool {
+  outline.first_hit(ray) is some(hit) and surface.hit.distance <= hit.distance + 1e-6
 }
 
 spec fn is_face_of(surface: Surface, prop: Prop, ray: Ray) -> Bool {

@@ -6,6 +6,7 @@
 .lampshade { fill: #c0873f; stroke: #7d5423; stroke-linejoin: round }
 .ring { fill: #571f2e; stroke: #e3b04b; stroke-width: 8 }
 .ring path { fill: none; stroke-width: 4; stroke-linecap: round }
+.wood { fill: #96602f; stroke: #c99658; stroke-width: 1.5; stroke-linejoin: round }
 .cover { fill: var(--cover); stroke: #0006 }
 .gilt { stroke: #e3c27d; stroke-width: 3; opacity: 0.7 }
 .book-0 { --cover: #8c3d38 }

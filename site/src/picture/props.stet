@@ -15,6 +15,7 @@ pub view Opaque(prop: Prop) {
     :books => <Books bounds={@bounds}/>
     :lamp => <path class="lampshade" d={@outline}/>
     :ring => <Ring bounds={@bounds}/>
+    :wood => <path class="wood" d={@outline}/>
 
     // The room and the guest have drawings of their own.
     :eye | :guest | :ceiling | :tabletop | :wall => {}
