@@ -1,5 +1,7 @@
 // What the page's tests share.
+import random
 import test_tabs { BrowserTab, becomes_true, css, role }
+import ./laying/pieces { Form, Piece, Stuff }
 import ./layouts { Layout }
 import ./ride { Ride }
 import ./vector { Vector, at }
@@ -82,4 +84,30 @@ pub fn rides_seen(layout: Layout, turn: F64) -> List<Ride> {
   }
 
   seen
+}
+
+fn halves(centimeters: F64) -> Int { (centimeters * 2.0).to_int() else panic("it's too long") }
+
+// A piece, by its measurements in centimeters.
+pub fn laid(form: Form, stuff: Str, size: F64, across: F64, up: F64, turn: Int = 0) -> Piece {
+  Piece {
+    form,
+    stuff: Stuff.from_word(stuff) else panic("there's no such stuff"),
+    size: halves(size),
+    across: halves(across),
+    up: halves(up),
+    turn,
+  }
+}
+
+// It's somewhere in the room, but may not be allowed there.
+pub fn any_piece(edit dice: random.Rng) -> Piece {
+  Piece {
+    form: Form.all[dice.below(3)],
+    stuff: Stuff.every_kind()[dice.below(8)],
+    size: 4 + dice.below(21),
+    across: dice.below(100),
+    up: dice.below(56),
+    turn: if dice.below(2) == 0 { dice.below(24) * 15 } else { dice.below(360) },
+  }
 }

@@ -26,6 +26,22 @@ pub fn Shape.contains(self, point: Vector) -> Bool {
   }
 }
 
+// This is 0 for a point inside it.
+pub fn Shape.distance_to(self, point: Vector) -> F64 {
+  if @contains(point) { return 0.0 }
+  match self {
+    :disc(center, radius) => center.distance_to(point) - radius
+    :polygon(corners) =>
+      sides_of(corners).map(((a, b)) => distance_to_side(a, b, point)).sorted()[0]
+  }
+}
+
+fn distance_to_side(a: Vector, b: Vector, point: Vector) -> F64 {
+  side = b - a
+  share = ((point - a).dot(side) / side.dot(side)).clamp(0.0, 1.0)
+  point.distance_to(a + side * share)
+}
+
 // The nearest place ahead where the ray crosses the outline, going in or coming out.
 pub fn Shape.first_hit(self, ray: Ray) -> Hit? {
   // No side of a polygon is overlooked, and that includes the one that closes it.

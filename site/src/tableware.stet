@@ -73,9 +73,13 @@ pub fn guest(eye: Vector) -> List<Prop> {
 }
 
 // A regular polygon, whose first corner is `radius` from its center on the given bearing.
-pub fn prism(material: Material, center: Vector, sides: Size, radius: F64, bearing: F64) -> Body {
+pub fn regular(center: Vector, sides: Size, radius: F64, bearing: F64) -> Shape {
   corners = List.filled_by(sides, i => toward(bearing + 360.0 * F64(i) / F64(sides)) * radius)
-  Body { material, shape: :polygon(corners.map(corner => center + corner)) }
+  :polygon(corners.map(corner => center + corner))
+}
+
+pub fn prism(material: Material, center: Vector, sides: Size, radius: F64, bearing: F64) -> Body {
+  Body { material, shape: regular(center, sides, radius, bearing) }
 }
 
 pub fn ice_cube(center: Vector, size: F64, tilt: F64) -> Body {

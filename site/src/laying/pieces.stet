@@ -1,0 +1,75 @@
+// The pieces that a player lays, and where one may go. Lengths here are in half centimeters.
+import json { Json }
+import ../layouts
+import ../optics { Material }
+import ../scene { ceiling, tabletop }
+import ../shape { Shape }
+import ../tableware
+import ../vector { Vector, at }
+
+// Half a centimeter, in the units of the picture.
+pub const step = 10.0
+
+// No piece reaches further across the picture than this, so none touches the guest.
+pub const far_edge = 96.0 * step
+
+// Every piece keeps a step away from here.
+pub const glint_start = layouts.tap_water().straw.source
+
+// Rounding can put a piece that just touches a limit this far past it.
+const rounding = 1e-9
+
+pub type Form = ball | block | prism
+pub type Stuff = clear(Material) | wood
+
+// `size` is a ball's diameter, or else a side. The center is `across` from the left wall and `up`
+// from the table, and `turn` is in degrees clockwise.
+pub data Piece { form: Form, stuff: Stuff, size: Int, across: Int, up: Int, turn: Int }
+pub Piece is Json
+
+pub table Refusal | reason: Str {
+  size            | "A piece's size must be from 2 to 12 cm."
+  turn            | "Turns go by whole degrees."
+  length          | "Lengths go by half centimeters."
+  wall            | "A piece can't go past the left wall."
+  far_edge        | "A piece can't go past 48 cm across."
+  tabletop        | "A piece can't go below the table."
+  ceiling         | "A piece can't go above the ceiling."
+  glint           | "A piece must stay at least 0.5 cm from where the glint starts."
+  count           | "A table holds at most eight pieces."
+  eye             | "The eye must be from 9 to 19 cm up."
+}
+
+pub fn Stuff.every_kind() -> List<Stuff> { Material.all.map(it => Stuff.clear(it)) + [Stuff.wood] }
+
+pub fn Stuff.word(self) -> Str {
+  if self is :clear(material) { material.name } else { "wood" }
+}
+
+pub fn Stuff.from_word(word: Str) -> Stuff? {
+  if word == "wood" { Stuff.wood } else { Stuff.clear(try Material.from_name(word)) }
+}
+
+pub fn Piece.center(self) -> Vector { at(F64(@across) * step, tabletop - F64(@up) * step) }
+
+pub fn Piece.shape(self) -> Shape {
+  (size, turn) = (F64(@size) * step, F64(@turn))
+  match @form {
+    :ball => :disc(@center(), size / 2.0)
+    :block => tableware.regular(@center(), 4, size / 2.0.sqrt(), turn + 45.0)
+    :prism => tableware.regular(@center(), 3, size / 3.0.sqrt(), turn)
+  }
+}
+
+// Why it can't be laid, if it can't.
+pub fn Piece.fault(self) -> Refusal? {
+  if not (4 <= @size <= 24) { return Refusal.size }
+  if not (0 <= @turn < 360) { return Refusal.turn }
+  bounds = @shape().bounds()
+  if not (bounds.left >= -rounding) { return Refusal.wall }
+  if not (bounds.right <= far_edge + rounding) { return Refusal.far_edge }
+  if not (bounds.bottom <= tabletop + rounding) { return Refusal.tabletop }
+  if not (bounds.top >= ceiling - rounding) { return Refusal.ceiling }
+  if not (@shape().distance_to(glint_start) >= step - rounding) { return Refusal.glint }
+  none
+}
