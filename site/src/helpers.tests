@@ -1,6 +1,7 @@
 // What the page's tests share.
 import random
 import test_tabs { BrowserTab, becomes_true, css, role }
+import ./laying/arrangement { Arrangement, Drink }
 import ./laying/pieces { Form, Piece, Stuff }
 import ./layouts { Layout }
 import ./ride { Ride }
@@ -109,5 +110,34 @@ pub fn any_piece(edit dice: random.Rng) -> Piece {
     across: dice.below(100),
     up: dice.below(56),
     turn: if dice.below(2) == 0 { dice.below(24) * 15 } else { dice.below(360) },
+  }
+}
+
+pub fn table_of(laid_pieces: [Piece]) -> Arrangement {
+  arrangement.of(:water, 31, laid_pieces) catch refusal { panic("{refusal.reason}") }
+}
+
+// These two tables come up again and again.
+pub fn block_and_prism(turn: Int = 0) -> Arrangement {
+  table_of([
+    laid(:block, "wood", 6.0, 35.0, 11.0),
+    laid(:prism, "crystal", 8.0, 33.0, 22.0, turn: turn),
+  ])
+}
+
+pub fn bubble() -> Arrangement {
+  table_of([laid(:block, "glass", 8.0, 32.0, 10.0), laid(:ball, "air", 4.0, 32.0, 10.0)])
+}
+
+pub fn any_table(edit dice: random.Rng) -> Arrangement {
+  var kept = List<Piece>()
+  wanted = dice.below(9)
+  while kept.size < wanted {
+    piece = any_piece(edit dice)
+    if piece.fault() is none { kept.push(piece) }
+  }
+
+  arrangement.of(Drink.all[dice.below(2)], 18 + dice.below(21), kept) catch refusal {
+    panic("{refusal.reason}")
   }
 }

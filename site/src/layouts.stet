@@ -1,4 +1,5 @@
 // How each table is laid. A few units can close a route, so levels.tests rides every one.
+import ./optics { Material }
 import ./ride { Ride }
 import ./scene { Prop, Scene }
 import ./shape { Ray }
@@ -14,13 +15,16 @@ pub fn Layout.launch(self, aim: F64) -> Ride {
   Ride(@scene, Ray { origin: @straw.source, heading: vector.toward(aim) })
 }
 
-pub fn tap_water() -> Layout {
+pub fn tap_water() -> Layout { lone_tumbler(:water, 290.0) }
+
+// The glint sets off higher up the straw by `lift`.
+pub fn lone_tumbler(material: Material, eye_y: F64, lift: F64 = 0.0) -> Layout {
   tumbler = Tumbler { x: 300.0, foot: 90.0, mouth: 120.0, rim: 300.0 }
-  drink = tumbler.drink(:water, 370.0)
-  eye = at(1010.0, 290.0)
+  drink = tumbler.drink(material, 370.0)
+  eye = at(1010.0, eye_y)
   bodies = [drink, tumbler.glass()]
   scene = Scene { bodies, props: guest(eye) }
-  Layout { scene, straw: tumbler.straw(330.0, 480.0, drink), eye, first_aim: 75.0 }
+  Layout { scene, straw: tumbler.straw(330.0, 480.0 - lift, drink), eye, first_aim: 75.0 }
 }
 
 pub fn round_carafe() -> Layout {
