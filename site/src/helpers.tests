@@ -129,11 +129,40 @@ pub fn bubble() -> Arrangement {
   table_of([laid(:block, "glass", 8.0, 32.0, 10.0), laid(:ball, "air", 4.0, 32.0, 10.0)])
 }
 
+// A level glint goes to and fro here many times before it's seen.
+pub fn merry_go_round() -> Arrangement {
+  mirrors = [
+    laid(:block, "air", 4.0, 8.5, 6.0),
+    laid(:prism, "diamond", 6.0, 10.0, 6.0),
+    laid(:block, "diamond", 4.0, 28.0, 8.0),
+    laid(:prism, "glass", 6.0, 24.0, 6.0, turn: 90),
+    laid(:prism, "glass", 4.0, 44.0, 6.5, turn: 53),
+  ]
+
+  arrangement.of(:syrup, 18, mirrors) catch refusal { panic("{refusal.reason}") }
+}
+
+// These often touch each other, the room or the drink's surface, and have a face or a corner level
+// with the glint's start.
+fn awkward_piece(edit dice: random.Rng) -> Piece {
+  size = 4 + 4 * dice.below(3)
+  Piece {
+    ..any_piece(edit dice),
+    size,
+    across: [size / 2, 12, 16, 20, 40, 44, 48, 52, 56, 96 - size / 2][dice.below(10)],
+    up: [size / 2, 12 - size / 2, 12, 12 + size / 2, 23 - size / 2][dice.below(5)],
+    turn: [0, 0, 0, 30, 45, 90, 180][dice.below(7)],
+  }
+}
+
+// Half of these are awkward, and begin by opening the tumbler's side to a level glint.
 pub fn any_table(edit dice: random.Rng) -> Arrangement {
+  is_awkward = dice.below(2) == 0
   var kept = List<Piece>()
-  wanted = dice.below(9)
+  if is_awkward { kept.push(laid(:block, "air", 4.0, [8.5, 20.0][dice.below(2)], 6.0)) }
+  wanted = min(1 + dice.below(12), 8)
   while kept.size < wanted {
-    piece = any_piece(edit dice)
+    piece = if is_awkward { awkward_piece(edit dice) } else { any_piece(edit dice) }
     if piece.fault() is none { kept.push(piece) }
   }
 

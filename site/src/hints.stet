@@ -1,4 +1,5 @@
 // Points the player toward a route, without giving the very aim away.
+import ./laying/survey { Aim }
 import ./levels { Level }
 import ./stars { Progress }
 
@@ -34,4 +35,20 @@ pub fn hint_for(level: Level, progress: Progress) -> Hint {
   aim = if is_for_special { special_aim(level) } else { winning_aim(level) }
   from = ((aim - 1.0) / 5.0).floor() * 5.0
   Hint { from, to: from + 10.0, is_for_special }
+}
+
+// For a laid table, where these are the aims that reach the eye.
+pub fn hint_among(winning: [Aim]) -> Hint? {
+  claim (result is none) == winning.is_empty()
+  claim if result is some(hint) {
+    hint.to - hint.from == 10.0
+      and -180.0 <= hint.from <= 170.0
+      and any aim in winning { hint.from <= F64(aim) / 2.0 <= hint.to }
+  }
+
+  aim = try winning.get(winning.size / 2)
+
+  // It stays within the ends of the slider.
+  from = ((aim - 2).floor_div(10) * 5).clamp(-180, 170)
+  Hint { from: F64(from), to: F64(from + 10), is_for_special: false }
 }

@@ -7,6 +7,14 @@ test "a hint always has its aim inside it" (level: Level, progress: Progress) {
   expect hint.from < aim < hint.to
 }
 
+test "a laid table's hint is ten degrees of the slider, which hold an aim that gets there" {
+  expect hint_among([]) is none
+  for aim in -360..360 {
+    hint = hint_among([aim]) else panic("there's no hint")
+    expect -180.0 <= hint.from <= F64(aim) / 2.0 < hint.to <= 180.0 and hint.to == hint.from + 10.0
+  }
+}
+
 test "the hint is for the eye at first, and then for the special star" with test_tabs {
   tab = open_tab("/")
   sit_at(tab, "The Proposal")

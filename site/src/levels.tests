@@ -1,4 +1,7 @@
+import random
+import ./helpers { any_table }
 import ./hints { winning_aim }
+import ./logbook { Meeting }
 import ./ride { Ride }
 import ./scene { Scene, Solid }
 import ./vector { Vector }
@@ -41,8 +44,11 @@ fn check_stretches(ride: Ride, scene: Scene) {
     length = start.place.distance_to(end.place)
     expect (end.seconds - start.seconds).is_near(length * start.material.index / 170.0, 1e-6)
     steps = (length / 4.0).ceil().to_int_clamped(0, 1000)
+
+    // The last 1e-6 of a stretch may be where the glint was set down, beyond its boundary.
+    reach = (end.place - start.place).unit() * max(length - 1e-6, 0.0)
     for step in 0..steps {
-      point = start.place + (end.place - start.place) * ((F64(step) + 0.5) / F64(steps))
+      point = start.place + reach * ((F64(step) + 0.5) / F64(steps))
       expect scene.material_at(point) == start.material
       expect solids_at(point, scene).is_empty()
     }
@@ -58,13 +64,18 @@ fn check_ending(ride: Ride, scene: Scene) {
   }
 }
 
+// The meeting's two materials are on its two sides, at one of these depths along `through`.
+fn check_sides(meeting: Meeting, scene: Scene, through: Vector, depths: [F64]) {
+  place = meeting.approach.place
+  expect depths.any(depth => scene.material_at(place - through * depth) == meeting.from)
+  expect depths.any(depth => scene.material_at(place + through * depth) == meeting.into)
+}
+
 // Every listed boundary is really there, and was met later than the one before it.
-fn check_meetings(ride: Ride, scene: Scene) {
+fn check_meetings(ride: Ride, scene: Scene, depths: [F64] = [5e-7]) {
   var latest = 0.0
   for meeting in ride.log.meetings {
-    (place, nudge) = (meeting.approach.place, meeting.approach.heading * 5e-7)
-    expect scene.material_at(place - nudge) == meeting.from
-    expect scene.material_at(place + nudge) == meeting.into
+    check_sides(meeting, scene, meeting.approach.heading, depths)
     expect meeting.approach.seconds > latest
     latest = meeting.approach.seconds
 
@@ -88,15 +99,14 @@ fn check_trap_counts(ride: Ride) {
 fn is_unit(v: Vector) -> Bool { v.dot(v).is_near(1.0, 1e-12) }
 
 // With no steering, the trail has one corner for each meeting, and Snell's law holds at each.
-fn check_corners(ride: Ride, scene: Scene) {
+fn check_corners(ride: Ride, scene: Scene, depths: [F64] = [1e-4]) {
   trail = ride.trail()
   expect trail.size == ride.log.meetings.size + 2
   for i, meeting in ride.log.meetings {
     (before, corner, after) = (trail[i], trail[i + 1], trail[i + 2])
     normal = meeting.approach.normal
     expect corner.place.distance_to(meeting.approach.place) < 1e-5
-    expect scene.material_at(meeting.approach.place + normal * 1e-4) == meeting.from
-    expect scene.material_at(meeting.approach.place - normal * 1e-4) == meeting.into
+    check_sides(meeting, scene, normal * -1.0, depths)
 
     // A trapped ride ends on its last boundary.
     if after.place == corner.place { continue }
@@ -148,6 +158,37 @@ test "so does a ride that's steered, at any frame rate" (
   check_stretches(ride, layout.scene)
   check_meetings(ride, layout.scene)
   check_trap_counts(ride)
+}
+
+fn check_laid_table(seed: u32) {
+  var dice = random.new(seed)
+  layout = any_table(edit dice).layout()
+
+  // Here a material can be a mere sliver, and faces within 1e-6 of each other count as touching.
+  depths = [1e-7, 1e-6]
+  for aim in [90.0, -90.0, 0.0, 180.0] + List.filled_by(8, _ => F64(dice.below(720) - 360) / 2.0) {
+    for turn in [0.0, dice.float() * 2.0 - 1.0] {
+      var ride = layout.launch(aim)
+      for _ in 0..20 { ride.advance(layout.scene, 0.1, turn) }
+      ride.advance(layout.scene, 120.0, 0.0)
+
+      // Between pieces, a glint can go round for minutes.
+      if ride.seconds < 120.0 { check_ending(ride, layout.scene) }
+      check_stretches(ride, layout.scene)
+      check_meetings(ride, layout.scene, depths: depths)
+      check_trap_counts(ride)
+      if turn == 0.0 { check_corners(ride, layout.scene, depths: depths) }
+    }
+  }
+}
+
+test "so does a ride on any table that can be laid, level or not, and steered or not" (seed: u32) {
+  set_time_limit(240s)
+  check_laid_table(seed)
+}
+
+test "so does one that meets two faces a hair apart, or goes round for minutes" {
+  check_laid_table(each(361217659, 875885544, 4188292446, 3288428193))
 }
 
 test "the frame rate makes no difference to where an unsteered ride goes" (level: Level) {
