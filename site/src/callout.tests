@@ -1,4 +1,5 @@
-import ./helpers { rides_seen, steps_along }
+import random
+import ./helpers { any_table, rides_seen, steps_along }
 import ./levels { Level }
 import ./ride { Ride }
 import ./illusion
@@ -38,6 +39,20 @@ test "on every ride that's seen, the label is in the picture and hides none of t
   rides = [-1.0, 0.0, 1.0].flat_map(turn => rides_seen(layout, turn))
   expect not rides.is_empty()
   for ride in rides { check_label(ride, layout) }
+}
+
+test "so it is on any table that can be laid" {
+  set_time_limit(240s)
+  var dice = random.new(each(0..40))
+  layout = any_table(edit dice).layout()
+  for ride in rides_seen(layout, dice.float() * 2.0 - 1.0) { check_label(ride, layout) }
+}
+
+test "so it is after a ride of two minutes" {
+  layout = helpers.merry_go_round().layout()
+  var ride = layout.launch(90.0)
+  ride.advance(layout.scene, 600.0, 0.0)
+  check_label(ride, layout)
 }
 
 test "a trail that fills the room leaves the label the rafters or the front of the table" {

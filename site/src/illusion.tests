@@ -1,3 +1,5 @@
+import random
+import ./helpers { any_table, rides_seen }
 import ./levels { Level }
 import ./scene { Body, Prop }
 import ./vector { at, toward }
@@ -104,6 +106,20 @@ test "at every table, the straw lies back along the last of the trail, however t
     if not ride.is_seen() { continue }
     check_illusion(ride, layout.scene)
     times_seen += 1
+  }
+
+  expect times_seen > 0
+}
+
+test "so it does on any table that can be laid" {
+  set_time_limit(240s)
+  var dice = random.new(each(0..8)), times_seen = 0
+  for _ in 0..10 {
+    layout = any_table(edit dice).layout()
+    for ride in rides_seen(layout, 0.0) {
+      check_illusion(ride, layout.scene)
+      times_seen += 1
+    }
   }
 
   expect times_seen > 0

@@ -1,4 +1,6 @@
-import ./helpers { rides_seen }
+import random
+import ./helpers { any_table, rides_seen }
+import ./layouts { Layout }
 import ./levels { Level }
 
 test "a straw's waterline is where it comes out of the drink" (level: Level) {
@@ -43,18 +45,27 @@ fn check_end(place: Vector, end: Vector, heading: Vector, whole: F64) {
   expect spare > -1e-6 or leeway(place) < 10.0
 }
 
+fn check_piece(ride: Ride, layout: Layout) {
+  straw = layout.straw
+  seen = illusion.of(ride, layout.scene) else panic("it wasn't seen")
+  piece = of(seen, ride, straw)
+  up = toward(seen.lean(ride, (straw.waterline - straw.foot).bearing()))
+  expect piece.place == at(min(max(seen.place.x, 14.0), 1186.0), seen.place.y)
+  check_end(piece.place, piece.foot, up * -1.0, straw.source.distance_to(straw.foot))
+  check_end(piece.place, piece.top, up, straw.source.distance_to(straw.waterline))
+}
+
 test "on every ride that's seen, the piece is as much of the wet part as fits in the room" {
   set_time_limit(240s)
   layout = Level.all[each(0..Level.all.size)].layout()
-  straw = layout.straw
   rides = [-1.0, 0.0, 1.0].flat_map(turn => rides_seen(layout, turn))
   expect not rides.is_empty()
-  for ride in rides {
-    seen = illusion.of(ride, layout.scene) else panic("it wasn't seen")
-    piece = of(seen, ride, straw)
-    up = toward(seen.lean(ride, (straw.waterline - straw.foot).bearing()))
-    expect piece.place == at(max(seen.place.x, 14.0), seen.place.y)
-    check_end(piece.place, piece.foot, up * -1.0, straw.source.distance_to(straw.foot))
-    check_end(piece.place, piece.top, up, straw.source.distance_to(straw.waterline))
-  }
+  for ride in rides { check_piece(ride, layout) }
+}
+
+test "so it is on any table that can be laid" {
+  set_time_limit(240s)
+  var dice = random.new(each(0..40))
+  layout = any_table(edit dice).layout()
+  for ride in rides_seen(layout, dice.float() * 2.0 - 1.0) { check_piece(ride, layout) }
 }
