@@ -18,6 +18,6 @@ main, aside { display: flex; flex-direction: column; gap: 0.75rem; min-width: 0 
 
   /* It's all one column, where the loupe comes straight after the controls that it helps to aim. */
   main, aside { display: contents }
-  .cafe :global(:is(.play, .loupe, .goals, .boundaries)) { margin-top: 0.75rem }
-  .cafe :global(:is(.goals, .boundaries)) { order: 1 }
+  .cafe :global(:is(.play, .loupe, .goals, .count, .boundaries)) { margin-top: 0.75rem }
+  .cafe :global(:is(.goals, .count, .boundaries)) { order: 1 }
 }

@@ -3,10 +3,10 @@ import widgets/tooltips
 import ./chimes
 import ./commands
 import ./game
-import ./levels
 import ./panels/boundaries { Boundaries }
 import ./panels/caption { Caption }
 import ./panels/controls { Controls }
+import ./panels/count { Count }
 import ./panels/goals { Goals }
 import ./panels/help { Help }
 import ./panels/loupe { Loupe }
@@ -34,8 +34,11 @@ view Page() {
     <Masthead/>
     <main>
       <hgroup>
-        <h2><small>"Table {game.level.number()}"</small> " {game.level.title}"</h2>
-        <p>{levels.brief(game.level)}</p>
+        <h2>
+          if game.level is some(level) { <small>"Table {level.number()}"</small> " " }
+          {game.seat.title()}
+        </h2>
+        <p>{game.seat.brief()}</p>
       </hgroup>
       <div class="panel play">
         <Stage/>
@@ -43,7 +46,7 @@ view Page() {
         <Caption/>
         <Controls/>
       </div>
-      <Goals/>
+      if game.level is some(level) { <Goals level={level}/> } else { <Count/> }
     </main>
     <aside>
       <Loupe/>

@@ -1,6 +1,7 @@
 import test_tabs { css, open_tab }
 import ./helpers { caption, place_of, ride_at, sit_at }
 import ./vector { at }
+import ./levels
 
 with test_tabs
 

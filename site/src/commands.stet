@@ -37,7 +37,7 @@ pub fn run(order: Order) {
       focus_main_button()
     }
     :next_table => {
-      game.sit_at(game.level.next() else return)
+      game.sit_at(:cafe(game.level?.next() else return))
       focus_main_button()
     }
     :replay => playback.play_or_pause()

@@ -1,11 +1,17 @@
 // The state of play: the table, the aim and the ride.
 import storage
 import ./forecast { Forecast }
-import ./hints { Hint }
+import ./hints { Advice }
 import ./illusion { Illusion }
+import ./laying/arrangement { Arrangement }
+import ./laying/survey
+import ./layouts { Layout }
 import ./levels { Level }
+import ./my_table
 import ./ride { Ride, Steering, Waypoint }
+import ./seats { Seat }
 import ./stars { Progress }
+import ./tally
 
 const old_trails_kept = 3
 
@@ -14,19 +20,28 @@ pub type Phase = aiming | riding | paused | ended
 live saved = storage.slot("stars", Progress {})
 pub live progress = @saved.value
 
-pub var level = @progress.first_unfinished() else Level.tap_water
-pub var aim = @level.layout().first_aim
+pub var seat = Seat.cafe(@progress.first_unfinished() else Level.tap_water)
+
+// Just one of these two is none.
+pub live level: Level? = if @seat is :cafe(level) { level } else { none }
+
+pub live laid_table: Arrangement? = match @seat {
+  :cafe(_) => none
+  :mine => my_table.kept
+}
+
+pub live layout: Layout = @laid_table?.layout() else @level?.layout() else panic("there's no table")
+
+pub var aim = @layout.first_aim
 var launched: Ride? = none
 var is_paused = false
-var asked_hint: Hint? = none
+var asked_hint: Advice? = none
 
 // A launch puts the hint away, until it's asked for again or there's another aim to take.
 var is_hint_put_away = false
 
 // The latest tries at this table stay in the picture, to aim the next one by.
 pub var old_trails: List<List<Waypoint>> = []
-
-pub live layout = @level.layout()
 
 // Before the launch, this is a glint that's waiting on the straw.
 pub live glint: Ride = @launched else @layout.launch(@aim)
@@ -41,7 +56,7 @@ pub live phase: Phase = if @launched is none {
   :riding
 }
 
-pub live hint: Hint? = if @is_hint_put_away { none } else { @asked_hint }
+pub live hint: Advice? = if @is_hint_put_away { none } else { @asked_hint }
 pub live apparent_straw: Illusion? = illusion.of(@glint, @layout.scene)
 pub live way_ahead: Forecast = forecast.of(@glint, @layout.scene)
 
@@ -70,7 +85,14 @@ pub fn pause() {
 }
 
 pub fn show_hint() {
-  @asked_hint = hints.hint_for(@level, @progress)
+  found = if @level is some(level) {
+    some(hints.hint_for(level, @progress))
+  } else {
+    // A hint shows at once, so it can't wait for a count that's under way.
+    hints.hint_among(tally.winning_aims else survey.winning_aims(@layout))
+  }
+
+  @asked_hint = if found is some(range) { :aim_within(range) } else { :no_way }
   @is_hint_put_away = false
 }
 
@@ -82,25 +104,32 @@ pub fn aim_again() {
   @is_paused = false
 }
 
-pub fn sit_at(chosen: Level) {
+// Nothing that was found out at one table is left to mislead at another.
+pub fn put_away_rides() {
   aim_again()
-  @level = chosen
   @asked_hint = none
   @old_trails = []
-  @aim = chosen.layout().first_aim
+}
+
+pub fn sit_at(chosen: Seat) {
+  put_away_rides()
+  @seat = chosen
+  @aim = @layout.first_aim
 }
 
 pub fn advance(seconds: F64, steering: Steering) {
-  if edit @launched is some(flying) { flying.advance(@layout.scene, seconds, steering) }
-  if @glint.is_seen() { award_stars() }
-}
-
-fn award_stars() {
-  (played, won) = (@level, stars.won_by(@glint, @level))
-  @saved.change(it => {
-    for star in won { it.add(played, star) }
-  })
+  scene = @layout.scene
+  if edit @launched is some(flying) { flying.advance(scene, seconds, steering) }
+  if not @glint.is_seen() { return }
+  if @level is some(level) { award_stars(level) }
 
   // A hint stays up through any number of misses, but now it has done its job.
   @asked_hint = none
+}
+
+fn award_stars(played: Level) {
+  won = stars.won_by(@glint, played)
+  @saved.change(it => {
+    for star in won { it.add(played, star) }
+  })
 }

@@ -1,6 +1,7 @@
 // What the page's tests share.
+import json
 import random
-import test_tabs { BrowserTab, becomes_true, css, role }
+import test_tabs { BrowserTab, becomes_true, css, open_tab, role }
 import ./laying/arrangement { Arrangement, Drink }
 import ./laying/pieces { Form, Piece, Stuff }
 import ./layouts { Layout }
@@ -159,7 +160,10 @@ fn awkward_piece(edit dice: random.Rng) -> Piece {
 pub fn any_table(edit dice: random.Rng) -> Arrangement {
   is_awkward = dice.below(2) == 0
   var kept = List<Piece>()
-  if is_awkward { kept.push(laid(:block, "air", 4.0, [8.5, 20.0][dice.below(2)], 6.0)) }
+  if is_awkward {
+    kept.push(laid(:block, "air", 4.0, [8.5, 20.0][dice.below(2)], 6.0))
+  }
+
   wanted = min(1 + dice.below(12), 8)
   while kept.size < wanted {
     piece = if is_awkward { awkward_piece(edit dice) } else { any_piece(edit dice) }
@@ -169,4 +173,20 @@ pub fn any_table(edit dice: random.Rng) -> Arrangement {
   arrangement.of(Drink.all[dice.below(2)], 18 + dice.below(21), kept) catch refusal {
     panic("{refusal.reason}")
   }
+}
+
+// Opens the page at My Table, in a browser that has this one saved.
+pub fn open_my_table(arranged: Arrangement? = none, browser: Str = "tab") -> BrowserTab {
+  tab = open_tab("/", browser: browser)
+  if arranged is some(saved) { tab.store(:local, "my-table", json.encode(saved)) }
+  sit_at(tab, "My Table")
+  tab
+}
+
+// Waits for the count of aims that reach the eye.
+pub fn count(tab: BrowserTab) -> Int {
+  expect becomes_true(10s, () => not tab.is_visible("Counting…"))
+  said = tab.texts(css(".count")).join("")
+  said.strip_suffix(" of 720 aims reach the eye without steering.")?.to_int()
+    else panic("it says {said}")
 }

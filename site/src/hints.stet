@@ -30,6 +30,9 @@ pub table special_aim(level: Level) -> F64 {
 // A range of bearings, ten degrees wide.
 pub data Hint { from: F64, to: F64, is_for_special: Bool }
 
+// What a player who asks for a hint is told.
+pub type Advice = aim_within(Hint) | no_way
+
 pub fn hint_for(level: Level, progress: Progress) -> Hint {
   is_for_special = progress.has(level, :seen) and not progress.has(level, :special)
   aim = if is_for_special { special_aim(level) } else { winning_aim(level) }

@@ -1,5 +1,5 @@
 // What the page says about a ride.
-import ./hints { Hint }
+import ./hints { Advice }
 import ./illusion { Illusion, Whereabouts }
 import ./levels { Guest, Level }
 import ./optics { Material }
@@ -38,7 +38,8 @@ pub fn speed_in(material: Material) -> Text {
   "{(100.0 * material.speed() / Material.air.speed()).to_fixed(0)}%"
 }
 
-pub fn advice(hint: Hint) -> Text {
+pub fn advice(given: Advice) -> Text {
+  :aim_within(hint) = given else return "No aim gets there unsteered."
   opening = if hint.is_for_special { "For the second star, try" } else { "Try" }
   "{opening} aiming between {hint.from}° and {hint.to}°."
 }

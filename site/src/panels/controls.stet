@@ -2,6 +2,7 @@
 import icons { Icon }
 import ../commands
 import ../game { Phase }
+import ../levels { Level }
 import ../pilot
 import ../playback
 
@@ -37,7 +38,7 @@ pub view Controls() {
     >
       {next_step(game.phase)}
     </button>
-    if game.glint.is_seen() { <MoveOn/> }
+    if game.glint.is_seen() and game.level is some(level) { <MoveOn level={level}/> }
   </div>
 }
 
@@ -45,8 +46,8 @@ view HintButton() {
   <button on.click={commands.run(:hint)}><Icon name={icons.lightbulb}/>"Hint"</button>
 }
 
-view MoveOn() {
-  if game.level.next() is none {
+view MoveOn(level: Level) {
+  if level.next() is none {
     <button class="primary" on.click={commands.run(:tables)}>"See your stars"</button>
   } else {
     <button class="primary" on.click={commands.run(:next_table)}>"Next table"</button>

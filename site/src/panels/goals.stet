@@ -5,15 +5,15 @@ import ../levels { Level }
 import ../stars { Star }
 import ../words
 
-pub view Goals() {
-  live just_won = stars.won_by(game.glint, game.level)
+pub view Goals(level: Level) {
+  live just_won = stars.won_by(game.glint, level)
 
   <ul class="goals" aria-label="Stars at this table">
     for star in Star.all {
-      is_earned = game.progress.has(game.level, star)
+      is_earned = game.progress.has(level, star)
       <li class="panel" class.earned={is_earned} class.just-won={@just_won.has(star)}>
         <Mark is_earned={is_earned}/>
-        {words.goal(star, game.level)}
+        {words.goal(star, level)}
       </li>
     }
   </ul>

@@ -58,7 +58,7 @@ test "stars outlast a reload, which opens the first table that's still to win" {
   expect tab.texts(css("h2")) == ["Table 2 The Round Carafe"]
   tab.click("Tables")
   expect tab.count(css(".tables li:first-child .lit")) == 2
-  expect tab.count(css(".tables li:last-child .lit")) == 3
+  expect tab.count(css(".tables li:nth-child(8) .lit")) == 3
 }
 
 test "two tabs that play at once keep each other's stars" {

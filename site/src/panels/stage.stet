@@ -24,11 +24,11 @@ pub view Stage() {
     on.pointerup={pilot.lift(event.id)}
     on.pointercancel={pilot.lift(event.id)}
   >
-    <StillLife level={game.level} illusion={@illusion}/>
+    <StillLife layout={game.layout} guest={game.seat.guest()} illusion={@illusion}/>
     if game.phase != :ended {
       for i, trail in game.old_trails key i { <beam.OldTrail trail={trail}/> }
     }
-    if game.hint is some(hint) {
+    if game.hint is some(:aim_within(hint)) {
       <beam.HintFan hint={hint} source={game.layout.straw.source}/>
     }
     <beam.Trail trail={playback.trail}/>

@@ -2,9 +2,12 @@
 import widgets/dialog
 import ../commands
 import ../game
+import ../layouts { Layout }
 import ../levels { Level }
+import ../my_table
 import ../picture/still_life { StillLife }
 import ../scene
+import ../seats { Seat }
 import ./goals { Marks }
 
 pub view Tables(on.close) {
@@ -20,32 +23,34 @@ pub view Tables(on.close) {
     }
     <ul>
       for level in Level.all {
-        <li>
-          <Card
-            level={level}
-            on.choose={
-              game.sit_at(level)
-              on.close()
-              commands.focus_main_button()
-            }
-          />
-        </li>
+        <Card seat={:cafe(level)} layout={level.layout()} on.choose={on.close()}>
+          "{level.number()}. {level.title}" <Marks level={level}/>
+        </Card>
       }
+      <Card seat={:mine} layout={my_table.kept.layout()} on.choose={on.close()}>
+        {Seat.mine.title()}
+      </Card>
     </ul>
   </dialog.Dialog>
 }
 
-view Card(level: Level, on.choose) {
-  <button
-    class="plain table-card"
-    aria-label={level.title}
-    aria-current={if level == game.level { "true" } else { none }}
-    autofocus={level == game.level}
-    on.click={on.choose()}
-  >
-    <svg viewBox="0 0 {scene.width} {scene.height}" aria-hidden="true">
-      <StillLife level={level}/>
-    </svg>
-    <span class="name">"{level.number()}. {level.title}" <Marks level={level}/></span>
-  </button>
+view Card(seat: Seat, layout: Layout, children: view(), on.choose) {
+  <li>
+    <button
+      class="plain table-card"
+      aria-label={seat.title()}
+      aria-current={if seat == game.seat { "true" } else { none }}
+      autofocus={seat == game.seat}
+      on.click={
+        game.sit_at(seat)
+        on.choose()
+        commands.focus_main_button()
+      }
+    >
+      <svg viewBox="0 0 {scene.width} {scene.height}" aria-hidden="true">
+        <StillLife layout={layout} guest={seat.guest()}/>
+      </svg>
+      <span class="name">children()</span>
+    </button>
+  </li>
 }

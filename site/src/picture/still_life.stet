@@ -1,6 +1,7 @@
 // Draws what's on a table. Clear bodies are drawn from the very outlines that bend the light.
 import ../illusion { Illusion }
-import ../levels { Level }
+import ../layouts { Layout }
+import ../levels { Guest }
 import ../scene
 import ../shape { Shape }
 import ../tableware { Straw }
@@ -12,20 +13,18 @@ import ./props { Opaque }
 import ./room { Room, Tabletop }
 
 // The guest looks at the straw, or at where it seems to be if there's an `illusion`.
-pub view StillLife(level: Level, illusion: Illusion? = none) {
-  live layout = level.layout()
-
+pub view StillLife(layout: Layout, guest: Guest, illusion: Illusion? = none) {
   <Room/>
   <Portrait
-    guest={level.guest}
-    eye={@layout.eye}
-    gaze={illusion?.sight.heading else (@layout.straw.source - @layout.eye).unit()}
-    remark={illusion.map(seen => words.remark(level.guest, seen.whereabouts))}
+    guest={guest}
+    eye={layout.eye}
+    gaze={illusion?.sight.heading else (layout.straw.source - layout.eye).unit()}
+    remark={illusion.map(seen => words.remark(guest, seen.whereabouts))}
   />
   <Tabletop/>
-  for i, prop in @layout.scene.props key i { <Opaque prop={prop}/> }
-  <DrinkingStraw straw={@layout.straw} is_broken={illusion is not none}/>
-  for i, body in @layout.scene.bodies key i {
+  for i, prop in layout.scene.props key i { <Opaque prop={prop}/> }
+  <DrinkingStraw straw={layout.straw} is_broken={illusion is not none}/>
+  for i, body in layout.scene.bodies key i {
     if body.material == :crystal { <Threads shape={body.shape}/> }
     <path class="body material-{body.material.name}" d={paths.outline(body.shape)}/>
     if body.shape is :disc(center, radius) { <Shine center={center} radius={radius * 0.76}/> }

@@ -1,0 +1,29 @@
+// Keeps count of the aims that reach the eye at the laid table on show.
+import worker
+import ./game
+import ./laying/arrangement { Arrangement }
+import ./laying/survey { Aim }
+
+data Tally { arranged: Arrangement, winning: List<Aim> }
+
+var latest: Tally? = none
+
+// This is none until they've been counted for that very table.
+pub live winning_aims: List<Aim>? = if @latest is some(latest)
+    and game.laid_table == latest.arranged {
+  latest.winning
+} else {
+  none
+}
+
+// It takes longer than a frame, so it's done on another core. A count isn't stopped when the table
+// changes, since its worker would go too.
+task count {
+  run while game.laid_table is not none and @winning_aims is none
+
+  while game.laid_table is some(arranged) and @winning_aims is none {
+    layout = arranged.layout()
+    winning = await worker.run(() => survey.winning_aims(layout)) else survey.winning_aims(layout)
+    @latest = Tally { arranged, winning }
+  }
+}
