@@ -24,7 +24,12 @@ pub view Stage() {
     on.pointerup={pilot.lift(event.id)}
     on.pointercancel={pilot.lift(event.id)}
   >
-    <StillLife layout={game.layout} guest={game.seat.guest()} illusion={@illusion}/>
+    <StillLife
+      layout={game.layout}
+      guest={game.seat.guest()}
+      laid_id={if game.level is none { "stage" } else { none }}
+      illusion={@illusion}
+    />
     if game.phase != :ended {
       for i, trail in game.old_trails key i { <beam.OldTrail trail={trail}/> }
     }

@@ -48,7 +48,11 @@ view Card(seat: Seat, layout: Layout, children: view(), on.choose) {
       }
     >
       <svg viewBox="0 0 {scene.width} {scene.height}" aria-hidden="true">
-        <StillLife layout={layout} guest={seat.guest()}/>
+        <StillLife
+          layout={layout}
+          guest={seat.guest()}
+          laid_id={if seat == :mine { "card" } else { none }}
+        />
       </svg>
       <span class="name">children()</span>
     </button>

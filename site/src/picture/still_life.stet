@@ -2,7 +2,7 @@
 import ../illusion { Illusion }
 import ../layouts { Layout }
 import ../levels { Guest }
-import ../scene
+import ../scene { Body }
 import ../shape { Shape }
 import ../tableware { Straw }
 import ../vector { Vector, at, toward }
@@ -12,8 +12,14 @@ import ./paths
 import ./props { Opaque }
 import ./room { Room, Tabletop }
 
-// The guest looks at the straw, or at where it seems to be if there's an `illusion`.
-pub view StillLife(layout: Layout, guest: Guest, illusion: Illusion? = none) {
+// The guest looks at the straw, or at where it seems to be if there's an `illusion`. A table that's
+// laid by hand has a `laid_id`, which no other picture on the page may share.
+pub view StillLife(
+  layout: Layout,
+  guest: Guest,
+  laid_id: Literal? = none,
+  illusion: Illusion? = none,
+) {
   <Room/>
   <Portrait
     guest={guest}
@@ -22,13 +28,44 @@ pub view StillLife(layout: Layout, guest: Guest, illusion: Illusion? = none) {
     remark={illusion.map(seen => words.remark(guest, seen.whereabouts))}
   />
   <Tabletop/>
-  for i, prop in layout.scene.props key i { <Opaque prop={prop}/> }
+  if laid_id is none { <Props layout={layout}/> }
   <DrinkingStraw straw={layout.straw} is_broken={illusion is not none}/>
-  for i, body in layout.scene.bodies key i {
-    if body.material == :crystal { <Threads shape={body.shape}/> }
-    <path class="body material-{body.material.name}" d={paths.outline(body.shape)}/>
-    if body.shape is :disc(center, radius) { <Shine center={center} radius={radius * 0.76}/> }
+  if laid_id is some(id) {
+    <g class="laid"><Overlapping bodies={layout.scene.bodies} id={id}/></g>
+
+    // Wood stops the glint whatever else is there, so it's drawn over everything.
+    <Props layout={layout}/>
+  } else {
+    for i, body in layout.scene.bodies key i {
+      if body.material == :crystal { <Threads shape={body.shape}/> }
+      <Clear body={body}/>
+    }
   }
+}
+
+view Props(layout: Layout) {
+  for i, prop in layout.scene.props key i { <Opaque prop={prop}/> }
+}
+
+// The last body fills its space, so its outline is cut out of all those before it.
+view Overlapping(bodies: [Body], id: Literal) {
+  last = bodies.last() else return
+
+  <clipPath id="{id}-{bodies.size}">
+    <path
+      clip-rule="evenodd"
+      d="M 0 0 H {scene.width} V {scene.height} H 0 Z {paths.outline(last.shape)}"
+    />
+  </clipPath>
+  <g clip-path="url(#{id}-{bodies.size})">
+    <Overlapping bodies={bodies[..bodies.size - 1]} id={id}/>
+  </g>
+  <Clear body={last}/>
+}
+
+view Clear(body: Body) {
+  <path class="body material-{body.material.name}" d={paths.outline(body.shape)}/>
+  if body.shape is :disc(center, radius) { <Shine center={center} radius={radius * 0.76}/> }
 }
 
 view Shine(center: Vector, radius: F64) {
