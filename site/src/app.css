@@ -9,7 +9,6 @@
 }
 
 .play { position: relative }
-h2 small { margin-right: 0.3rem; color: var(--muted-foreground); font-size: inherit; font-weight: 400 }
 main, aside { display: flex; flex-direction: column; gap: 0.75rem; min-width: 0 }
 
 @media (max-width: 58rem) {
@@ -18,6 +17,6 @@ main, aside { display: flex; flex-direction: column; gap: 0.75rem; min-width: 0 
 
   /* It's all one column, where the loupe comes straight after the controls that it helps to aim. */
   main, aside { display: contents }
-  .cafe :global(:is(.play, .loupe, .goals, .count, .boundaries)) { margin-top: 0.75rem }
-  .cafe :global(:is(.goals, .count, .boundaries)) { order: 1 }
+  .cafe :global(:is(.play, .loupe, .goals, .count, .boundaries, .arranger)) { margin-top: 0.75rem }
+  .cafe :global(:is(.goals, .count, .boundaries, .arranger)) { order: 1 }
 }

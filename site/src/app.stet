@@ -3,11 +3,13 @@ import widgets/tooltips
 import ./chimes
 import ./commands
 import ./game
+import ./panels/arranger { Arranger }
 import ./panels/boundaries { Boundaries }
 import ./panels/caption { Caption }
 import ./panels/controls { Controls }
 import ./panels/count { Count }
 import ./panels/goals { Goals }
+import ./panels/heading { Heading }
 import ./panels/help { Help }
 import ./panels/loupe { Loupe }
 import ./panels/masthead { Masthead }
@@ -33,13 +35,7 @@ view Page() {
     <Paints/>
     <Masthead/>
     <main>
-      <hgroup>
-        <h2>
-          if game.level is some(level) { <small>"Table {level.number()}"</small> " " }
-          {game.seat.title()}
-        </h2>
-        <p>{game.seat.brief()}</p>
-      </hgroup>
+      <Heading/>
       <div class="panel play">
         <Stage/>
         <TrapWarning/>
@@ -49,8 +45,12 @@ view Page() {
       if game.level is some(level) { <Goals level={level}/> } else { <Count/> }
     </main>
     <aside>
-      <Loupe/>
-      <Boundaries/>
+      if game.phase == :arranging {
+        <Arranger/>
+      } else {
+        <Loupe/>
+        <Boundaries/>
+      }
     </aside>
     match commands.open_dialog {
       some(:tables) => <Tables on.close={commands.close_dialog()}/>

@@ -27,6 +27,8 @@ var listener = shortcuts.Listener()
 var has_clicked = false
 
 pub fn run(order: Order) {
+  // These would take the focus away from the pieces.
+  if game.phase == :arranging and order is :aim_again | :hint { return }
   match order {
     :aim_again => {
       game.aim_again()
@@ -46,6 +48,12 @@ pub fn run(order: Order) {
     :tables => open(:tables)
     :help => open(:help)
   }
+}
+
+pub fn arrange() {
+  pilot.let_go()
+  game.arrange()
+  Window.focus("arranger")
 }
 
 // Space then launches, and doesn't press the last button again.
@@ -68,8 +76,10 @@ pub fn press_key(event: KeyEvent) {
   pilot.press_key(event)
 }
 
-// A button takes Space itself if it was reached with Tab, or if the press began after the ride.
+// A button takes Space itself if it was reached with Tab, or if the press began after the ride, or
+// while the table is being arranged.
 fn is_space_for_game(event: KeyEvent) -> Bool {
+  if game.phase == :arranging { return false }
   event.target_is_self or (@has_clicked and (game.phase != :ended or event.repeat))
 }
 

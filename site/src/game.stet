@@ -15,7 +15,7 @@ import ./tally
 
 const old_trails_kept = 3
 
-pub type Phase = aiming | riding | paused | ended
+pub type Phase = arranging | aiming | riding | paused | ended
 
 live saved = storage.slot("stars", Progress {})
 pub live progress = @saved.value
@@ -35,6 +35,7 @@ pub live layout: Layout = @laid_table?.layout() else @level?.layout() else panic
 pub var aim = @layout.first_aim
 var launched: Ride? = none
 var is_paused = false
+var is_arranging = false
 var asked_hint: Advice? = none
 
 // A launch puts the hint away, until it's asked for again or there's another aim to take.
@@ -46,7 +47,9 @@ pub var old_trails: List<List<Waypoint>> = []
 // Before the launch, this is a glint that's waiting on the straw.
 pub live glint: Ride = @launched else @layout.launch(@aim)
 
-pub live phase: Phase = if @launched is none {
+pub live phase: Phase = if @is_arranging {
+  :arranging
+} else if @launched is none {
   :aiming
 } else if @glint.ending is not none {
   :ended
@@ -70,6 +73,7 @@ pub fn set_aim(bearing: F64) {
 // Does what the main button says.
 pub fn proceed() {
   match @phase {
+    :arranging => stop_arranging()
     :aiming => {
       @launched = @layout.launch(@aim)
       @is_hint_put_away = true
@@ -97,7 +101,7 @@ pub fn show_hint() {
 }
 
 pub fn aim_again() {
-  if @phase != :aiming { @old_trails.push(@glint.trail()) }
+  if @launched is not none { @old_trails.push(@glint.trail()) }
   if @old_trails.size > old_trails_kept { _ = @old_trails.remove(0) }
   @launched = none
   @is_hint_put_away = false
@@ -111,7 +115,19 @@ pub fn put_away_rides() {
   @old_trails = []
 }
 
+pub fn arrange() {
+  if @seat != :mine { return }
+  put_away_rides()
+  @is_arranging = true
+}
+
+fn stop_arranging() {
+  my_table.settle()
+  @is_arranging = false
+}
+
 pub fn sit_at(chosen: Seat) {
+  stop_arranging()
   put_away_rides()
   @seat = chosen
   @aim = @layout.first_aim

@@ -190,3 +190,22 @@ pub fn count(tab: BrowserTab) -> Int {
   said.strip_suffix(" of 720 aims reach the eye without steering.")?.to_int()
     else panic("it says {said}")
 }
+
+pub fn arrange(arranged: Arrangement? = none) -> BrowserTab {
+  tab = open_my_table(arranged)
+  tab.click("Arrange")
+  tab
+}
+
+pub fn enter(tab: BrowserTab, field: Str, text: Str) {
+  tab.type(field, text)
+  tab.press("enter")
+}
+
+pub fn refusal(tab: BrowserTab) -> Text { tab.texts(css(".refusal")).join("") }
+
+// What a reload would find.
+pub fn saved_table(tab: BrowserTab) -> Arrangement {
+  text = tab.stored(:local, "my-table") else return arrangement.start()
+  json.try_decode<Arrangement>(text) else panic("it can't be read")
+}

@@ -47,7 +47,7 @@ pub fn release_key(key: Str) { _ = @held_keys.swap_remove(key) }
 
 pub fn press_key(event: KeyEvent) {
   turn = turn_of(event.key) else return
-  if event.alt or event.ctrl or event.meta { return }
+  if event.alt or event.ctrl or event.meta or game.phase == :arranging { return }
 
   // After a ride the keys scroll the page again, but not one that's still down from steering.
   if game.phase == :ended and not @held_keys.has(event.key) { return }

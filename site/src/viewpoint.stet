@@ -27,9 +27,10 @@ task drift {
   }
 }
 
-// Aiming can't wait for the camera, since the room would slide about under the pointer.
+// Aiming and arranging can't wait for the camera, since the room would slide about under the
+// pointer.
 task cut_to_whole_room {
-  run while game.phase == :aiming
+  run while game.phase is :aiming | :arranging
 
   @current = camera.whole_room
 }

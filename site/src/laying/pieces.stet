@@ -40,6 +40,16 @@ pub table Refusal | reason: Str {
   eye             | "The eye must be from 9 to 19 cm up."
 }
 
+// Reads a length that was typed in centimeters. One that's too large for an Int is still too large
+// for the table.
+pub fn length_from(centimeters: F64) -> Int fails Refusal {
+  halves = centimeters * 2.0
+  if halves != halves.round() { fail Refusal.length }
+  halves.to_int_clamped(Int.min_value(), Int.max_value())
+}
+
+pub fn centimeters(length: Int) -> F64 { F64(length) / 2.0 }
+
 pub fn Stuff.every_kind() -> List<Stuff> { Material.all.map(it => Stuff.clear(it)) + [Stuff.wood] }
 
 pub fn Stuff.word(self) -> Str {

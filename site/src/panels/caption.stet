@@ -7,6 +7,8 @@ pub view Caption() {
     if game.glint.ending is some(ending) {
       <strong>{words.ending_of(ending)}</strong>
       if game.apparent_straw is some(illusion) { " {words.illusion_of(illusion)}" }
+    } else if game.phase == :arranging {
+      "Add a piece, and then drag it or type its numbers."
     } else if game.phase == :aiming {
       if game.hint is none {
         "Drag on the picture or use the arrow keys to aim, and then launch."

@@ -2,20 +2,23 @@
 import icons { Icon }
 import ../commands
 import ../game { Phase }
-import ../levels { Level }
+import ../laying/arrangement
+import ../my_table
 import ../pilot
 import ../playback
 
 table next_step(phase: Phase) -> Str {
-  :aiming => "Launch"
-  :riding => "Pause"
-  :paused => "Resume"
-  :ended  => "Aim again"
+  :arranging => "Done"
+  :aiming    => "Launch"
+  :riding    => "Pause"
+  :paused    => "Resume"
+  :ended     => "Aim again"
 }
 
 pub view Controls() {
   <div class="controls">
     match game.phase {
+      :arranging => <div class="instruments"><Revisions/></div>
       :aiming => {
         <div class="instruments"><Aim/></div>
         <HintButton/>
@@ -38,7 +41,7 @@ pub view Controls() {
     >
       {next_step(game.phase)}
     </button>
-    if game.glint.is_seen() and game.level is some(level) { <MoveOn level={level}/> }
+    if game.glint.is_seen() { <MoveOn/> }
   </div>
 }
 
@@ -46,12 +49,29 @@ view HintButton() {
   <button on.click={commands.run(:hint)}><Icon name={icons.lightbulb}/>"Hint"</button>
 }
 
-view MoveOn(level: Level) {
-  if level.next() is none {
+view MoveOn() {
+  if game.level is none {
+    <ArrangeButton is_primary/>
+  } else if game.level?.next() is none {
     <button class="primary" on.click={commands.run(:tables)}>"See your stars"</button>
   } else {
     <button class="primary" on.click={commands.run(:next_table)}>"Next table"</button>
   }
+}
+
+pub view ArrangeButton(is_primary: Bool = false) {
+  <button class.primary={is_primary} on.click={commands.arrange()}>
+    <Icon name={icons.shapes}/>"Arrange"
+  </button>
+}
+
+view Revisions() {
+  <button disabled={not my_table.can_undo} on.click={my_table.undo_change()}>
+    <Icon name={icons.undo_2}/>"Undo"
+  </button>
+  <button on.click={my_table.make(:lay(arrangement.start()))}>
+    <Icon name={icons.eraser}/>"Clear"
+  </button>
 }
 
 view Aim() {

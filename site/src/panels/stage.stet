@@ -37,7 +37,7 @@ pub view Stage() {
       <beam.HintFan hint={hint} source={game.layout.straw.source}/>
     }
     <beam.Trail trail={playback.trail}/>
-    if game.phase != :ended { <beam.Forecast trail={game.way_ahead.trail}/> }
+    if game.phase is not (:ended | :arranging) { <beam.Forecast trail={game.way_ahead.trail}/> }
     for i, meeting in game.glint.log.meetings[..playback.boundaries_met] key i {
       <beam.Splash meeting={meeting}/>
     }
