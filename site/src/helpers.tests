@@ -209,3 +209,11 @@ pub fn saved_table(tab: BrowserTab) -> Arrangement {
   text = tab.stored(:local, "my-table") else return arrangement.start()
   json.try_decode<Arrangement>(text) else panic("it can't be read")
 }
+
+// Adds a piece by its button, and types its numbers.
+pub fn add(tab: BrowserTab, piece: Piece) {
+  tab.click("Add {piece.form.name}")
+  tab.type("Material", piece.stuff.label())
+  for measure in pieces.Measure.all { enter(tab, measure.label, "{piece.reading(measure)}") }
+  expect saved_table(tab).pieces.last() == piece
+}

@@ -19,7 +19,12 @@ pub const glint_start = layouts.tap_water().straw.source
 // Rounding can put a piece that just touches a limit this far past it.
 const rounding = 1e-9
 
-pub type Form = ball | block | prism
+pub table Form | label: Str {
+  ball         | "Ball"
+  block        | "Block"
+  prism        | "Prism"
+}
+
 pub type Stuff = clear(Material) | wood
 
 // `size` is a ball's diameter, or else a side. The center is `across` from the left wall and `up`
@@ -56,8 +61,45 @@ pub fn Stuff.word(self) -> Str {
   if self is :clear(material) { material.name } else { "wood" }
 }
 
+pub fn Stuff.label(self) -> Str {
+  if self is :clear(material) { material.label } else { "Wood" }
+}
+
 pub fn Stuff.from_word(word: Str) -> Stuff? {
   if word == "wood" { Stuff.wood } else { Stuff.clear(try Material.from_name(word)) }
+}
+
+// The numbers that can be typed for a piece.
+pub table Measure | label: Str    | step: F64 {
+  size            | "Size (cm)"   | 0.5
+  turn            | "Turn (°)"    | 1.0
+  across          | "Across (cm)" | 0.5
+  up              | "Up (cm)"     | 0.5
+}
+
+pub fn Piece.reading(self, measure: Measure) -> F64 {
+  match measure {
+    :size => centimeters(@size)
+    :turn => F64(@turn)
+    :across => centimeters(@across)
+    :up => centimeters(@up)
+  }
+}
+
+// What comes of it may not be allowed on the table.
+pub fn Piece.with_typed(self, measure: Measure, typed: F64) -> Piece fails Refusal {
+  match measure {
+    :size => Piece { ..self, size: length_from(typed) }
+    :turn => Piece { ..self, turn: turn_from(typed) }
+    :across => Piece { ..self, across: length_from(typed) }
+    :up => Piece { ..self, up: length_from(typed) }
+  }
+}
+
+// Any whole number of degrees will do, so -10 is 350.
+fn turn_from(degrees: F64) -> Int fails Refusal {
+  if degrees != degrees.round() { fail Refusal.turn }
+  ((degrees % 360.0).to_int() else fail Refusal.turn).floor_mod(360)
 }
 
 pub fn Piece.center(self) -> Vector { at(F64(@across) * step, tabletop - F64(@up) * step) }

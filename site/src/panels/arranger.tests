@@ -1,7 +1,7 @@
 import test_tabs { BrowserTab, css, open_tab, wait }
 import ../helpers {
-  arrange, block_and_prism, caption, count, enter, open_my_table, refusal, ride_at, saved_table,
-  sit_at,
+  add, arrange, block_and_prism, bubble, caption, count, enter, laid, open_my_table, refusal,
+  ride_at, saved_table, sit_at,
 }
 
 with test_tabs
@@ -112,4 +112,146 @@ test "arranging still works when storage is full" {
   expect count(tab) == 7
   tab.click("Undo")
   expect count(tab) == 5
+}
+
+fn ride_and_return(tab: BrowserTab, aim: F64) -> List<Text> {
+  tab.click("Done")
+  ride_at(tab, aim)
+  said = helpers.all_rows(tab) + [caption(tab)]
+  tab.click("Arrange")
+  said
+}
+
+test "wood shuts off every aim, and a prism opens some until it's turned too far" {
+  tab = arrange()
+  add(tab, laid(:block, "wood", 6.0, 35.0, 11.0))
+  expect count(tab) == 0
+  add(tab, laid(:prism, "crystal", 8.0, 33.0, 22.0))
+  expect count(tab) == 3 and saved_table(tab) == block_and_prism()
+  for (turn, shown, aims) in [
+    ("10", "10", 2), ("20", "20", 0), ("-350", "10", 2), ("720", "0", 3),
+  ] {
+    enter(tab, "Turn (°)", turn)
+    expect tab.value("Turn (°)") == shown and count(tab) == aims
+  }
+}
+
+test "two blocks that touch have one boundary between them, or none once they're both glass" {
+  set_time_limit(120s)
+  tab = arrange()
+  add(tab, laid(:block, "glass", 4.0, 30.0, 10.0))
+  add(tab, laid(:block, "diamond", 4.0, 34.0, 10.0))
+  expect ride_and_return(tab, 80.0)[2..] == [
+    "3 Air → Glass bends 15.4° 10.1°",
+    "4 Glass → Diamond bends 10.1° 6.3°",
+    "5 Diamond → Air bends 6.3° 15.4°",
+    "Missed. You hit the guest, but not the eye.",
+  ]
+  tab.type("Material", "Glass")
+  expect ride_and_return(tab, 80.0)[4..]
+    == ["Seen! The straw seems to be in the water, 4.5 cm from where it is."]
+}
+
+test "a bubble bends the light only if it's added after its block" {
+  set_time_limit(120s)
+  tab = arrange()
+  for piece in bubble().pieces { add(tab, piece) }
+  expect count(tab) == 1
+  expect ride_and_return(tab, 80.0)[6..] == ["Missed. You hit the guest, but not the eye."]
+  tab.click("Clear")
+  for piece in bubble().pieces.reversed() { add(tab, piece) }
+  expect count(tab) == 6 and ride_and_return(tab, 80.0)[4].starts_with("Seen!")
+}
+
+test "a block may touch each limit, and a step past it is refused with nothing more to undo" {
+  (across, up, field, typed, reason) = each(
+    (30.0, 2.0, "Up (cm)", "1.5", "A piece can't go below the table."),
+    (46.0, 2.0, "Across (cm)", "46.5", "A piece can't go past 48 cm across."),
+    (2.0, 2.0, "Across (cm)", "1.5", "A piece can't go past the left wall."),
+    (30.0, 25.0, "Up (cm)", "25.5", "A piece can't go above the ceiling."),
+    (14.0, 3.5, "Up (cm)", "4", "A piece must stay at least 0.5 cm from where the glint starts."),
+    (30.0, 2.0, "Turn (°)", "45", "A piece can't go below the table."),
+    (30.0, 10.0, "Turn (°)", "0.5", "Turns go by whole degrees."),
+    (30.0, 10.0, "Size (cm)", "12.5", "A piece's size must be from 2 to 12 cm."),
+    (30.0, 10.0, "Size (cm)", "4.2", "Lengths go by half centimeters."),
+    (30.0, 10.0, "Up (cm)", "-1e300", "A piece can't go below the table."),
+  )
+
+  tab = arrange()
+  add(tab, laid(:block, "glass", 4.0, across, up))
+  (before, shown) = (saved_table(tab), tab.value(field))
+  enter(tab, field, typed)
+  expect refusal(tab) == reason and tab.value(field) == shown and saved_table(tab) == before
+  tab.click("Undo")
+  expect saved_table(tab).pieces == [laid(:block, "glass", 4.0, across, 12.0)]
+}
+
+test "a ninth piece is refused" {
+  tab = arrange()
+  for _ in 0..8 { tab.click("Add prism") }
+  expect refusal(tab) == ""
+  tab.click("Add ball")
+  expect refusal(tab) == "A table holds at most eight pieces." and saved_table(tab).pieces.size == 8
+  expect tab.attribute("8. Glass prism", "aria-pressed") == "true"
+  tab.click("Undo")
+  expect saved_table(tab).pieces.size == 7
+}
+
+test "a piece can be picked, reshaped and removed" {
+  tab = arrange(block_and_prism())
+  tab.click("1. Wood block")
+  expect ["Material", "Shape", "Size (cm)", "Across (cm)", "Up (cm)"].map(field => tab.value(field))
+    == ["wood", "block", "6", "35", "11"]
+  expect helpers.path_of(tab, ".picked") == helpers.path_of(tab, ".wood")
+  tab.type("Shape", "Ball")
+  expect tab.texts(css("#pieces button")) == ["1. Wood ball", "2. Crystal prism"]
+  tab.click("Remove")
+  expect tab.texts(css("#pieces button")) == ["1. Crystal prism"] and not tab.is_visible("Remove")
+  for _ in 0..2 { tab.click("Undo") }
+  expect saved_table(tab) == block_and_prism()
+}
+
+test "a shape that doesn't fit, or a blank number, leaves the piece as it was" {
+  tab = arrange(helpers.table_of([laid(:prism, "ice", 6.0, 30.0, 2.0)]))
+  tab.click("1. Ice prism")
+  tab.type("Shape", "Block")
+  expect refusal(tab) == "A piece can't go below the table." and tab.value("Shape") == "prism"
+  enter(tab, "Size (cm)", "")
+  tab.press("tab")
+  expect tab.value("Size (cm)") == "6" and tab.is_disabled("Undo")
+}
+
+fn tab_to(tab: BrowserTab, target: Str) {
+  for _ in 0..40 {
+    if tab.is_focused(target) { return }
+    tab.press("tab")
+  }
+
+  panic("Tab never gets there")
+}
+
+test "a table can be laid by keyboard alone" {
+  set_time_limit(120s)
+  tab = open_tab("/")
+  tab.press("t")
+  for target in ["My Table", "Arrange", "Add block"] {
+    tab_to(tab, target)
+    tab.press("space")
+  }
+
+  for (target, key) in [
+    ("Material", "down"), ("Size (cm)", "up"), ("Turn (°)", "down"), ("Up (cm)", "down"),
+  ] {
+    tab_to(tab, target)
+    tab.press(key)
+  }
+
+  expect saved_table(tab).pieces == [laid(:block, "crystal", 4.5, 28.0, 11.5, turn: 359)]
+  for target in ["Undo", "Remove", "Undo", "Done"] {
+    tab_to(tab, target)
+    tab.press("enter")
+  }
+
+  expect saved_table(tab).pieces == [laid(:block, "crystal", 4.5, 28.0, 12.0, turn: 359)]
+  expect tab.is_focused("Launch")
 }

@@ -1,6 +1,8 @@
 // The picture that the game is played in.
 import ../game
+import ../my_table
 import ../picture/beam
+import ../picture/guides { Guides }
 import ../picture/paths
 import ../picture/phantom { Phantom }
 import ../picture/still_life { StillLife }
@@ -36,6 +38,7 @@ pub view Stage() {
     if game.hint is some(:aim_within(hint)) {
       <beam.HintFan hint={hint} source={game.layout.straw.source}/>
     }
+    if game.phase == :arranging { <Guides picked={my_table.picked_piece}/> }
     <beam.Trail trail={playback.trail}/>
     if game.phase is not (:ended | :arranging) { <beam.Forecast trail={game.way_ahead.trail}/> }
     for i, meeting in game.glint.log.meetings[..playback.boundaries_met] key i {
