@@ -2,6 +2,7 @@
 import widgets/shortcuts { Command }
 import ./chimes
 import ./game
+import ./my_table
 import ./pilot
 import ./playback
 import ./viewpoint
@@ -62,6 +63,7 @@ pub fn focus_main_button() { Window.focus("proceed") }
 fn open(dialog: Dialog) {
   game.pause()
   pilot.let_go()
+  my_table.settle()
   @open_dialog = dialog
 }
 

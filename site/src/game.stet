@@ -27,7 +27,7 @@ pub live level: Level? = if @seat is :cafe(level) { level } else { none }
 
 pub live laid_table: Arrangement? = match @seat {
   :cafe(_) => none
-  :mine => my_table.kept
+  :mine => my_table.on_show
 }
 
 pub live layout: Layout = @laid_table?.layout() else @level?.layout() else panic("there's no table")

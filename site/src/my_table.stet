@@ -4,6 +4,7 @@ import extra/undo
 import ./game
 import ./laying/arrangement { Arrangement, Change }
 import ./laying/pieces { Form, Measure, Piece, Refusal }
+import ./vector { Vector }
 
 live saved = storage.slot("my-table", arrangement.start(), on.outside_change: follow_other_tab())
 pub live kept: Arrangement = @saved.value
@@ -11,14 +12,28 @@ pub live kept: Arrangement = @saved.value
 var history = undo.History<Arrangement>.new(max_steps: Size.max_items())
 pub live can_undo = @history.can_undo()
 
-// Why the latest change wasn't made.
-pub var refusal: Refusal? = none
+// The pointer took hold of the picked piece at `grip`, and would now put it down as `moved`.
+data Drag { pointer: Int, position: Size, grip: Vector, moved: Piece }
+
+// Nothing is saved until the piece is let go, so a drag is one change.
+var drag: Drag? = none
+pub live dragged: Piece? = @drag?.moved
+
+pub live on_show: Arrangement = if @drag is some(drag) {
+  @kept.after(:alter(drag.position, drag.moved)) catch _ { @kept }
+} else {
+  @kept
+}
+
+// Why the latest change wasn't made, or why the one that's being dragged won't be.
+var refused: Refusal? = none
+pub live refusal: Refusal? = @dragged?.fault() else @refused
 
 // The place in the list of the piece whose numbers are on show.
 pub var picked: Size? = none
 
 pub live picked_piece: Piece? = if @picked is some(position) {
-  @kept.pieces.get(position)
+  @on_show.pieces.get(position)
 } else {
   none
 }
@@ -31,7 +46,10 @@ pub fn make(change: Change) {
   @saved.set(changed)
 }
 
-fn refuse(reason: Refusal) { @refusal = reason }
+fn refuse(reason: Refusal) {
+  settle()
+  @refused = reason
+}
 
 pub fn type_eye(centimeters: F64) {
   make(:seat(pieces.length_from(centimeters) catch reason { return refuse(reason) }))
@@ -45,7 +63,7 @@ pub fn pick(position: Size) {
 pub fn add(form: Form) {
   position = @kept.pieces.size
   make(:add(form))
-  if @refusal is none { @picked = position }
+  if @refused is none { @picked = position }
 }
 
 pub fn alter(piece: Piece) { make(:alter(@picked else return, piece)) }
@@ -60,14 +78,38 @@ pub fn remove() {
   @picked = none
 }
 
+pub fn grab(pointer: Int, place: Vector) {
+  if @drag is some(drag) and drag.pointer != pointer { return }
+  position = @kept.piece_at(place, @picked) else return
+  pick(position)
+  @drag = Drag { pointer, position, grip: place, moved: @kept.pieces[position] }
+}
+
+pub fn drag_to(pointer: Int, place: Vector) {
+  if @drag is some(drag) and drag.pointer == pointer {
+    @drag = Drag { ..drag, moved: @kept.pieces[drag.position].moved_by(place - drag.grip) }
+  }
+}
+
+pub fn drop(pointer: Int) {
+  if @drag is some(drag) and drag.pointer == pointer { make(:alter(drag.position, drag.moved)) }
+}
+
+pub fn cancel_drag(pointer: Int) {
+  if @drag?.pointer == pointer { settle() }
+}
+
 pub fn undo_change() {
   settle()
   var earlier = copy @kept
   if @history.undo(edit earlier) { @saved.set(earlier) }
 }
 
-// Drops whatever was left over from the change before.
-pub fn settle() { @refusal = none }
+// Puts away the last refusal, and any drag that's unfinished.
+pub fn settle() {
+  @refused = none
+  @drag = none
+}
 
 // Undoing this tab's changes would now erase the other's.
 fn follow_other_tab() {

@@ -3,6 +3,7 @@ import json { Json }
 import ../layouts { Layout }
 import ../optics { Material }
 import ../scene { Body, Prop, tabletop }
+import ../vector { Vector }
 import ./pieces { Form, Piece, Refusal, step }
 
 // Pieces lie on a grid, and one of its lines runs through the glint's start. Setting off this much
@@ -78,6 +79,24 @@ fn Arrangement.new_piece(self, form: Form) -> Piece {
   choices =
     spots.map(((across, up)) => Piece { form, stuff: :clear(:glass), size: 8, across, up, turn: 0 })
   choices.sorted_by(choice => @pieces.count(piece => piece.shape().contains(choice.center())))[0]
+}
+
+// A small piece is hard to hit with a finger, so a press this near to one will do.
+const finger_reach = 4.0 * step
+
+// Which piece a press at `place` takes hold of. That's the one that shows there, unless it hides
+// the one that's `picked`.
+pub fn Arrangement.piece_at(self, place: Vector, picked: Size?) -> Size? {
+  gaps = @pieces.map(piece => piece.shape().distance_to(place))
+  nearest = try gaps.min()
+  if nearest > finger_reach { return none }
+  near = List.filled_by(gaps.size, i => i).filter(i => gaps[i] == nearest)
+  on_top = try (near.last_where(i => @pieces[i].stuff == :wood) else near.last())
+  if picked is some(held) and near.has(held) and @pieces[held].size <= @pieces[on_top].size {
+    return held
+  }
+
+  on_top
 }
 
 pub fn Arrangement.layout(self) -> Layout {

@@ -2,6 +2,7 @@ import random
 import ../helpers { block_and_prism, bubble, laid, table_of }
 import ../illusion
 import ../ride { Ride }
+import ../vector { at }
 import ../words
 
 fn ridden(layout: Layout, aim: F64) -> Ride {
@@ -116,4 +117,15 @@ test "a piece that's changed keeps its place in the order, and one that's remove
   expect bubble().after(:alter(0, wider)).pieces == [wider, ball]
   expect bubble().after(:alter(0, Piece { ..block, up: 7 })) fails :tabletop
   expect bubble().after(:remove(0)).pieces == [ball]
+}
+
+test "a press takes the piece that shows there, or a picked one that it hides, or one close by" {
+  (middle, hidden_bubble) = (at(640.0, 400.0), table_of(bubble().pieces.reversed()))
+  expect bubble().piece_at(middle, none) == 1 and bubble().piece_at(middle, 0) == 1
+  expect bubble().piece_at(at(700.0, 400.0), 1) == 0
+  expect hidden_bubble.piece_at(middle, none) == 1 and hidden_bubble.piece_at(middle, 0) == 0
+  expect bubble().piece_at(at(750.0, 400.0), none) == 0
+  expect bubble().piece_at(at(770.0, 400.0), 0) is none and start().piece_at(middle, 0) is none
+  buried = table_of([laid(:ball, "wood", 4.0, 32.0, 10.0), laid(:block, "glass", 8.0, 32.0, 10.0)])
+  expect buried.piece_at(middle, none) == 0
 }

@@ -104,6 +104,15 @@ fn turn_from(degrees: F64) -> Int fails Refusal {
 
 pub fn Piece.center(self) -> Vector { at(F64(@across) * step, tabletop - F64(@up) * step) }
 
+// Moves it about that far across the picture, by whole steps.
+pub fn Piece.moved_by(self, offset: Vector) -> Piece {
+  Piece { ..self, across: @across + steps_in(offset.x), up: @up - steps_in(offset.y) }
+}
+
+fn steps_in(distance: F64) -> Int {
+  (distance / step).round().to_int() else panic("it's nowhere")
+}
+
 pub fn Piece.shape(self) -> Shape {
   (size, turn) = (F64(@size) * step, F64(@turn))
   match @form {

@@ -12,6 +12,15 @@ import ../vector { Vector, at }
 import ../viewpoint
 
 fn spot_of(event: PointerEvent) -> Vector { at(event.x / event.width, event.y / event.height) }
+fn place_in_room(event: PointerEvent) -> Vector { viewpoint.current.place_at(spot_of(event)) }
+
+fn press(event: PointerEvent) {
+  if game.phase == :arranging {
+    my_table.grab(event.id, place_in_room(event))
+  } else {
+    pilot.press_at(event.id, spot_of(event))
+  }
+}
 
 pub view Stage() {
   live illusion = if playback.is_rewound { none } else { game.apparent_straw }
@@ -21,10 +30,20 @@ pub view Stage() {
     viewBox="{paths.pair(viewpoint.current.corner())} {paths.pair(viewpoint.current.size())}"
     role="img"
     aria-label="The cafe table"
-    on.pointerdown={if event.button == 0 { pilot.press_at(event.id, spot_of(event)) }}
-    on.pointermove={pilot.drag_to(event.id, spot_of(event))}
-    on.pointerup={pilot.lift(event.id)}
-    on.pointercancel={pilot.lift(event.id)}
+    class.arranging={game.phase == :arranging}
+    on.pointerdown={if event.button == 0 { press(event) }}
+    on.pointermove={
+      pilot.drag_to(event.id, spot_of(event))
+      my_table.drag_to(event.id, place_in_room(event))
+    }
+    on.pointerup={
+      pilot.lift(event.id)
+      my_table.drop(event.id)
+    }
+    on.pointercancel={
+      pilot.lift(event.id)
+      my_table.cancel_drag(event.id)
+    }
   >
     <StillLife
       layout={game.layout}
@@ -38,7 +57,9 @@ pub view Stage() {
     if game.hint is some(:aim_within(hint)) {
       <beam.HintFan hint={hint} source={game.layout.straw.source}/>
     }
-    if game.phase == :arranging { <Guides picked={my_table.picked_piece}/> }
+    if game.phase == :arranging {
+      <Guides picked={my_table.dragged else my_table.picked_piece}/>
+    }
     <beam.Trail trail={playback.trail}/>
     if game.phase is not (:ended | :arranging) { <beam.Forecast trail={game.way_ahead.trail}/> }
     for i, meeting in game.glint.log.meetings[..playback.boundaries_met] key i {

@@ -7,7 +7,13 @@ import ./paths
 pub view Guides(picked: Piece?) {
   <path class="far-edge" d="M {far_edge} {ceiling} V {tabletop}"/>
   for across in 5..=45 by 5 { <Tick across={across}/> }
-  if picked is some(piece) { <path class="picked" d={paths.outline(piece.shape())}/> }
+  if picked is some(piece) {
+    <path
+      class="picked"
+      class.refused={piece.fault() is not none}
+      d={paths.outline(piece.shape())}
+    />
+  }
 }
 
 // A mark on the table's edge, that many centimeters from the left wall.
