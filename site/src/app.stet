@@ -13,6 +13,7 @@ import ./panels/heading { Heading }
 import ./panels/help { Help }
 import ./panels/loupe { Loupe }
 import ./panels/masthead { Masthead }
+import ./panels/share { Share }
 import ./panels/stage { Stage }
 import ./panels/tables { Tables }
 import ./panels/trap_warning { TrapWarning }
@@ -55,6 +56,7 @@ view Page() {
     match commands.open_dialog {
       some(:tables) => <Tables on.close={commands.close_dialog()}/>
       some(:help) => <Help on.close={commands.close_dialog()}/>
+      some(:share) => <Share on.close={commands.close_dialog()}/>
       none => {}
     }
     <tooltips.Tooltips/>

@@ -5,9 +5,11 @@ import ./game
 import ./my_table
 import ./pilot
 import ./playback
+import ./seats { Seat }
+import ./sharing
 import ./viewpoint
 
-pub type Dialog = tables | help
+pub type Dialog = tables | help | share
 
 pub table Order | label: Str             | keys: shortcuts.Keys {
   aim_again     | "Aim again"            | "a"
@@ -39,10 +41,7 @@ pub fn run(order: Order) {
       game.show_hint()
       focus_main_button()
     }
-    :next_table => {
-      game.sit_at(:cafe(game.level?.next() else return))
-      focus_main_button()
-    }
+    :next_table => sit_down(:cafe(game.level?.next() else return))
     :replay => playback.play_or_pause()
     :follow => viewpoint.toggle_following()
     :sound => chimes.toggle()
@@ -55,6 +54,19 @@ pub fn arrange() {
   pilot.let_go()
   game.arrange()
   Window.focus("arranger")
+}
+
+// Goes to that table from wherever the player is, even from a dialog.
+pub fn sit_down(seat: Seat) {
+  game.sit_at(seat)
+  if seat is not :shared(_) { sharing.leave_link() }
+  close_dialog()
+  focus_main_button()
+}
+
+pub fn share() {
+  sharing.copy_link()
+  open(:share)
 }
 
 // Space then launches, and doesn't press the last button again.

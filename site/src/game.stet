@@ -20,7 +20,8 @@ pub type Phase = arranging | aiming | riding | paused | ended
 live saved = storage.slot("stars", Progress {})
 pub live progress = @saved.value
 
-pub var seat = Seat.cafe(@progress.first_unfinished() else Level.tap_water)
+pub live usual_seat = Seat.cafe(@progress.first_unfinished() else Level.tap_water)
+pub var seat = @usual_seat
 
 // Just one of these two is none.
 pub live level: Level? = if @seat is :cafe(level) { level } else { none }
@@ -28,6 +29,7 @@ pub live level: Level? = if @seat is :cafe(level) { level } else { none }
 pub live laid_table: Arrangement? = match @seat {
   :cafe(_) => none
   :mine => my_table.on_show
+  :shared(arranged) => arranged
 }
 
 pub live layout: Layout = @laid_table?.layout() else @level?.layout() else panic("there's no table")

@@ -1,12 +1,14 @@
 // Where the player can sit: at one of the cafe's tables, or at one that's laid by hand.
+import ./laying/arrangement { Arrangement }
 import ./levels { Guest, Level }
 
-pub type Seat = cafe(Level) | mine
+pub type Seat = cafe(Level) | mine | shared(Arrangement)
 
 pub fn Seat.title(self) -> Str {
   match self {
     :cafe(level) => level.title
     :mine => "My Table"
+    :shared(_) => "A Shared Table"
   }
 }
 
@@ -14,6 +16,7 @@ pub fn Seat.brief(self) -> Str {
   match self {
     :cafe(level) => levels.brief(level)
     :mine => "Lay it as you like, and see what the light does."
+    :shared(_) => "Keep it, and it takes My Table's place."
   }
 }
 

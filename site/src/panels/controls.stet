@@ -6,6 +6,7 @@ import ../laying/arrangement
 import ../my_table
 import ../pilot
 import ../playback
+import ../sharing
 
 table next_step(phase: Phase) -> Str {
   :arranging => "Done"
@@ -51,7 +52,7 @@ view HintButton() {
 
 view MoveOn() {
   if game.level is none {
-    <ArrangeButton is_primary/>
+    <ArrangeOrKeep is_primary/>
   } else if game.level?.next() is none {
     <button class="primary" on.click={commands.run(:tables)}>"See your stars"</button>
   } else {
@@ -59,10 +60,16 @@ view MoveOn() {
   }
 }
 
-pub view ArrangeButton(is_primary: Bool = false) {
-  <button class.primary={is_primary} on.click={commands.arrange()}>
-    <Icon name={icons.shapes}/>"Arrange"
-  </button>
+pub view ArrangeOrKeep(is_primary: Bool = false) {
+  if game.seat == :mine {
+    <button class.primary={is_primary} on.click={commands.arrange()}>
+      <Icon name={icons.shapes}/>"Arrange"
+    </button>
+  } else {
+    <button class.primary={is_primary} on.click={sharing.keep()}>
+      <Icon name={icons.bookmark}/>"Keep"
+    </button>
+  }
 }
 
 view Revisions() {

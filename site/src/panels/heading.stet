@@ -1,8 +1,14 @@
 // The table's name, and beside it what can be done with a laid one.
+import icons { Icon }
+import ../commands
 import ../game
-import ./controls { ArrangeButton }
+import ../sharing
+import ./controls { ArrangeOrKeep }
 
 pub view Heading() {
+  if sharing.is_link_refused {
+    <p class="alert warning" role="alert">"That link isn't a table."</p>
+  }
   <div class="heading">
     <hgroup>
       <h2>
@@ -11,9 +17,10 @@ pub view Heading() {
       </h2>
       <p>{game.seat.brief()}</p>
     </hgroup>
-    // Once the glint is seen, this is under the picture instead.
-    if game.level is none and game.phase != :arranging and not game.glint.is_seen() {
-      <ArrangeButton/>
+    if game.level is none {
+      // Once the glint is seen, this is under the picture instead.
+      if game.phase != :arranging and not game.glint.is_seen() { <ArrangeOrKeep/> }
+      <button on.click={commands.share()}><Icon name={icons.link}/>"Share"</button>
     }
   </div>
 }

@@ -23,29 +23,23 @@ pub view Tables(on.close) {
     }
     <ul>
       for level in Level.all {
-        <Card seat={:cafe(level)} layout={level.layout()} on.choose={on.close()}>
+        <Card seat={:cafe(level)} layout={level.layout()}>
           "{level.number()}. {level.title}" <Marks level={level}/>
         </Card>
       }
-      <Card seat={:mine} layout={my_table.kept.layout()} on.choose={on.close()}>
-        {Seat.mine.title()}
-      </Card>
+      <Card seat={:mine} layout={my_table.kept.layout()}>{Seat.mine.title()}</Card>
     </ul>
   </dialog.Dialog>
 }
 
-view Card(seat: Seat, layout: Layout, children: view(), on.choose) {
+view Card(seat: Seat, layout: Layout, children: view()) {
   <li>
     <button
       class="plain table-card"
       aria-label={seat.title()}
       aria-current={if seat == game.seat { "true" } else { none }}
       autofocus={seat == game.seat}
-      on.click={
-        game.sit_at(seat)
-        on.choose()
-        commands.focus_main_button()
-      }
+      on.click={commands.sit_down(seat)}
     >
       <svg viewBox="0 0 {scene.width} {scene.height}" aria-hidden="true">
         <StillLife
