@@ -155,6 +155,10 @@ test "on a phone, one finger drags a piece, and the picture, the count and any r
   tab.resize(390, 800)
   tab.visit("/")
   for target in ["Tables", "My Table", "Arrange", "Add ball"] { tab.tap(target) }
+
+  // The fields are taller than the room that's left, and mustn't scroll the picture away.
+  for target in ["Done", "Arrange"] { tab.tap(target) }
+  expect tab.bounding_box(css(".stage")).y > 100.0
   tab.finger_down(stage(), 560.0, 360.0)
   tab.finger_down(stage(), 570.0, 370.0, finger: 2)
   tab.finger_move(stage(), 300.0, 100.0, finger: 2)

@@ -15,8 +15,8 @@ pub fn Seat.title(self) -> Str {
 pub fn Seat.brief(self) -> Str {
   match self {
     :cafe(level) => levels.brief(level)
-    :mine => "Lay it as you like, and see what the light does."
-    :shared(_) => "Keep it, and it takes My Table's place."
+    :mine => "Lay it as you like."
+    :shared(_) => "Keep replaces My Table."
   }
 }
 

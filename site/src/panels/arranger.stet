@@ -5,8 +5,8 @@ import ../laying/pieces { Form, Measure, Piece, Stuff }
 import ../my_table
 
 pub view Arranger() {
-  <section class="panel arranger" id="arranger" tabindex="-1" aria-label="Arranging My Table">
-    <div class="notice">
+  <section class="panel arranger" aria-label="Arranging My Table">
+    <div class="notice" id="arranger" tabindex="-1">
       if my_table.refusal is some(refusal) {
         <p class="refusal" role="alert">{refusal.reason}</p>
       } else {

@@ -5,6 +5,7 @@
 .aim, .clock, .steered { font-variant-numeric: tabular-nums; white-space: nowrap }
 .steer { width: 5rem; touch-action: none; user-select: none }
 .steer[aria-pressed="true"] { border-color: var(--light); color: var(--light) }
+.clear { margin-right: auto }
 #proceed { min-width: 7.5rem }
 
 @media (max-width: 40rem) {

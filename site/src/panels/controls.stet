@@ -19,7 +19,7 @@ table next_step(phase: Phase) -> Str {
 pub view Controls() {
   <div class="controls">
     match game.phase {
-      :arranging => <div class="instruments"><Revisions/></div>
+      :arranging => <Revisions/>
       :aiming => {
         <div class="instruments"><Aim/></div>
         <HintButton/>
@@ -76,7 +76,7 @@ view Revisions() {
   <button disabled={not my_table.can_undo} on.click={my_table.undo_change()}>
     <Icon name={icons.undo_2}/>"Undo"
   </button>
-  <button on.click={my_table.make(:lay(arrangement.start()))}>
+  <button class="clear" on.click={my_table.make(:lay(arrangement.start()))}>
     <Icon name={icons.eraser}/>"Clear"
   </button>
 }
