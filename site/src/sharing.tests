@@ -5,7 +5,7 @@ import ./helpers {
 
 with test_tabs
 
-const address = "/#table=water-31_block-wood-12-70-22-0_prism-crystal-16-66-44-0_end"
+const address = "/#table=water,31_block,wood,12,70,22,0_prism,crystal,16,66,44,0_end"
 const complaint = "That link isn't a table."
 
 fn title(tab: BrowserTab) -> Text { tab.texts(css("main h2")).join("") }
@@ -67,8 +67,8 @@ test "a link that isn't a table says so, opens the usual table, and changes noth
   ride_at(first, 80.0)
   for broken in [
     Text(address.first_bytes(address.size - 1)),
-    "/#table=water-31{"_ball-ice-8-56-24-0".repeat(9)}_end",
-    "/#table=water-31_block-glass-8-60-3-0_end",
+    "/#table=water,31{"_ball,ice,8,56,24,0".repeat(9)}_end",
+    "/#table=water,31_block,glass,8,60,3,0_end",
     "/#table=%ff%",
     "/#table=",
   ] {

@@ -100,6 +100,16 @@ pub fn Arrangement.piece_at(self, place: Vector, picked: Size?) -> Size? {
 }
 
 pub fn Arrangement.layout(self) -> Layout {
+  // Each clear piece comes after the tumbler and those added before it, and no wood is left out.
+  claim identical(result.scene.bodies[2..], @pieces.filter_map(body_of))
+  claim every piece in @pieces {
+    if piece.stuff == :wood {
+      any prop in result.scene.props {
+        prop.solid == :wood and identical(prop.shape, piece.shape())
+      }
+    }
+  }
+
   var layout = layouts.lone_tumbler(@drink.material, tabletop - F64(@eye) * step, lift: hair)
   for piece in @pieces {
     match piece.stuff {
@@ -109,4 +119,8 @@ pub fn Arrangement.layout(self) -> Layout {
   }
 
   layout
+}
+
+spec fn body_of(piece: Piece) -> Body? {
+  if piece.stuff is :clear(material) { Body { material, shape: piece.shape() } } else { none }
 }

@@ -124,6 +124,16 @@ pub fn Piece.shape(self) -> Shape {
 
 // Why it can't be laid, if it can't.
 pub fn Piece.fault(self) -> Refusal? {
+  // No part of a piece that's allowed is outside the room or by the guest, and none holds the
+  // glint.
+  claim if result is none {
+    4 <= @size <= 24 and not @shape().contains(glint_start) and match @shape() {
+      :disc(center, radius) =>
+        is_in_bounds(center - at(radius, radius)) and is_in_bounds(center + at(radius, radius))
+      :polygon(corners) => every corner in corners { is_in_bounds(corner) }
+    }
+  }
+
   if not (4 <= @size <= 24) { return Refusal.size }
   if not (0 <= @turn < 360) { return Refusal.turn }
   bounds = @shape().bounds()
@@ -133,4 +143,9 @@ pub fn Piece.fault(self) -> Refusal? {
   if not (bounds.top >= ceiling - rounding) { return Refusal.ceiling }
   if not (@shape().distance_to(glint_start) >= step - rounding) { return Refusal.glint }
   none
+}
+
+// The limits are written out again here, in the units of the picture.
+spec fn is_in_bounds(point: Vector) -> Bool {
+  -1e-8 <= point.x <= 960.00000001 and 55.99999999 <= point.y <= 600.00000001
 }
