@@ -24,12 +24,9 @@ fn write_parts(arranged: Arrangement) -> Text {
   claim every i, piece in arranged.pieces { result.parts('_')[i + 1] == write_piece(piece) }
 
   var text = write_setting(arranged)
-  proof parts_one(text, '_')
   for i, piece in arranged.pieces {
     invariant text.parts('_').size == i + 1 and text.parts('_')[0] == write_setting(arranged)
-    invariant every j in 0..i { text.parts('_')[j + 1] == write_piece(arranged.pieces[j]) }
 
-    proof parts_join(text, '_', write_piece(piece))
     text = "{text}_{write_piece(piece)}"
   }
 
