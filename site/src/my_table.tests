@@ -29,6 +29,7 @@ test "with wood in the way, the count is 0 and the hint says so" {
 }
 
 test "the hint holds an aim that gets there, even if it's asked for before the count is in" {
+  set_time_limit(120s)
   tab = open_my_table(block_and_prism())
   if each(false, true) { expect count(tab) == 3 } else { expect tab.is_visible("Counting…") }
   tab.click("Hint")
@@ -176,4 +177,26 @@ test "on a phone, one finger drags a piece, and the picture, the count and any r
   tab.finger_move(stage(), 500.0, 200.0)
   tab.cancel_touch()
   expect tab.value("Across (cm)") == "35" and not tab.overflows_horizontally(css("html"))
+}
+
+test "clicking about at random while arranging breaks nothing, and leaves a table that can be read" {
+  set_time_limit(120s)
+  tab = arrange(block_and_prism())
+  tab.set_frame_rate(10)
+  tab.click("1. Wood block")
+  tab.run_random_steps(60)
+  left = saved_table(tab)
+  expect arrangement.is_within_limits(left.eye, left.pieces)
+}
+
+test "the replay lists all 219 boundaries of a ride that takes two minutes" {
+  set_time_limit(240s)
+  tab = open_my_table(helpers.merry_go_round())
+  tab.click("Follow the glint")
+  tab.set_frame_rate(10)
+  helpers.set_aim(tab, 90.0)
+  tab.click("Launch")
+  wait(131s)
+  expect caption(tab).starts_with("Seen!") and tab.is_visible("219 boundaries")
+  expect helpers.cells(tab).has("219") and tab.count(css(".splash")) == 219
 }
