@@ -32,7 +32,7 @@ It's the last card under Tables, and starts as Tap Water. It has no stars. In th
 - **The limits.** A piece lies between the left wall and 48 cm across, and between the table and the ceiling, and may touch those. It stays 0.5 cm from where the glint starts. Lengths go by half centimeters and turns by whole degrees. Anything else is refused with the reason, and isn't rounded. A turn of -10° is kept as 350°.
 - **A drag** is one change, made when you let go. Let go where the piece isn't allowed, and it stays where it was.
 - **Undo** takes back each change since the page was loaded, including **Clear** and **Keep**. If another tab changes My Table, this one follows, puts away any ride on it, and has nothing left to undo.
-- **Share** shows a link that holds the whole table, and copies it if it may. The link opens **A Shared Table**, which leaves My Table alone until you press **Keep**. A link that's cut short, unreadable or beyond a limit gets "That link isn't a table."
+- **Share** shows a link that holds the whole table, and copies it if it may. The link opens **A Shared Table**, which leaves My Table alone until you press **Keep**. A link that's cut short, unreadable or beyond a limit gets "That link isn't a table." Leaving a shared table takes its link out of the address.
 
 My Table is kept in the browser, apart from the stars, and starts afresh if it's damaged.
 
@@ -55,14 +55,14 @@ The proofs are about the rules' files, apart from the one on sound, and are of c
 
 **The replay lists every boundary met, once each and in order.**
 - Proved: a flight stops at the next surface within reach. If the material beyond is different it adds exactly one entry to the log, with that place and time, and otherwise it adds none. Moving on never changes or removes an entry. Entries are in order of time. The first starts in the material round the straw, and each other in the one that the entry before left the glint in. The replay's rows are one for each entry, in the same order, with its number, materials, outcome and both angles.
-- Also proved: the next surface belongs to the room or to something on the table, and no opaque thing is nearer. Nor is any clear body, unless the glint is inside a later one, which is taken to hide it. An opaque surface ends the ride.
-- Only tested: where a ray crosses one side or one circle, which material a point is in, and that a ride is made of nothing but such flights. The tests ride all 720 aims at every table, and generated rides that steer. They walk along each trail, a few units at a time, to see that no boundary was missed or made up, and nothing opaque was passed through.
-- Only tested: that the page shows those rows. They're read back at every table, and for the longest unsteered ride, which has 24. Picking a row, to go to its moment, is only tested too.
+- Also proved: the next surface belongs to the room or to something on the table, and no opaque thing is nearer. Nor is any clear body, unless its face touches the opaque thing ahead, to within 0.000001 of a unit, or the glint is inside a later one, which is taken to hide it. A boundary is always further than that from the opaque thing ahead, so crossing it doesn't put the glint inside one. An opaque surface ends the ride.
+- Only tested: where a ray crosses one side or one circle, which material a point is in, and that a ride is made of nothing but such flights. The tests ride all 720 aims at the eight tables, generated rides that steer, and rides on generated laid tables, half of which have faces and corners in a level glint's way. They walk along each trail, a few units at a time, to see that no boundary was missed or made up, and nothing opaque was passed through.
+- Only tested: that the page shows those rows. They're read back at the eight tables, for the longest unsteered ride there, which has 24, and at a few laid tables. Picking a row, to go to its moment, is only tested too.
 
 **On reaching the eye, the page draws where the straw would seem to be.**
 - Proved: there's such a place just when the eye is reached. It's straight back along the heading that the glint arrived on, at its apparent depth or at the edge of the room, whichever is nearer.
 - Only tested: working out that depth, the straw's lean, cutting its wet part to fit the room, and drawing that and the line of sight.
-- Only tested: that the piece and its label are inside the picture once the view has pulled back, and that the label hides none of the result. The tests try all 720 aims at every table, unsteered and steered hard each way.
+- Only tested: that the piece and its label are inside the picture once the view has pulled back, and that the label hides none of the result. The tests try all 720 aims at the eight tables, unsteered and steered hard each way, and at 40 generated ones.
 
 **Steering is feeble, and shallow approaches can trap the glint.**
 - Proved: between boundaries, the heading changes only by steering. That asks for a turn of at most 3° a second, and all of it is counted. A glint is trapped exactly when it has reflected ten times since it was last in the air, and that count never passes ten. The log up to a ride's latest boundary gives that very count.
@@ -70,11 +70,20 @@ The proofs are about the rules' files, apart from the one on sound, and are of c
 
 It's also proved that a ride wins stars just when it reaches the eye, that the third is for getting there unsteered, and that adding a star to those saved loses no other. Each table's second star, the hints, the dots, the camera, the controls and the rest of the picture are only tested. So is the fact that every star can be won.
 
+**Every laid table is within the limits, and its link or a reload gives back exactly that table.**
+- Proved: no table can be made, by any code, with more than eight pieces, an eye out of range or a piece that fails the check on pieces. Any other can be. A piece that passes is from 2 to 12 cm, doesn't have the glint's start inside it, and has all of its outline within the room and 48 cm across, give or take rounding. Reading a table's link gives back exactly that table.
+- Only tested: a piece's outline from its numbers, its distance from the glint's start, and that the check refuses no piece that's allowed. Those are compared with a separate model.
+- Only tested: that a link that's cut short is refused, that what's saved comes back, and all that the page does with a change, a drag, Undo, Share and Keep. What's saved is checked against the limits each time that it's read.
+
+**A laid table's count and hint agree with real rides.**
+- Proved: the count is of just those aims whose unsteered ride, taken as one step of a minute, reaches the eye. There's a hint just when there's such an aim, and it's ten degrees wide and holds one. The clear pieces come after the tumbler in the order that they were added, and no wood is left out.
+- Only tested: that a ride taken a frame at a time ends the same way, for all 720 aims at 60 generated tables. So is the rule for faces and corners, and that the page never shows another table's count.
+
 **With the sound off, no note plays.**
 - Proved: the one function that sends notes to the speaker sends none while the sound is off.
 - Only tested: that the right notes are sent while it's on. The tests listen in the speaker's place, so none hears what the browser then plays.
 
-Where the prover can't rule out a failure, these are checked as the page runs: a sine is from 0 to 1, steering is from -1 to 1, a frame's time isn't negative, the replay asks for no more of the log than there is, a ray has something ahead of it to end on, and there's a clear spot for the label.
+Where the prover can't rule out a failure, these are checked as the page runs: a sine is from 0 to 1, steering is from -1 to 1, a frame's time isn't negative, the replay asks for no more of the log than there is, a ray has something ahead of it to end on, a picked or dragged piece is on the table, and there's a clear spot for the label.
 
 ## Choices that the brief left open
 
@@ -83,6 +92,8 @@ Where the prover can't rule out a failure, these are checked as the page runs: a
 - The straw and the scenery don't get in the light's way, and nor do trimmings such as a cup's handle or a cat's ears. Glassware stands on a film of air.
 - A glint that reflects ten times without getting out into the air is trapped, and its ride ends, even if it would have got out later.
 - The straw seems to lie straight back along the way that the light arrived. Its distance is the length of the path, with each stretch divided by its material's index, but no further than the edge of the room. That's the textbook's apparent depth, and it ignores how a curved surface focuses.
+- The straw can seem to be where something opaque is, such as the menu or wood. It's then said to be in whatever clear material is there, or in mid-air.
+- On a laid table a glint can go to and fro for minutes without being trapped, since it keeps getting out into the air. Its ride goes on, but the count and the hint give up after one minute.
 - The view follows the glint, unless the device asks for less motion.
 
 ## The code
@@ -92,9 +103,10 @@ It's all in site/src.
 | | |
 |-|-|
 | The rules, with no vars or views | optics, shape, scene, logbook, ride, forecast, illusion, piece, callout, replay, stars, hints, camera |
+| The rules for a laid table | laying/ |
 | Proofs about rounding, which never run | snell, rounding |
-| The tables | levels, layouts, tableware |
-| The state | game, pilot, playback, viewpoint, commands, chimes, speaker |
+| The tables | seats, levels, layouts, tableware |
+| The state | game, my_table, tally, sharing, pilot, playback, viewpoint, commands, chimes, speaker |
 | The page | app, words, panels/ and the drawings in picture/ |
 
-Of Stet's own parts it uses the look, icons, dialogs, tooltips, shortcuts, and extra/data_table for the replay. It leaves out three that might have fitted. Tabs would take the arrow keys, which aim and steer, so tables are chosen in a dialog. extra/zoomable would take drags and the arrow keys too, and here the camera moves by itself. Toasts would repeat what the caption under the picture already says.
+Of Stet's own parts it uses the look, icons, dialogs, tooltips, shortcuts, extra/undo, and extra/data_table for the replay. It leaves out four that might have fitted. Tabs would take the arrow keys, which aim and steer, so tables are chosen in a dialog. extra/zoomable would take drags and the arrow keys too, and here the camera moves by itself. Toasts would repeat what the caption under the picture already says, and a refusal has to go as soon as it's no longer true. extra/sortable puts rows in order, where pieces are dragged about a picture and keep the order that they came in.
