@@ -199,4 +199,12 @@ test "the replay lists all 219 boundaries of a ride that takes two minutes" {
   wait(131s)
   expect caption(tab).starts_with("Seen!") and tab.is_visible("219 boundaries")
   expect helpers.cells(tab).has("219") and tab.count(css(".splash")) == 219
+  list = tab.bounding_box(css("#boundary-rows"))
+  expect tab.bounding_box("Go to boundary 219").overlaps(list)
+
+  // It keeps up with the replay too, far from either end.
+  tab.type(css("input[aria-label='Moment of the replay']"), "60")
+  tab.click(css("button", text: "Replay"))
+  wait(2s)
+  expect tab.bounding_box(css("#boundary-rows [aria-current]")).overlaps(list)
 }

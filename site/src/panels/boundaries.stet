@@ -38,7 +38,10 @@ view Rows() {
     run while playback.is_playing or not playback.is_rewound
     restart on playback.boundaries_met
 
-    Window.scroll("boundary-rows", 0, max(playback.boundaries_met - rows_in_view, 0) * row_height)
+    // The table only guesses the height of rows that aren't drawn, so it's asked for one by name,
+    // which goes just under the header.
+    first_in_view = max(playback.boundaries_met - rows_in_view, 0) + 1
+    Window.scroll_to_row("boundary-rows", "{first_in_view}", -F64(row_height))
   }
 
   <data_table.Table
