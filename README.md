@@ -16,6 +16,9 @@ It's written in Stet, whose pages are experimental. It needs Node 22.15 or later
 - **Steer** by holding an arrow key or a steering button, or by pressing where you want to go. You turn at most 3° a second. With several fingers down, the latest on the picture leads, or else the latest on a button.
 - **Ask for a hint** with H, whenever no dialog is open and you aren't arranging, or with its button while aiming or after a miss or a trap. It shows at once, and the ride stays as it is. A launch puts it away until you aim again.
 - **Replay** a finished ride with its slider, or pick a boundary from the list. `?` shows the other keys.
+- **Ride from here**, or G, takes a finished ride up again at the moment that its replay shows, if that's before the end and no dialog is open. It waits there, paused. The try that you gave up becomes one of the three old trails, and a hint is put away. Aim again still goes back to the straw, with the aim that you launched at.
+
+A ride that's taken up is one way from the straw. It keeps the time, the boundaries, the reflections toward being trapped and the steering from before that moment, and nothing from after it. So the star for not steering goes only to a way with no steering in it, and a ride that was never steered ends as it did before if it's left alone. No star is ever taken back.
 
 Once the glint has reflected since it was last in the air, a corner of the picture counts those reflections toward the 10 that trap it. In the replay, that's the count at the moment shown.
 
@@ -94,6 +97,8 @@ Where the prover can't rule out a failure, these are checked as the page runs: a
 - The straw seems to lie straight back along the way that the light arrived. Its distance is the length of the path, with each stretch divided by its material's index, but no further than the edge of the room. That's the textbook's apparent depth, and it ignores how a curved surface focuses.
 - The straw can seem to be where something opaque is, such as the menu or wood. It's then said to be in whatever clear material is there, or in mid-air.
 - On a laid table a glint can go to and fro for minutes without being trapped, since it keeps getting out into the air. Its ride goes on, but the count and the hint give up after one minute.
+- A ride that's taken up at a boundary has already met it. A turn that began at that very moment is dropped, so at 0 s nothing has been steered.
+- A frame's steering is one turn, made as the frame begins. A ride that's taken up partway through a frame keeps and counts all of that turn, and can't turn again until the rest of the frame has passed. So taking it up over and over is no way to turn faster.
 - The view follows the glint, unless the device asks for less motion.
 
 ## The code
