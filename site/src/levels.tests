@@ -1,7 +1,9 @@
 import random
 import ./helpers { any_table }
 import ./hints { winning_aim }
+import ./layouts { Layout }
 import ./logbook { Meeting }
+import ./replay
 import ./ride { Ride }
 import ./scene { Scene, Solid }
 import ./vector { Vector }
@@ -221,4 +223,116 @@ test totals {
   :soda            => "10 0 2202 1773.111568"
   :glass_bridge    => "16 4 1762 1515.353440"
   :proposal        => "16 7 2242 1726.469356"
+}
+
+// Any moment will do, but those on a waypoint or a hair before one are the likeliest to go wrong.
+fn any_moment(ride: Ride, edit dice: random.Rng) -> F64 {
+  trail = ride.trail()
+  stretch = dice.below(trail.size - 1)
+  (from, to) = (trail[stretch].seconds, trail[stretch + 1].seconds)
+  moment = [from, from + (to - from) * dice.float(), to * (1.0 - 2e-16)][dice.below(3)]
+  if moment < ride.seconds { moment } else { 0.0 }
+}
+
+fn check_ends_as_before(layout: Layout, aim: F64, edit dice: random.Rng) {
+  var first = layout.launch(aim)
+  while first.ending is none and first.seconds < 140.0 { first.advance(layout.scene, 0.1, 0.0) }
+  if first.ending is none { return }
+  var again = copy first
+  for _ in 0..3 {
+    again = again.taken_up_at(any_moment(again, edit dice))
+    again.advance(layout.scene, 150.0, 0.0)
+    expect again.ending == first.ending and again.degrees_steered == 0.0
+    expect again.ray.origin.distance_to(first.ray.origin) < 1e-4
+    expect again.seconds.is_near(first.seconds, 1e-6)
+    expect again.log.meetings.map(it => it.into) == first.log.meetings.map(it => it.into)
+  }
+}
+
+test "every unsteered ride that's taken up and left alone ends as it did before" {
+  set_time_limit(240s)
+  layout = Level.all[each(0..Level.all.size)].layout()
+  var dice = random.new(1)
+  for half_degrees in -360..360 {
+    check_ends_as_before(layout, F64(half_degrees) / 2.0, edit dice)
+  }
+}
+
+test "so does one on any table that can be laid" (seed: u32) {
+  set_time_limit(240s)
+  var dice = random.new(seed)
+  layout = any_table(edit dice).layout()
+  for aim in [90.0, -90.0, 0.0, 180.0] + List.filled_by(4, _ => F64(dice.below(720) - 360) / 2.0) {
+    check_ends_as_before(layout, aim, edit dice)
+  }
+}
+
+test "so does one that goes round for minutes" {
+  var dice = random.new(each(1, 2, 3))
+  check_ends_as_before(helpers.merry_go_round().layout(), 90.0, edit dice)
+}
+
+// The slow way to go back is to launch again, and steer the same way until that moment.
+fn flown_until(layout: Layout, aim: F64, turns: [F64], moment: F64) -> Ride {
+  var ride = layout.launch(aim)
+  for turn in turns {
+    left = moment - ride.seconds
+    if left <= 0.0 { break }
+
+    // A frame makes all of its turn as it begins, so one that's cut short steers harder.
+    ride.advance(layout.scene, min(left, 0.125), turn * 0.125 / min(left, 0.125))
+  }
+
+  ride.advance(layout.scene, max(moment - ride.seconds, 0.0), 0.0)
+  ride
+}
+
+test "a steered ride that's taken up is where the replay shows it, and as if flown again" (
+  level: Level,
+  aim: HalfDegrees,
+  seed: u32,
+) {
+  set_time_limit(120s)
+  var dice = random.new(seed)
+  layout = level.layout()
+  turns = List.filled_by(24, _ => [-0.25, 0.0, 0.0, 0.25][dice.below(4)])
+  ride = flown_until(layout, F64(aim) / 2.0, turns, 120.0)
+  for quarter_frames in 0..120 by 7 {
+    moment = F64(quarter_frames) / 32.0
+    if moment >= ride.seconds { break }
+    (earlier, model) =
+      (ride.taken_up_at(moment), flown_until(layout, F64(aim) / 2.0, turns, moment))
+    shown = replay.trail_until(ride.trail(), moment)
+    expect earlier.ray.origin.distance_to(shown[shown.size - 1].place) < 1e-5
+    expect earlier.ray.origin.distance_to(model.ray.origin) < 1e-5
+    expect earlier.ray.heading.distance_to(model.ray.heading) < 1e-9
+    expect earlier.degrees_steered.is_near(model.degrees_steered, 1e-9)
+    expect earlier.log.meetings.map(it => it.into) == model.log.meetings.map(it => it.into)
+  }
+}
+
+test "a way that's pieced together from many tries lists just the boundaries on its trail" (
+  level: Level,
+  aim: HalfDegrees,
+  tries: List<Hold>,
+  seed: u32,
+) {
+  set_time_limit(120s)
+  var dice = random.new(seed)
+  layout = level.layout()
+  var ride = layout.launch(F64(aim) / 2.0)
+  ride.advance(layout.scene, 120.0, 0.0)
+  for hold in tries {
+    ride = ride.taken_up_at(any_moment(ride, edit dice))
+    for _ in 0..10 {
+      ride.advance(layout.scene, F64(hold.frame) / 1000.0, F64(hold.turn))
+    }
+
+    ride.advance(layout.scene, 120.0, 0.0)
+  }
+
+  check_ending(ride, layout.scene)
+  check_stretches(ride, layout.scene)
+  check_meetings(ride, layout.scene)
+  check_trap_counts(ride)
 }

@@ -81,6 +81,11 @@ pub fn Logbook.up_to(self, count: Size) -> Logbook {
   Logbook { source: @source, meetings: @meetings[..count] }
 }
 
+// The log as it stood at that moment.
+pub fn Logbook.until(self, seconds: F64) -> Logbook {
+  @up_to(@meetings.find_where(meeting => meeting.approach.seconds > seconds) else @meetings.size)
+}
+
 // Whether everything that's listed had happened by then.
 pub spec fn Logbook.ends_by(self, seconds: F64) -> Bool {
   if @meetings.last() is some(meeting) { meeting.approach.seconds <= seconds } else { true }

@@ -26,6 +26,9 @@ pub type Ending = struck(Solid) | trapped
 // The glint goes straight from one waypoint to the next, through `material`.
 pub data Waypoint { seconds: F64, place: Vector, material: Material }
 
+// How a ride stood as it left a waypoint. `is_turn` says that it was steered there.
+data Mark { waypoint: Waypoint, heading: Vector, degrees_steered: F64, is_turn: Bool }
+
 pub type Ride {
   pub readonly launch: Ray,
   pub readonly ray: Ray,
@@ -33,7 +36,7 @@ pub type Ride {
   pub readonly seconds: F64 = 0.0,
   pub readonly degrees_steered: F64 = 0.0,
   pub readonly ending: Ending? = none,
-  waypoints: List<Waypoint> = [],
+  marks: List<Mark> = [],
 }
   // Nothing is listed before it has happened.
   claim @seconds >= 0.0 and @log.ends_by(@seconds)
@@ -55,7 +58,33 @@ pub fn Ride.new(scene: Scene, launch: Ray) -> Ride {
 pub fn Ride.is_seen(self) -> Bool { @ending is some(:struck(:eye)) }
 
 // Every place where the glint has turned, from the straw to where it is now.
-pub fn Ride.trail(self) -> List<Waypoint> { @waypoints + [@here()] }
+pub fn Ride.trail(self) -> List<Waypoint> { @marks.map(mark => mark.waypoint) + [@here()] }
+
+// The ride as it was at an earlier moment, ready to go on from there.
+pub fn Ride.taken_up_at(self, seconds: F64) -> Ride {
+  require 0.0 <= seconds < @seconds
+
+  last = @marks.find_last_where(mark => mark.is_made_by(seconds)) else panic("it has no launch")
+  mark = @marks[last]
+  (from, to) = (mark.waypoint, @trail()[last + 1])
+
+  // The next waypoint may be just beyond a surface, and rounding mustn't put the glint past that.
+  furthest = max(from.place.distance_to(to.place) - 2.0 * clearance, 0.0)
+  flown = min((seconds - from.seconds) * from.material.speed(), furthest)
+  Ride {
+    launch: @launch,
+    ray: Ray { origin: from.place + mark.heading * flown, heading: mark.heading },
+    log: @log.until(seconds),
+    seconds,
+    degrees_steered: mark.degrees_steered,
+    marks: @marks[..last + 1],
+  }
+}
+
+// A boundary has been met at its own moment, but a turn is for the time that comes after it.
+fn Mark.is_made_by(self, seconds: F64) -> Bool {
+  if @is_turn { @waypoint.seconds < seconds } else { @waypoint.seconds <= seconds }
+}
 
 pub fn Ride.advance(edit self, scene: Scene, seconds: F64, steering: Steering) {
   require seconds >= 0.0
@@ -147,9 +176,9 @@ fn Ride.steer(edit self, degrees: F64) {
   claim identical(@ray, steered(old @ray, degrees))
 
   if degrees == 0.0 { return }
-  @mark()
   @ray.heading = @ray.heading.turned(degrees).unit()
   @degrees_steered += degrees.abs()
+  @mark(is_turn: true)
 }
 
 // Flies straight to the next surface, or as far as there's time for.
@@ -246,7 +275,14 @@ fn Ride.meet(edit self, hit: Hit, beyond: Material) {
   @mark()
 }
 
-fn Ride.mark(edit self) { @waypoints.push(@here()) }
+fn Ride.mark(edit self, is_turn: Bool = false) {
+  @marks.push(Mark {
+    waypoint: @here(),
+    heading: @ray.heading,
+    degrees_steered: @degrees_steered,
+    is_turn,
+  })
+}
 
 fn Ride.here(self) -> Waypoint {
   Waypoint { seconds: @seconds, place: @ray.origin, material: @log.material() }
