@@ -27,7 +27,13 @@ pub type Ending = struck(Solid) | trapped
 pub data Waypoint { seconds: F64, place: Vector, material: Material }
 
 // How a ride stood as it left a waypoint. `is_turn` says that it was steered there.
-data Mark { waypoint: Waypoint, heading: Vector, degrees_steered: F64, is_turn: Bool }
+data Mark {
+  waypoint: Waypoint,
+  heading: Vector,
+  degrees_steered: F64,
+  steered_until: F64,
+  is_turn: Bool,
+}
 
 pub type Ride {
   pub readonly launch: Ray,
@@ -36,6 +42,8 @@ pub type Ride {
   pub readonly seconds: F64 = 0.0,
   pub readonly degrees_steered: F64 = 0.0,
   pub readonly ending: Ending? = none,
+  // The end of the latest frame that turned. That's only still to come in a ride that was taken up.
+  steered_until: F64 = 0.0,
   marks: List<Mark> = [],
 }
   // Nothing is listed before it has happened.
@@ -48,7 +56,7 @@ pub fn Ride.new(scene: Scene, launch: Ray) -> Ride {
   // It sets off as it's aimed, in whatever is there, with nothing listed, timed or steered yet.
   claim identical(result.ray, launch) and result.log.material() == scene.material_at(launch.origin)
   claim result.log.meetings.is_empty() and result.ending is none
-  claim result.seconds == 0.0 and result.degrees_steered == 0.0
+  claim result.seconds == 0.0 and result.degrees_steered == 0.0 and result.steered_until == 0.0
 
   var ride = Ride { launch, ray: launch, log: Logbook(scene.material_at(launch.origin)) }
   ride.mark()
@@ -77,6 +85,7 @@ pub fn Ride.taken_up_at(self, seconds: F64) -> Ride {
     log: @log.until(seconds),
     seconds,
     degrees_steered: mark.degrees_steered,
+    steered_until: mark.steered_until,
     marks: @marks[..last + 1],
   }
 }
@@ -100,8 +109,18 @@ pub fn Ride.advance(edit self, scene: Scene, seconds: F64, steering: Steering) {
       and (@ending is not none or @seconds >= old @seconds + seconds)
   }
 
+  // All of that time is for steering, but for any that an earlier turn has used already.
+  spec is_ahead = old @steered_until > old @seconds
+  spec time_to_steer = if is_ahead {
+    max(seconds - (old @steered_until - old @seconds), 0.0)
+  } else {
+    seconds
+  }
+
+  claim if is_timed and not is_ahead { @ending is not none or @steered_until <= @seconds }
+
   // With nothing in its way, the glint covers just what its material's speed allows in that time.
-  spec degrees = steering * 3.0 * seconds
+  spec degrees = steering * 3.0 * time_to_steer
   spec course = steered(old @ray, degrees)
   spec reach = seconds * old @log.material().speed()
   spec is_clear =
@@ -118,8 +137,9 @@ pub fn Ride.advance(edit self, scene: Scene, seconds: F64, steering: Steering) {
   }
 
   if @ending is not none { return }
-  @steer(steering * turn_rate * seconds)
   until = @seconds + seconds
+  used_already = max(@steered_until - @seconds, 0.0)
+  @steer(steering * turn_rate * max(seconds - used_already, 0.0), until)
   proof reaches_as_far(@ray, @seconds, seconds, @log.material().speed())
   while @ending is none and @seconds < until {
     // Each flight only adds to the log.
@@ -172,12 +192,13 @@ spec fn steered(ray: Ray, degrees: F64) -> Ray {
   if degrees == 0.0 { ray } else { Ray { ..ray, heading: ray.heading.turned(degrees).unit() } }
 }
 
-fn Ride.steer(edit self, degrees: F64) {
+fn Ride.steer(edit self, degrees: F64, until: F64) {
   claim identical(@ray, steered(old @ray, degrees))
 
   if degrees == 0.0 { return }
   @ray.heading = @ray.heading.turned(degrees).unit()
   @degrees_steered += degrees.abs()
+  @steered_until = until
   @mark(is_turn: true)
 }
 
@@ -280,6 +301,7 @@ fn Ride.mark(edit self, is_turn: Bool = false) {
     waypoint: @here(),
     heading: @ray.heading,
     degrees_steered: @degrees_steered,
+    steered_until: @steered_until,
     is_turn,
   })
 }

@@ -173,3 +173,26 @@ test "no boundary is skipped by taking the ride up a hair before it, time after 
     expect story(ride) == first
   }
 }
+
+test "taking a ride up over and over is no way to turn faster" {
+  var ride = launched(tank, 500.0, 300.0, 90.0)
+  for try_number in 1..=100 {
+    while ride.ending is none { ride.advance(tank, 0.1, 1.0) }
+    ride = ride.taken_up_at(F64(try_number) / 100.0)
+
+    // It's never ahead by more than the frame that it's in.
+    expect 3.0 * ride.seconds - 1e-9 <= ride.degrees_steered <= 3.0 * (ride.seconds + 0.1) + 1e-9
+    expect ride.ray.heading.bearing().is_near(90.0 + ride.degrees_steered, 1e-9)
+  }
+}
+
+test "a ride that's taken up in a frame that turned steers again once that frame is over" {
+  // A boundary is met at 0.782 s, which is in the frame from 0.75 s to 0.875 s.
+  var ride = launched(tank, 200.0, 300.0, 90.0)
+  while ride.ending is none { ride.advance(tank, 0.125, 1.0) }
+  var again = ride.taken_up_at(each(0.765625, 0.8125))
+  again.advance(tank, 0.03125, -1.0)
+  expect again.degrees_steered == 2.625
+  again.advance(tank, 1.0 - again.seconds, -1.0)
+  expect again.degrees_steered == 3.0
+}
