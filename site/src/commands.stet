@@ -15,6 +15,7 @@ pub table Order | label: Str             | keys: shortcuts.Keys {
   aim_again     | "Aim again"            | "a"
   hint          | "Show a hint"          | "h"
   replay        | "Replay the ride"      | "r"
+  ride_on       | "Ride from here"       | "g"
   next_table    | "Go to the next table" | "n"
   tables        | "Choose a table"       | "t"
   follow        | "Follow the glint"     | "f"
@@ -43,6 +44,11 @@ pub fn run(order: Order) {
     }
     :next_table => sit_down(:cafe(game.level?.next() else return))
     :replay => playback.play_or_pause()
+    :ride_on => {
+      if not playback.is_rewound or @open_dialog is not none { return }
+      game.take_up_at(playback.seconds)
+      focus_main_button()
+    }
     :follow => viewpoint.toggle_following()
     :sound => chimes.toggle()
     :tables => open(:tables)

@@ -102,9 +102,21 @@ pub fn show_hint() {
   @is_hint_put_away = false
 }
 
-pub fn aim_again() {
-  if @launched is not none { @old_trails.push(@glint.trail()) }
+// Gives up the ride from that moment on, and waits there.
+pub fn take_up_at(seconds: F64) {
+  keep_trail()
+  @launched = @glint.taken_up_at(seconds)
+  @is_hint_put_away = true
+  @is_paused = true
+}
+
+fn keep_trail() {
+  @old_trails.push(@glint.trail())
   if @old_trails.size > old_trails_kept { _ = @old_trails.remove(0) }
+}
+
+pub fn aim_again() {
+  if @launched is not none { keep_trail() }
   @launched = none
   @is_hint_put_away = false
   @is_paused = false

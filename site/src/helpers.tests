@@ -71,6 +71,11 @@ pub fn ride_at(tab: BrowserTab, aim: F64) {
   finish_ride(tab)
 }
 
+pub fn take_up(tab: BrowserTab, seconds: F64) {
+  tab.type("Moment of the replay", "{seconds}")
+  tab.click("Ride from here")
+}
+
 pub fn sit_at(tab: BrowserTab, title: Str) {
   tab.click("Tables")
   tab.click(title)

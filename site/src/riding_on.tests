@@ -1,0 +1,190 @@
+// Ride from here, as a player uses it.
+import test_tabs { BrowserTab, css, open_tab, wait }
+import ./helpers { caption, finish_ride, path_of, place_of, ride_at, take_up }
+import ./vector
+
+with test_tabs
+
+const wall = "Missed. You hit the wall."
+const guest = "Missed. You hit the guest, but not the eye."
+
+fn said(tab: BrowserTab, selector: Str) -> Text { tab.texts(css(selector)).join("") }
+fn stars(tab: BrowserTab) -> Text { said(tab, ".total") }
+fn steered(tab: BrowserTab) -> Text { said(tab, ".steered") }
+fn old_trails(tab: BrowserTab) -> Int { tab.count(css(".old-trail")) }
+
+fn centimeters_off(tab: BrowserTab, whereabouts: Str) -> F64 {
+  text = caption(tab)
+  figure = text.strip_prefix("Seen! The straw seems to be {whereabouts}, ")
+  figure?.strip_suffix(" cm from where it is.")?.to_float() else panic("it says {text}")
+}
+
+fn after_ride_at(aim: F64) -> BrowserTab {
+  tab = open_tab("/")
+  ride_at(tab, aim)
+  tab
+}
+
+fn leave_alone(tab: BrowserTab) {
+  tab.press("space")
+  finish_ride(tab)
+}
+
+fn hold(tab: BrowserTab, key: Str) {
+  tab.key_down(key)
+  tab.click("Resume")
+  finish_ride(tab)
+  tab.key_up(key)
+}
+
+test "a miss is taken up where the replay shows it, and steered into the eye" {
+  tab = after_ride_at(77.0)
+  expect caption(tab) == wall and tab.is_visible("5.9 s") and not tab.is_visible("Ride from here")
+  given_up = path_of(tab, ".trail")
+  tab.type("Moment of the replay", "2")
+  (place, so_far) = (place_of(tab, ".glint"), path_of(tab, ".trail"))
+  tab.click("Ride from here")
+  wait(1s)
+  expect caption(tab) == "Paused." and steered(tab) == "Steered 0.0°" and tab.is_focused("Resume")
+  expect place_of(tab, ".glint") == place and path_of(tab, ".trail") == so_far
+  expect old_trails(tab) == 1 and path_of(tab, ".old-trail") == given_up
+  hold(tab, "right")
+  expect centimeters_off(tab, "in the water").round() == 3.0
+  expect tab.is_visible("4.5 s") and stars(tab) == "1 of 24"
+
+  // Its replay begins at the straw.
+  tab.type("Moment of the replay", "0")
+  expect place_of(tab, ".glint") == vector.at(285.7, 480.0)
+  tab.click("Aim again")
+  expect said(tab, ".aim") == "77.0°" and old_trails(tab) == 2
+}
+
+test "a ride can be taken up again and again, and leaves three old trails at most" {
+  tab = after_ride_at(77.0)
+  (place, rows) = (place_of(tab, ".glint"), helpers.cells(tab))
+  take_up(tab, 2.0)
+  leave_alone(tab)
+  expect caption(tab) == wall and place_of(tab, ".glint") == place and tab.is_visible("5.9 s")
+  expect helpers.cells(tab) == rows
+  take_up(tab, 3.0)
+  hold(tab, "right")
+  expect caption(tab) == wall
+  take_up(tab, 2.0)
+  expect old_trails(tab) == 3
+  hold(tab, "right")
+  expect caption(tab).starts_with("Seen!")
+  take_up(tab, 3.0)
+  expect old_trails(tab) == 3
+}
+
+test "steering from before the moment still counts" {
+  tab = after_ride_at(78.0)
+  expect caption(tab) == guest
+  take_up(tab, 1.0)
+  hold(tab, "right")
+  expect caption(tab) == guest
+  take_up(tab, 2.0)
+  expect steered(tab) == "Steered 3.0°"
+  leave_alone(tab)
+  expect caption(tab) == "Seen! The straw seems to be in the water, 1.5 cm from where it is."
+  expect tab.is_visible("4.5 s") and stars(tab) == "1 of 24"
+}
+
+test "steering from after the moment doesn't count" {
+  tab = open_tab("/")
+  tab.set_frame_rate(10)
+  helpers.set_aim(tab, 80.0)
+  tab.click("Launch")
+  wait(2s)
+  tab.key_down("right")
+  finish_ride(tab)
+  tab.key_up("right")
+  expect caption(tab) == guest
+  take_up(tab, 1.5)
+  expect steered(tab) == "Steered 0.0°"
+  leave_alone(tab)
+  expect caption(tab) == "Seen! The straw seems to be in the water, 1.6 cm from where it is."
+  expect stars(tab) == "2 of 24"
+}
+
+test "no star is taken back, and a ride that's taken up can win the one for steering" {
+  tab = after_ride_at(80.0)
+  expect caption(tab).starts_with("Seen!") and stars(tab) == "2 of 24"
+  take_up(tab, 2.0)
+  hold(tab, "right")
+  expect caption(tab) == guest and stars(tab) == "2 of 24"
+  tab.click("Aim again")
+  ride_at(tab, 83.0)
+  expect caption(tab) == guest
+  take_up(tab, 1.0)
+  hold(tab, "left")
+  expect caption(tab).starts_with("Seen!") and stars(tab) == "3 of 24"
+  take_up(tab, 4.45)
+  expect steered(tab) == "Steered 10.5°"
+}
+
+test "at a shared table it puts the hint away, and changes neither the count nor the stars" {
+  tab = open_tab("/#table=water,31_block,wood,12,70,22,0_prism,crystal,16,66,44,0_end")
+  ride_at(tab, 34.5)
+  expect caption(tab) == guest and tab.is_visible("5.9 s")
+  tab.click("Hint")
+  expect tab.count(css(".hint-fan")) == 1
+  take_up(tab, 4.3)
+  expect tab.count(css(".hint-fan")) == 0 and caption(tab) == "Paused."
+  hold(tab, "right")
+  expect centimeters_off(tab, "on the ceiling").round() == 24.0
+  expect helpers.count(tab) == 3 and stars(tab) == "0 of 24"
+}
+
+test "G takes up a replay that's playing, and the ride stays there" {
+  tab = after_ride_at(77.0)
+  tab.type("Moment of the replay", "2")
+  tab.click(css("button", text: "Replay"))
+  wait(1s)
+  expect tab.is_visible("3.0 s") and tab.is_visible("Ride from here")
+  place = place_of(tab, ".glint")
+  tab.press("g")
+  wait(2s)
+  expect caption(tab) == "Paused." and place_of(tab, ".glint") == place
+  leave_alone(tab)
+  expect caption(tab) == wall and tab.is_visible("5.9 s") and not tab.is_visible("Stop")
+}
+
+fn check_g_does_nothing(tab: BrowserTab) {
+  tab.focus("Tables")
+  before = tab.screen()
+  tab.press("g")
+  expect tab.screen() == before
+    and tab.is_focused("Tables")
+    and not tab.is_visible("Ride from here")
+}
+
+test "G does nothing while aiming, riding, paused or arranging, or at the end of a ride" {
+  tab = helpers.arrange()
+  tab.set_frame_rate(10)
+  check_g_does_nothing(tab)
+  for button in ["Done", "Launch", "Pause", "Resume"] {
+    tab.click(button)
+    wait(500ms)
+    check_g_does_nothing(tab)
+  }
+
+  finish_ride(tab)
+  check_g_does_nothing(tab)
+
+  // Nor does it once a replay has come back to the end.
+  tab.press("r")
+  wait(7s)
+  check_g_does_nothing(tab)
+}
+
+test "How to play gives the key, which does nothing while a dialog is open" {
+  tab = after_ride_at(77.0)
+  tab.type("Moment of the replay", "2")
+  tab.click("How to play")
+  expect tab.has_text(css("dialog dl"), "Ride from here") and tab.texts(css("dialog kbd")).has("G")
+  for key in ["g", "escape", "t", "g", "escape"] { tab.press(key) }
+  expect caption(tab) == wall and tab.is_visible("2.0 s")
+  tab.press("g")
+  expect caption(tab) == "Paused."
+}
