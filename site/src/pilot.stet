@@ -103,7 +103,7 @@ task let_go_on_blur {
 
 // The steering buttons go when a ride ends, so one that was down never hears that it's let go.
 task let_go_between_rides {
-  run while game.phase == :aiming
+  run while game.phase is :aiming | :ended
 
   @on_buttons = []
 }

@@ -188,3 +188,68 @@ test "How to play gives the key, which does nothing while a dialog is open" {
   tab.press("g")
   expect caption(tab) == "Paused."
 }
+
+test "a steering button that was down when the ride ended doesn't steer the next try" {
+  tab = open_tab("/")
+  tab.set_frame_rate(10)
+  tab.click("Launch")
+  tab.point_at("Steer left", 5.0, 5.0)
+  tab.pointer_down()
+  finish_ride(tab)
+  tab.pointer_up()
+  take_up(tab, 0.0)
+  tab.press("space")
+  wait(1s)
+  expect steered(tab) == "Steered 0.0°" and tab.is_visible("Pause")
+}
+
+test "Space sets off a ride that was taken up by a click, by G on the slider, or by Space" {
+  tab = after_ride_at(77.0)
+  tab.press_in("Moment of the replay", "home")
+  match each("click", "g", "space") {
+    "click" => tab.click("Ride from here")
+    "g" => tab.press("g")
+    else => for key in ["tab", "space"] { tab.press(key) }
+  }
+
+  expect caption(tab) == "Paused." and tab.is_visible("0 boundaries")
+  tab.press("space")
+  expect tab.is_visible("Pause")
+}
+
+test "a trapped ride is taken up at a row of the list, with its reflections so far" {
+  set_time_limit(120s)
+  tab = open_tab("/")
+  helpers.sit_at(tab, "The Round Carafe")
+  ride_at(tab, 43.0)
+  rows = helpers.all_rows(tab)
+
+  // The last row is the end of the ride.
+  tab.click("Go to boundary 11")
+  expect not tab.is_visible("Ride from here")
+  tab.click("Go to boundary 5")
+  tab.press("g")
+  expect caption(tab) == "Paused." and helpers.all_rows(tab) == rows[..5]
+  expect said(tab, ".trap-warning strong") == "4 of 10"
+  leave_alone(tab)
+  expect caption(tab).starts_with("Trapped!") and helpers.all_rows(tab) == rows
+}
+
+test "a ride of two minutes is taken up far from either end, and its list goes on from there" {
+  set_time_limit(240s)
+  tab = helpers.open_my_table(helpers.merry_go_round())
+  tab.click("Follow the glint")
+  tab.set_frame_rate(10)
+  helpers.set_aim(tab, 90.0)
+  tab.click("Launch")
+  wait(131s)
+  ending = caption(tab)
+  take_up(tab, 100.0)
+  wait(500ms)
+  list = tab.bounding_box(css("#boundary-rows"))
+  expect tab.bounding_box(css("#boundary-rows [aria-current]")).overlaps(list)
+  expect tab.is_visible("{tab.count(css(".splash"))} boundaries")
+  tab.press("space")
+  wait(31s)
+  expect ending.starts_with("Seen!") and caption(tab) == ending and tab.is_visible("219 boundaries")
+}
