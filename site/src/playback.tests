@@ -204,3 +204,16 @@ test "a row can be picked however soon after it the ride ended" {
   tab.click("Go to boundary 14")
   expect current(tab) == ["14"]
 }
+
+test "on a phone, the list keeps up without scrolling the picture away" {
+  set_time_limit(120s)
+  tab = open_tab("/")
+  tab.resize(390, 800)
+  helpers.sit_at(tab, "Neat Grenadine")
+  picture = tab.bounding_box(css(".stage"))
+  ride_at(tab, 45.0)
+  expect tab.bounding_box(css(".stage")) == picture and is_in_view(tab, 23)
+  tab.click(css("button", text: "Replay"))
+  wait(1s)
+  expect tab.bounding_box(css(".stage")) == picture and is_in_view(tab, 1)
+}

@@ -253,3 +253,34 @@ test "a ride of two minutes is taken up far from either end, and its list goes o
   wait(31s)
   expect ending.starts_with("Seen!") and caption(tab) == ending and tab.is_visible("219 boundaries")
 }
+
+test "the button fits a phone, and the slider stays under the finger as it comes and goes" {
+  set_time_limit(120s)
+  (width, height) = each((320, 640), (390, 800), (667, 375), (844, 390))
+  tab = open_tab("/")
+  tab.resize(width, height)
+  slider = "Moment of the replay"
+
+  // These have the shortest and the longest of the buttons that go with it.
+  for (title, aim) in [("Tap Water", 180.0), ("The Proposal", 72.0)] {
+    helpers.sit_at(tab, title)
+    ride_at(tab, aim)
+    tab.focus(slider)
+    (track, bar) = (tab.bounding_box(slider), tab.bounding_box(css(".controls")))
+    tab.finger_down(slider, track.width - 4.0, track.height / 2.0)
+    for share in [0.5, 1.0, 0.0] {
+      tab.finger_move(slider, track.width * share, track.height / 2.0)
+      expect tab.is_visible("Ride from here") == (share < 1.0)
+      expect tab.bounding_box(slider) == track and tab.bounding_box(css(".controls")) == bar
+    }
+
+    tab.finger_up()
+    for part in ["html", ".controls", ".ride-on", "#proceed", ".controls > :last-child"] {
+      expect not tab.overflows_horizontally(css(part))
+    }
+
+    picture = tab.bounding_box(css(".stage"))
+    tab.tap("Ride from here")
+    expect caption(tab) == "Paused." and tab.bounding_box(css(".stage")) == picture
+  }
+}

@@ -15,7 +15,7 @@ const columns = [
   data_table.column("angle_out", "Out", sortable: false, width: 60),
 ]
 
-// These are in pixels, and agree with boundaries.css.
+// These are in pixels, and agree with boundaries.css and with the loop over the rows.
 const row_height = 32
 const rows_in_view = 10
 
@@ -38,10 +38,8 @@ view Rows() {
     run while playback.is_playing or not playback.is_rewound
     restart on playback.boundaries_met
 
-    // The table only guesses the height of rows that aren't drawn, so it's asked for one by name,
-    // which goes just under the header.
-    first_in_view = max(playback.boundaries_met - rows_in_view, 0) + 1
-    Window.scroll_to_row("boundary-rows", "{first_in_view}", -F64(row_height))
+    // Asking for a row by name would scroll the page too, and on a phone the picture would go.
+    Window.scroll("boundary-rows", 0, max(playback.boundaries_met - rows_in_view, 0) * row_height)
   }
 
   <data_table.Table
@@ -53,16 +51,25 @@ view Rows() {
     // After a ride, Space is left to scroll the list or pick a row.
     on.keydown.space={if game.phase != :ended { commands.press_space(event) }}
   >
-    view cell(row, field) {
-      match field {
-        "number" => <Jump row={row}/>
-        "from" => <Sides from={row.from} into={row.into}/>
-        "is_reflection" => if row.is_reflection { <strong>"reflects"</strong> } else { "bends" }
-        "angle_in" => "{row.angle_in.to_fixed(1)}°"
-        else => "{row.angle_out.to_fixed(1)}°"
-      }
+    // The table's own body only guesses the height of the rows that aren't drawn.
+    view body() {
+      <tbody>
+        for index, row in @table.page key row.id row_height 32 {
+          <data_table.TableRow table={@table} index={index} row={row} cell={Cell}/>
+        }
+      </tbody>
     }
   </data_table.Table>
+}
+
+view Cell(row: Row, field: Text) {
+  match field {
+    "number" => <Jump row={row}/>
+    "from" => <Sides from={row.from} into={row.into}/>
+    "is_reflection" => if row.is_reflection { <strong>"reflects"</strong> } else { "bends" }
+    "angle_in" => "{row.angle_in.to_fixed(1)}°"
+    else => "{row.angle_out.to_fixed(1)}°"
+  }
 }
 
 view Jump(row: Row) {

@@ -8,7 +8,14 @@
 .clear { margin-right: auto }
 #proceed { min-width: 7.5rem }
 
+/* It keeps its place while it isn't offered, so that the slider doesn't move when it comes or goes. */
+.unseen { visibility: hidden }
+
 @media (max-width: 40rem) {
-  .instruments { flex-basis: 100%; min-height: 2.9rem }
+  .instruments { flex-basis: 100%; min-width: 0; min-height: 2.9rem }
   .controls > button, .steer { flex: 1; min-height: 2.9rem }
+
+  /* Here it squeezes into the row under the slider, which stays one row, and so leaves no gap. */
+  .ride-on, .ride-on ~ :is(button, #proceed) { min-width: 0; padding: 0 0.3rem; line-height: 1.15; white-space: normal }
+  .unseen { display: none }
 }

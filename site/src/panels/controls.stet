@@ -30,9 +30,9 @@ pub view Controls() {
       }
       :ended => {
         <div class="instruments"><Playback/></div>
-        if playback.is_rewound {
-          <button on.click={commands.run(:ride_on)}>"Ride from here"</button>
-        }
+        <button class="ride-on" class.unseen={not playback.is_rewound} on.click={commands.run(:ride_on)}>
+          "Ride from here"
+        </button>
         if not game.glint.is_seen() { <HintButton/> }
       }
     }
