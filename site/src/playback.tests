@@ -217,3 +217,10 @@ test "on a phone, the list keeps up without scrolling the picture away" {
   wait(1s)
   expect tab.bounding_box(css(".stage")) == picture and is_in_view(tab, 1)
 }
+
+test "the list's cells are under their headings" {
+  tab = open_tab("/")
+  ride_at(tab, 80.0)
+  lefts = tab.bounding_boxes(css(".boundaries th")).map(box => box.x)
+  expect tab.bounding_boxes(css(".boundaries tbody td")).map(box => box.x) == lefts + lefts
+}
