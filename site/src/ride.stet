@@ -27,13 +27,14 @@ pub type Ending = struck(Solid) | trapped
 pub data Waypoint { seconds: F64, place: Vector, material: Material }
 
 // How a ride stood as it left a waypoint. `is_turn` says that it was steered there.
-data Mark {
+type Mark {
   waypoint: Waypoint,
   heading: Vector,
-  degrees_steered: F64,
-  steered_until: F64,
-  is_turn: Bool,
+  degrees_steered: F64 = 0.0,
+  steered_until: F64 = 0.0,
+  is_turn: Bool = false,
 }
+  claim not (@degrees_steered < 0.0)
 
 pub type Ride {
   pub readonly launch: Ray,
@@ -44,13 +45,50 @@ pub type Ride {
   pub readonly ending: Ending? = none,
   // The end of the latest frame that turned. That's only still to come in a ride that was taken up.
   steered_until: F64 = 0.0,
-  marks: List<Mark> = [],
+  marks: List<Mark>,
 }
   // Nothing is listed before it has happened.
   claim @seconds >= 0.0 and @log.ends_by(@seconds)
   // The tenth reflection without reaching the air traps it, and nothing else does.
   claim (@ending is some(:trapped)) == (@log.reflections_since_air() >= 10)
   claim @log.reflections_since_air() <= 10
+  // It wasn't trapped at any earlier moment, so it can be taken up at any.
+  claim was_never_trapped(@log)
+  claim if @ending is some(:trapped) { @log.meetings.last()?.approach.seconds == @seconds }
+  // Its marks are in the order that they were made.
+  claim are_in_order(@marks)
+  // The latest has been made by now, and has the heading and the steering that the glint has now.
+  claim @marks.last() is some(mark)
+    and mark.waypoint.seconds <= @seconds
+    and identical(mark.heading, @ray.heading)
+    and identical(mark.degrees_steered, @degrees_steered)
+  // A mark counts some steering just when there's a turn on the way to it.
+  claim count_their_turns(@marks)
+
+spec fn was_never_trapped(log: Logbook) -> Bool {
+  opaque
+
+  every count in 0..log.meetings.size { log.up_to(count).reflections_since_air() < 10 }
+}
+
+spec fn are_in_order(marks: [Mark]) -> Bool {
+  opaque
+
+  every i, mark in marks {
+    every earlier in 0..i { marks[earlier].waypoint.seconds <= mark.waypoint.seconds }
+  }
+}
+
+spec fn count_their_turns(marks: [Mark]) -> Bool {
+  opaque
+
+  every i, mark in marks { (mark.degrees_steered != 0.0) == has_turn(marks[..i + 1]) }
+}
+
+spec fn has_turn(marks: [Mark]) -> Bool { marks.any(mark => mark.is_turn) }
+
+// Whether there's any steering in the way from the straw to where the glint is.
+pub spec fn Ride.is_steered(self) -> Bool { has_turn(@marks) }
 
 pub fn Ride.new(scene: Scene, launch: Ray) -> Ride {
   // It sets off as it's aimed, in whatever is there, with nothing listed, timed or steered yet.
@@ -58,9 +96,9 @@ pub fn Ride.new(scene: Scene, launch: Ray) -> Ride {
   claim result.log.meetings.is_empty() and result.ending is none
   claim result.seconds == 0.0 and result.degrees_steered == 0.0 and result.steered_until == 0.0
 
-  var ride = Ride { launch, ray: launch, log: Logbook(scene.material_at(launch.origin)) }
-  ride.mark()
-  ride
+  log = Logbook(scene.material_at(launch.origin))
+  waypoint = Waypoint { seconds: 0.0, place: launch.origin, material: log.material() }
+  Ride { launch, ray: launch, log, marks: [Mark { waypoint, heading: launch.heading }] }
 }
 
 pub fn Ride.is_seen(self) -> Bool { @ending is some(:struck(:eye)) }
@@ -71,6 +109,27 @@ pub fn Ride.trail(self) -> List<Waypoint> { @marks.map(mark => mark.waypoint) + 
 // The ride as it was at an earlier moment, ready to go on from there.
 pub fn Ride.taken_up_at(self, seconds: F64) -> Ride {
   require 0.0 <= seconds < @seconds
+
+  // It's the same launch, under way at that very time, with just the boundaries met by then.
+  claim identical(result.launch, @launch) and result.seconds == seconds and result.ending is none
+  claim result.log.source == @log.source and extends(@log, result.log)
+  claim every i, meeting in @log.meetings {
+    (i < result.log.meetings.size) == (meeting.approach.seconds <= seconds)
+  }
+
+  // Its way is the first part of the old one, so it heads as it did and has steered as much.
+  claim result.marks.size <= @marks.size and identical(result.marks, @marks[..result.marks.size])
+  claim every mark in result.marks { mark.waypoint.seconds <= seconds }
+  claim every mark in @marks[result.marks.size..] { not (mark.waypoint.seconds < seconds) }
+
+  // No steering is washed out by going back, and none from later on is held against the player.
+  claim if @marks.any(mark => mark.is_turn and mark.waypoint.seconds < seconds) {
+    result.degrees_steered != 0.0
+  }
+
+  claim if not @marks.any(mark => mark.is_turn and mark.waypoint.seconds <= seconds) {
+    result.degrees_steered == 0.0
+  }
 
   last = @marks.find_last_where(mark => mark.is_made_by(seconds)) else panic("it has no launch")
   mark = @marks[last]
@@ -109,18 +168,13 @@ pub fn Ride.advance(edit self, scene: Scene, seconds: F64, steering: Steering) {
       and (@ending is not none or @seconds >= old @seconds + seconds)
   }
 
-  // All of that time is for steering, but for any that an earlier turn has used already.
-  spec is_ahead = old @steered_until > old @seconds
-  spec time_to_steer = if is_ahead {
-    max(seconds - (old @steered_until - old @seconds), 0.0)
-  } else {
-    seconds
+  // A frame uses up no more than its own time for steering, so the next has all of its own.
+  claim if is_timed and @ending is none and old @steered_until <= old @seconds {
+    @steered_until <= @seconds
   }
 
-  claim if is_timed and not is_ahead { @ending is not none or @steered_until <= @seconds }
-
   // With nothing in its way, the glint covers just what its material's speed allows in that time.
-  spec degrees = steering * 3.0 * time_to_steer
+  spec degrees = steering * 3.0 * old @time_to_steer(seconds)
   spec course = steered(old @ray, degrees)
   spec reach = seconds * old @log.material().speed()
   spec is_clear =
@@ -138,12 +192,12 @@ pub fn Ride.advance(edit self, scene: Scene, seconds: F64, steering: Steering) {
 
   if @ending is not none { return }
   until = @seconds + seconds
-  used_already = max(@steered_until - @seconds, 0.0)
-  @steer(steering * turn_rate * max(seconds - used_already, 0.0), until)
+  @steer(steering * turn_rate * @time_to_steer(seconds), until)
   proof reaches_as_far(@ray, @seconds, seconds, @log.material().speed())
   while @ending is none and @seconds < until {
     // Each flight only adds to the log.
     invariant extends(@log, old @log)
+    invariant if is_timed { @seconds <= until + 1e-7 }
 
     // A clear way takes one flight, so the glint has either not set off or has got there.
     invariant if is_clear {
@@ -159,6 +213,14 @@ pub fn Ride.advance(edit self, scene: Scene, seconds: F64, steering: Steering) {
 
     @fly(scene, until)
   }
+}
+
+// How much of the next frame is left for steering, after any that an earlier turn has used.
+fn Ride.time_to_steer(self, seconds: F64) -> F64 {
+  claim if @steered_until <= @seconds { identical(result, seconds) }
+  claim if is_in_range(0.0, seconds) { 0.0 <= result <= seconds }
+
+  if @steered_until > @seconds { max(seconds - (@steered_until - @seconds), 0.0) } else { seconds }
 }
 
 spec fn extends(later: Logbook, earlier: Logbook) -> Bool {
@@ -188,23 +250,40 @@ spec fn is_set_down(ray: Ray, hit: Hit, place: Vector, is_through: Bool) -> Bool
   }
 }
 
+// It's from the same launch, and has been steered no more and no less.
+spec fn steers_as(later: Ride, earlier: Ride) -> Bool {
+  identical(later.launch, earlier.launch)
+    and later.log.source == earlier.log.source
+    and identical(later.degrees_steered, earlier.degrees_steered)
+    and identical(later.steered_until, earlier.steered_until)
+}
+
 spec fn steered(ray: Ray, degrees: F64) -> Ray {
   if degrees == 0.0 { ray } else { Ray { ..ray, heading: ray.heading.turned(degrees).unit() } }
 }
 
 fn Ride.steer(edit self, degrees: F64, until: F64) {
   claim identical(@ray, steered(old @ray, degrees))
+  claim @is_steered() == (old @is_steered() or degrees != 0.0)
 
   if degrees == 0.0 { return }
+  waypoint = @here()
   @ray.heading = @ray.heading.turned(degrees).unit()
   @degrees_steered += degrees.abs()
   @steered_until = until
-  @mark(is_turn: true)
+  @marks.push(Mark {
+    waypoint,
+    heading: @ray.heading,
+    degrees_steered: @degrees_steered,
+    steered_until: until,
+    is_turn: true,
+  })
 }
 
 // Flies straight to the next surface, or as far as there's time for.
 fn Ride.fly(edit self, scene: Scene, until: F64) {
   proved require @ending is none and @seconds < until
+  claim steers_as(self, old self)
 
   // Whatever stops it, the glint has gone straight on at the speed of the material that it was in.
   claim if is_in_range(old @seconds, until) and is_in_room(old @ray) {
@@ -275,7 +354,7 @@ fn Ride.meet(edit self, hit: Hit, beyond: Material) {
     has_met(self, old self, hit, beyond)
   }
 
-  claim identical(@seconds, old @seconds)
+  claim identical(@seconds, old @seconds) and steers_as(self, old self)
 
   far_side = @ray.point_at(hit.distance + clearance)
   if beyond == @log.material() {
@@ -293,16 +372,11 @@ fn Ride.meet(edit self, hit: Hit, beyond: Material) {
   }
 
   if @log.reflections_since_air() >= most_reflections { @ending = :trapped }
-  @mark()
-}
-
-fn Ride.mark(edit self, is_turn: Bool = false) {
   @marks.push(Mark {
-    waypoint: @here(),
+    waypoint: Waypoint { seconds: @seconds, place: @ray.origin, material: @log.material() },
     heading: @ray.heading,
     degrees_steered: @degrees_steered,
     steered_until: @steered_until,
-    is_turn,
   })
 }
 

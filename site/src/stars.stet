@@ -32,6 +32,9 @@ pub fn won_by(ride: Ride, level: Level) -> List<Star> {
   claim result.has(:seen) == ride.is_seen()
   claim result.has(:hands_off) == (ride.is_seen() and ride.degrees_steered == 0.0)
 
+  // However many tries a way was pieced together from, one turn anywhere in it loses that star.
+  claim if ride.is_steered() { not result.has(:hands_off) }
+
   if not ride.is_seen() { return [] }
   var won: List<Star> = [:seen]
   if is_special(ride, level) { won.push(:special) }

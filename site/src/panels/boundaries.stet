@@ -53,9 +53,9 @@ view Rows() {
   >
     // The table's own body only guesses the height of the rows that aren't drawn.
     view body() {
-        for index, row in @table.page key row.id row_height 32 {
-          <data_table.TableRow table={@table} index={index} row={row} cell={Cell}/>
-        }
+      for index, row in @table.page key row.id row_height 32 {
+        <data_table.TableRow table={@table} index={index} row={row} cell={Cell}/>
+      }
     }
   </data_table.Table>
 }

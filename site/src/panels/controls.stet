@@ -30,7 +30,11 @@ pub view Controls() {
       }
       :ended => {
         <div class="instruments"><Playback/></div>
-        <button class="ride-on" class.unseen={not playback.is_rewound} on.click={commands.run(:ride_on)}>
+        <button
+          class="ride-on"
+          class.unseen={not playback.is_rewound}
+          on.click={commands.run(:ride_on)}
+        >
           "Ride from here"
         </button>
         if not game.glint.is_seen() { <HintButton/> }
