@@ -275,6 +275,8 @@ test "the button fits a phone, and the slider stays under the finger as it comes
     }
 
     tab.finger_up()
+    tab.press("r")
+    expect tab.is_visible("Stop") and tab.bounding_box(slider) == track
     for part in ["html", ".controls", ".ride-on", "#proceed", ".controls > :last-child"] {
       expect not tab.overflows_horizontally(css(part))
     }

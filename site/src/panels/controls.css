@@ -8,7 +8,8 @@
 .clear { margin-right: auto }
 #proceed { min-width: 7.5rem }
 
-/* It keeps its place while it isn't offered, so that the slider doesn't move when it comes or goes. */
+/* The buttons beside the slider keep their room, whatever they say and even unseen, so it stays still. */
+.replay { min-width: 6rem }
 .unseen { visibility: hidden }
 
 @media (max-width: 40rem) {

@@ -113,7 +113,7 @@ view Aim() {
 }
 
 view Playback() {
-  <button on.click={playback.play_or_pause()}>
+  <button class="replay" on.click={playback.play_or_pause()}>
     <Icon name={if playback.is_playing { icons.pause } else { icons.play }}/>
     if playback.is_playing { "Stop" } else { "Replay" }
   </button>
