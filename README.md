@@ -24,7 +24,7 @@ Once the glint has reflected since it was last in the air, a corner of the pictu
 
 When the eye is reached, the straw looks broken. Its wet part fades, and is drawn boldly where it seems to be. That piece may lie on the table, the ceiling or a wall, but is cut short where it would run into one. Its label points to it from a nearby spot that's clear of the trail, the line of sight, the piece, the guest's face and their remark.
 
-On a phone the loupe comes before the goals, so that it's in view while you aim. With the sound off, no note plays. Stars are kept in the browser.
+On a phone the loupe comes before the goals, so that it's in view while you aim, and the list of boundaries keeps up without scrolling the page. With the sound off, no note plays. Stars are kept in the browser.
 
 ## My Table
 
@@ -57,9 +57,9 @@ The proofs are about the rules' files, apart from the one on sound, and are of c
 - Only tested: that the heading keeps its length, that the flights add up along a whole trail, and that the page gives the ride each frame's true time. The glint is timed on the page in all seven materials, in the ride and in the replay.
 
 **The replay lists every boundary met, once each and in order.**
-- Proved: a flight stops at the next surface within reach. If the material beyond is different it adds exactly one entry to the log, with that place and time, and otherwise it adds none. Moving on never changes or removes an entry. Entries are in order of time. The first starts in the material round the straw, and each other in the one that the entry before left the glint in. The replay's rows are one for each entry, in the same order, with its number, materials, outcome and both angles.
+- Proved: a flight stops at the next surface within reach. If the material beyond is different it adds exactly one entry to the log, with that place and time, and otherwise it adds none. Moving on never changes or removes an entry, and taking a ride up removes just those from after that moment. Entries are in order of time. The first starts in the material round the straw, and each other in the one that the entry before left the glint in. The replay's rows are one for each entry, in the same order, with its number, materials, outcome and both angles.
 - Also proved: the next surface belongs to the room or to something on the table, and no opaque thing is nearer. Nor is any clear body, unless its face touches the opaque thing ahead, to within 0.000001 of a unit, or the glint is inside a later one, which is taken to hide it. A boundary is always further than that from the opaque thing ahead, so crossing it doesn't put the glint inside one. An opaque surface ends the ride.
-- Only tested: where a ray crosses one side or one circle, which material a point is in, and that a ride is made of nothing but such flights. The tests ride all 720 aims at the eight tables, generated rides that steer, and rides on generated laid tables, half of which have faces and corners in a level glint's way. They walk along each trail, a few units at a time, to see that no boundary was missed or made up, and nothing opaque was passed through.
+- Only tested: where a ray crosses one side or one circle, which material a point is in, and that a ride is made of nothing but such flights, or the first part of one where it was taken up. The tests ride all 720 aims at the eight tables, generated rides that steer, and rides on generated laid tables, half of which have faces and corners in a level glint's way. They walk along each trail, a few units at a time, to see that no boundary was missed or made up, and nothing opaque was passed through.
 - Only tested: that the page shows those rows. They're read back at the eight tables, for the longest unsteered ride there, which has 24, and at a few laid tables. Picking a row, to go to its moment, is only tested too.
 
 **On reaching the eye, the page draws where the straw would seem to be.**
@@ -68,8 +68,14 @@ The proofs are about the rules' files, apart from the one on sound, and are of c
 - Only tested: that the piece and its label are inside the picture once the view has pulled back, and that the label hides none of the result. The tests try all 720 aims at the eight tables, unsteered and steered hard each way, and at 40 generated ones.
 
 **Steering is feeble, and shallow approaches can trap the glint.**
-- Proved: between boundaries, the heading changes only by steering. That asks for a turn of at most 3° a second, and all of it is counted. A glint is trapped exactly when it has reflected ten times since it was last in the air, and that count never passes ten. The log up to a ride's latest boundary gives that very count.
-- Only tested: turning a heading by an angle, and that a tumbler really can trap it. So is the count that the page shows: that it's the one for the moment on show, and reads 10 at no moment before the trap.
+- Proved: between boundaries, the heading changes only by steering. Each frame asks for a turn of at most 3° a second, and all of it is counted. A glint is trapped exactly when it has reflected ten times since it was last in the air, and that count never passes ten. The log up to a ride's latest boundary gives that very count.
+- Only tested: turning a heading by an angle, that taking a ride up over and over is no way to turn faster, and that a tumbler really can trap it. So is the count that the page shows: that it's the one for the moment on show, and reads 10 at no moment before the trap.
+
+**A ride that's taken up goes on from the moment on show, and only a way with no steering in it gets the star for that.**
+- Proved: it has the same launch, is under way at that very time, and lists just the boundaries met by then. It keeps every turn from before that moment and none from after it, with the heading and the degrees steered that the latest turn or boundary left it with. Each turn stays on record, and a way with one in it never wins that star, however many tries it was pieced together from.
+- Only tested: that the glint is where the replay showed it, that a turn at that very moment is dropped, and that the ride is the same as one flown again from the straw.
+- Only tested: that a ride that was never steered ends as it did before. The tests take up all 720 aims at the eight tables, and rides on generated laid tables, on a boundary, a hair before one and in between.
+- Only tested: when the button and G work, the pause, the old trail, the hint, and that the slider stays still on a phone.
 
 It's also proved that a ride wins stars just when it reaches the eye, that the third is for getting there unsteered, and that adding a star to those saved loses no other. Each table's second star, the hints, the dots, the camera, the controls and the rest of the picture are only tested. So is the fact that every star can be won.
 
@@ -86,7 +92,7 @@ It's also proved that a ride wins stars just when it reaches the eye, that the t
 - Proved: the one function that sends notes to the speaker sends none while the sound is off.
 - Only tested: that the right notes are sent while it's on. The tests listen in the speaker's place, so none hears what the browser then plays.
 
-Where the prover can't rule out a failure, these are checked as the page runs: a sine is from 0 to 1, steering is from -1 to 1, a frame's time isn't negative, the replay asks for no more of the log than there is, a ray has something ahead of it to end on, a picked or dragged piece is on the table, and there's a clear spot for the label.
+Where the prover can't rule out a failure, these are checked as the page runs: a sine is from 0 to 1, steering is from -1 to 1, a frame's time isn't negative, the replay asks for no more of the log than there is, a ride is taken up between its launch and its end, a ray has something ahead of it to end on, a picked or dragged piece is on the table, and there's a clear spot for the label.
 
 ## Choices that the brief left open
 
