@@ -45,20 +45,22 @@ Where pieces overlap, the later one fills the space, but wood always stops the g
 
 ## The rules, and how they're kept
 
-The proofs are about the rules' files, apart from the one on sound, and are of calls that return. None says what the page does with them or what it draws, so tests read that back.
+The proofs cover the game's rules, and say nothing of code that panics or never ends. Apart from the one on sound, none says what the page does with the rules, draws or saves, so tests read that back.
+
+Below, a *flight* is one straight move of the glint, to a surface or to the end of a frame. The *log* is a ride's record of the boundaries that it met. A *unit* is half a millimeter on the table.
 
 **At every boundary, the angle and the two materials alone decide whether the light bends through or reflects.**
 - Proved: the function that decides is given nothing else. It reflects exactly when Snell's law has no answer. It never reflects light that comes head on or is entering something denser, and if one approach reflects, so does every shallower one. Every logged boundary has that function's outcome. The glint stays on its own side and leaves as in a mirror, or else crosses at the angle that Snell's law gives, to within 1e-9.
-- The proof of those angles is for an arriving heading and a normal of length 1. That they have that length, and that the normal is square to the surface and faces the glint, is only tested.
+- Only tested: that it's given the right angle. The proof takes the glint's heading and the way that the surface faces on trust, as vectors of length 1.
 
 **Light always travels slower in the optically denser material.**
-- Proved: of any two materials, the one with the higher index has the lower speed. Each straight flight, to a surface or to the end of a frame, moves the glint along its heading by its material's speed times the time taken. A ride takes just the time that it's given, unless it ends sooner, and with nothing in the way it uses all of that to fly.
+- Proved: of any two materials, the one with the higher index has the lower speed. Each flight moves the glint along its heading by its material's speed times the time taken. A ride takes just the time that it's given, unless it ends sooner, and with nothing in the way it uses all of that to fly.
 - Those proofs allow 0.00001 of a unit for rounding, and stop at rides of an hour.
 - Only tested: that the heading keeps its length, that the flights add up along a whole trail, and that the page gives the ride each frame's true time. The glint is timed on the page in all seven materials, in the ride and in the replay.
 
 **The replay lists every boundary met, once each and in order.**
 - Proved: a flight stops at the next surface within reach. If the material beyond is different it adds exactly one entry to the log, with that place and time, and otherwise it adds none. Moving on never changes or removes an entry, and taking a ride up removes just those from after that moment. Entries are in order of time. The first starts in the material round the straw, and each other in the one that the entry before left the glint in. The replay's rows are one for each entry, in the same order, with its number, materials, outcome and both angles.
-- Also proved: the next surface belongs to the room or to something on the table, and no opaque thing is nearer. Nor is any clear body, unless its face touches the opaque thing ahead, to within 0.000001 of a unit, or the glint is inside a later one, which is taken to hide it. A boundary is always further than that from the opaque thing ahead, so crossing it doesn't put the glint inside one. An opaque surface ends the ride.
+- Also proved: the next surface is the nearest one ahead, of the room or of something on the table. A clear face is passed over only if it touches the opaque thing ahead, to within 0.000001 of a unit, or if the glint is inside something that was added later. An opaque surface ends the ride, and crossing a boundary never takes the glint past one.
 - Only tested: where a ray crosses one side or one circle, which material a point is in, and that a ride is made of nothing but such flights, or the first part of one where it was taken up. The tests ride all 720 aims at the eight tables, generated rides that steer, and rides on generated laid tables, half of which have faces and corners in a level glint's way. They walk along each trail, a few units at a time, to see that no boundary was missed or made up, and nothing opaque was passed through.
 - Only tested: that the page shows those rows. They're read back at the eight tables, for the longest unsteered ride there, which has 24, and at a few laid tables. Picking a row, to go to its moment, is only tested too.
 
@@ -68,11 +70,12 @@ The proofs are about the rules' files, apart from the one on sound, and are of c
 - Only tested: that the piece and its label are inside the picture once the view has pulled back, and that the label hides none of the result. The tests try all 720 aims at the eight tables, unsteered and steered hard each way, and at 40 generated ones.
 
 **Steering is feeble, and shallow approaches can trap the glint.**
-- Proved: between boundaries, the heading changes only by steering. Each frame asks for a turn of at most 3° a second, and all of it is counted. A glint is trapped exactly when it has reflected ten times since it was last in the air, and that count never passes ten. The log up to a ride's latest boundary gives that very count.
+- Proved: between boundaries, the heading changes only by steering. Each frame asks for a turn of at most 3° a second, and all of it is counted. A glint is trapped exactly when it has reflected ten times since it was last in the air, and that count never passes ten.
 - Only tested: turning a heading by an angle, that taking a ride up over and over is no way to turn faster, and that a tumbler really can trap it. So is the count that the page shows: that it's the one for the moment on show, and reads 10 at no moment before the trap.
 
 **A ride that's taken up goes on from the moment on show, and only a way with no steering in it gets the star for that.**
-- Proved: it has the same launch, is under way at that very time, and lists just the boundaries met by then. It keeps every turn from before that moment and none from after it, with the heading and the degrees steered that the latest turn or boundary left it with. Each turn stays on record, and a way with one in it never wins that star, however many tries it was pieced together from.
+- Proved: it has the same launch, is under way at that very time, and lists just the boundaries met by then. Of the turns on its record, it keeps all from before that moment and none from after it, and has the heading and the degrees steered that were last recorded. A way that keeps a turn never wins that star, however many tries it was pieced together from.
+- Only tested: that the record has each turn at the moment when it was made, which decides whether it's kept.
 - Only tested: that the glint is where the replay showed it, that a turn at that very moment is dropped, and that the ride is the same as one flown again from the straw.
 - Only tested: that a ride that was never steered ends as it did before. The tests take up all 720 aims at the eight tables, and rides on generated laid tables, on a boundary, a hair before one and in between.
 - Only tested: when the button and G work, the pause, the old trail, the hint, and that the slider stays still on a phone.
@@ -85,8 +88,9 @@ It's also proved that a ride wins stars just when it reaches the eye, that the t
 - Only tested: that a link that's cut short is refused, that what's saved comes back, and all that the page does with a change, a drag, Undo, Share and Keep. What's saved is checked against the limits each time that it's read.
 
 **A laid table's count and hint agree with real rides.**
-- Proved: the count is of just those aims whose unsteered ride, taken as one step of a minute, reaches the eye. There's a hint just when there's such an aim, and it's ten degrees wide and holds one. The clear pieces come after the tumbler in the order that they were added, and no wood is left out.
-- Only tested: that a ride taken a frame at a time ends the same way, for all 720 aims at 60 generated tables. So is the rule for faces and corners, and that the page never shows another table's count.
+- Proved: each of the 720 aims gets a trial ride, and just those that pass are counted, once each. There's a hint just when there's such an aim, and it's ten degrees wide and holds one. The clear pieces come after the tumbler in the order that they were added, and no wood is left out.
+- Only tested: that an aim passes its trial just when a real ride reaches the eye unsteered within a minute. The tests compare all 720 aims at 60 generated tables.
+- Only tested: the rule for faces and corners, and that the page never shows another table's count.
 
 **With the sound off, no note plays.**
 - Proved: the one function that sends notes to the speaker sends none while the sound is off.
