@@ -1,6 +1,7 @@
 // What's in view when the player hasn't scrolled.
+import random
 import test_tabs { BrowserTab, css, wait }
-import ./helpers { Screen, caption, phone, set_aim, stage }
+import ./helpers { Screen, caption, desk, phone, set_aim, stage }
 
 with test_tabs
 
@@ -56,4 +57,60 @@ test "on a sideways phone, a chosen table and its count toward the trap stay in 
   for button in ["Tables", "The Round Carafe"] { tab.tap(button) }
   ride_in_view(screen, tab, 43.0)
   expect tab.texts(css(".trap-warning strong")) == ["10 of 10"]
+}
+
+// The least windows, and those on each side of a change of layout.
+const edges: List<(Int, Int)> = [
+  (320, 553), (667, 375), (641, 553), (667, 552), (928, 553), (929, 553), (929, 375), (1153, 375),
+  (1153, 552), (700, 740),
+]
+
+// These lean toward small windows, where there's least room to spare.
+fn any_window(edit dice: random.Rng) -> (Int, Int) {
+  (width, height) = [(320, 553), (667, 375)][dice.below(2)]
+  (width + dice.below(1 + dice.below(1300)), height + dice.below(1 + dice.below(600)))
+}
+
+fn scroll_away(tab: BrowserTab) { tab.scroll_by(css(".panel.loupe"), 0.0, 2000.0) }
+
+// It takes each way of coming to a table, and ends its rides with the longest captions.
+fn tour(screen: Screen) {
+  tab = screen.open("/#table=")
+  expect screen.shows(tab, complaint())
+  scroll_away(tab)
+  tab.visit("/#table=water,31_block,wood,12,70,22,0_prism,crystal,16,66,44,0_end")
+  ride_in_view(screen, tab, 35.5)
+  expect screen.shows(tab, "Keep") and screen.shows(tab, keeps_warning())
+  screen.press(tab, "Keep")
+  check_playable(screen, tab)
+  screen.press(tab, "Arrange")
+  expect screen.shows(tab, stage())
+  screen.press(tab, "Done")
+  check_playable(screen, tab)
+  for button in ["Tables", "The Round Carafe"] { screen.press(tab, button) }
+  ride_in_view(screen, tab, 43.0)
+  screen.press(tab, "Hint")
+  tab.type("Moment of the replay", "2")
+  check_playable(screen, tab)
+  screen.press(tab, "Ride from here")
+  check_playable(screen, tab)
+  scroll_away(tab)
+  tab.press("n")
+  check_playable(screen, tab)
+  scroll_away(tab)
+  tab.visit("/#table=water")
+  expect screen.shows(tab, complaint()) and not tab.overflows_horizontally(css("html"))
+}
+
+test "at the edges of each layout, what's needed next is in view" {
+  set_time_limit(240s)
+  (width, height) = edges[each(0..edges.size)]
+  tour(phone(width, height))
+}
+
+test "in any window that's large enough, what's needed next is in view" {
+  set_time_limit(240s)
+  var dice = random.new(u64(each(0..8)))
+  (width, height) = any_window(edit dice)
+  tour(if dice.below(2) == 0 { phone(width, height) } else { desk(width, height) })
 }
