@@ -24,6 +24,8 @@ Once the glint has reflected since it was last in the air, a corner of the pictu
 
 When the eye is reached, the straw looks broken. Its wet part fades, and is drawn boldly where it seems to be. That piece may lie on the table, the ceiling or a wall, but is cut short where it would run into one. Its label points to it from a nearby spot that's clear of the trail, the line of sight, the piece, the guest's face and their remark.
 
+In any window from 320 by 553, or 667 by 375, opening a link or choosing a table brings the whole picture and the main button into view, and they stay there through the ride. Arrange brings the picture into view, and a refused link its message. In a window under 553 pixels high, the controls go beside the picture. When Keep is the main button, its warning is just under it.
+
 On a phone the loupe comes before the goals, so that it's in view while you aim, and the list of boundaries keeps up without scrolling the page. With the sound off, no note plays. Stars are kept in the browser.
 
 ## My Table

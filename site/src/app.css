@@ -8,15 +8,34 @@
   outline: none;
 }
 
-.play { position: relative }
+.play { position: relative; overflow: clip }
 main, aside { display: flex; flex-direction: column; gap: 0.75rem; min-width: 0 }
 
-@media (max-width: 58rem) {
-  /* A finger on the picture doesn't scroll, so on a phone that's sideways it mustn't fill the screen. */
-  .cafe { grid-template-columns: minmax(0, max(24rem, (100dvh - 7rem) * 1200 / 680)); padding-inline: 0.5rem }
+/* Scrolling to the picture leaves this much under it, which is the most that the caption and the controls take. */
+.play :global(.stage) { scroll-margin-bottom: var(--under-picture) }
+.cafe { --under-picture: 11rem }
+
+@media (max-width: 58rem), (pointer: coarse) {
+  .cafe { --under-picture: 16rem }
+}
+
+@media (max-width: 58rem), (max-width: 72rem) and (max-height: 34.5rem) {
+  .cafe { grid-template-columns: minmax(0, max(24rem, (100dvh - var(--under-picture)) * 1200 / 680)); padding-inline: 0.5rem }
 
   /* It's all one column, where the loupe comes straight after the controls that it helps to aim. */
   main, aside { display: contents }
   .cafe :global(:is(.play, .loupe, .goals, .count, .boundaries, .arranger)) { margin-top: 0.75rem }
   .cafe :global(:is(.goals, .count, .boundaries, .arranger)) { order: 1 }
+}
+
+/* In a short window the controls go beside the picture. A finger on that doesn't scroll, so it mustn't fill the screen. */
+@media (min-width: 33rem) and (max-height: 34.5rem) {
+  .cafe { --under-picture: 3.5rem; --play-width: calc((100dvh - 8rem) * 1200 / 680 + 19rem); grid-template-columns: minmax(0, var(--play-width)) }
+  .play { display: grid; grid-template: "picture controls" "caption caption" / minmax(0, 1fr) 19rem; align-items: center }
+  .play :global(:is(.stage, .trap-warning)) { grid-area: picture }
+  .play :global(.caption) { grid-area: caption }
+
+  @media (width > 72rem) {
+    .cafe { grid-template-columns: minmax(0, var(--play-width)) 22rem }
+  }
 }

@@ -60,6 +60,7 @@ pub fn arrange() {
   pilot.let_go()
   game.arrange()
   Window.focus("arranger")
+  show_picture()
 }
 
 // Goes to that table from wherever the player is, even from a dialog.
@@ -68,6 +69,14 @@ pub fn sit_down(seat: Seat) {
   if seat is not :shared(_) { sharing.leave_link() }
   close_dialog()
   focus_main_button()
+  show_picture()
+}
+
+// Shows the picture and its controls, with as much as fits of what's above them. Moving the focus
+// scrolls the page too, so this comes after that.
+fn show_picture() {
+  Window.scroll("html", 0, 0)
+  Window.scroll_into_view("picture")
 }
 
 pub fn share() {

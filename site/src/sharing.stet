@@ -31,6 +31,8 @@ pub fn keep() {
 task open_link {
   restart on router.fragment()
 
+  // The router first puts back the scroll that the address had, which would undo the table's.
+  await sleep(0s)
   fragment = router.fragment()
   if link.read(fragment) is some(arranged) {
     commands.sit_down(:shared(arranged))
@@ -38,6 +40,7 @@ task open_link {
   } else if link.is_meant(fragment) {
     commands.sit_down(game.usual_seat)
     @is_link_refused = true
+    Window.scroll_into_view("refused-link")
   } else if game.seat is :shared(_) {
     commands.sit_down(game.usual_seat)
   }

@@ -7,12 +7,14 @@
 .steer[aria-pressed="true"] { border-color: var(--light); color: var(--light) }
 .clear { margin-right: auto }
 #proceed { min-width: 7.5rem }
+.keeps-warning { flex-basis: 100%; margin: -0.2rem 0; text-align: end }
 
 /* The buttons beside the slider keep their room, whatever they say and even unseen, so it stays still. */
 .replay { min-width: 6rem }
 .unseen { visibility: hidden }
 
-@media (max-width: 40rem) {
+/* The bar is this narrow on a phone, and beside the picture in a short window. */
+@media (max-width: 40rem), (max-height: 34.5rem) {
   .instruments { flex-basis: 100%; min-width: 0; min-height: 2.9rem }
   .controls > button, .steer { flex: 1; min-height: 2.9rem }
 

@@ -60,6 +60,7 @@ view HintButton() {
 view MoveOn() {
   if game.level is none {
     <ArrangeOrKeep is_primary/>
+    if game.seat is :shared(_) { <p class="keeps-warning muted">{game.seat.brief()}</p> }
   } else if game.level?.next() is none {
     <button class="primary" on.click={commands.run(:tables)}>"See your stars"</button>
   } else {

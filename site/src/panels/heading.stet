@@ -7,7 +7,7 @@ import ./controls { ArrangeOrKeep }
 
 pub view Heading() {
   if sharing.is_link_refused {
-    <p class="alert warning" role="alert">"That link isn't a table."</p>
+    <p class="alert warning" id="refused-link" role="alert">"That link isn't a table."</p>
   }
   <div class="heading">
     <hgroup>
@@ -15,7 +15,8 @@ pub view Heading() {
         if game.level is some(level) { <small>"Table {level.number()}"</small> " " }
         {game.seat.title()}
       </h2>
-      <p>{game.seat.brief()}</p>
+      // A shared table's is Keep's warning, which goes wherever Keep does.
+      <p class.unseen={game.seat is :shared(_) and game.glint.is_seen()}>{game.seat.brief()}</p>
     </hgroup>
     if game.level is none {
       // Once the glint is seen, this is under the picture instead.

@@ -27,6 +27,7 @@ pub view Stage() {
 
   <svg
     class="stage"
+    id="picture"
     viewBox="{paths.pair(viewpoint.current.corner())} {paths.pair(viewpoint.current.size())}"
     role="img"
     aria-label="The cafe table"
