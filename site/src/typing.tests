@@ -1,10 +1,13 @@
 // What becomes of a number that's typed without Enter.
-import test_tabs { BrowserTab }
-import ./helpers { Screen, laid, phone, saved_table, stage }
+import json
+import test_tabs { BrowserTab, css }
+import ./helpers { Screen, desk, laid, phone, saved_table, stage, table_of }
+import ./laying/arrangement { Arrangement }
 
 with test_tabs
 
 const size = "Size (cm)"
+const eye = "Eye height (cm)"
 
 // The ball is at 28 cm across and the block at 33, both 12 cm up, and the block is picked.
 fn lay_ball_and_block(screen: Screen) -> BrowserTab {
@@ -16,17 +19,29 @@ fn lay_ball_and_block(screen: Screen) -> BrowserTab {
   tab
 }
 
-fn drag_ball_to(tab: BrowserTab, y: F64) {
-  tab.finger_down(stage(), 560.0, 360.0)
-  if y != 360.0 { tab.finger_move(stage(), 560.0, y) }
-  tab.finger_up()
+const ball_and_block =
+  table_of([laid(:ball, "glass", 4.0, 28.0, 12.0), laid(:block, "glass", 4.0, 33.0, 12.0)])
+
+// Presses on the picture, level with both pieces, and lets go that far above.
+fn drag_up(screen: Screen, tab: BrowserTab, across: F64, centimeters: F64) {
+  (x, y) = (across * 20.0, 360.0 - centimeters * 20.0)
+  if screen.is_touched {
+    tab.finger_down(stage(), x, 360.0)
+    if centimeters > 0.0 { tab.finger_move(stage(), x, y) }
+    tab.finger_up()
+  } else {
+    tab.point_at(stage(), x, 360.0)
+    tab.pointer_down()
+    tab.point_at(stage(), x, y)
+    tab.pointer_up()
+  }
 }
 
 test "on a phone, a typed size is kept when another piece is tapped in the picture" {
   set_time_limit(120s)
   tab = lay_ball_and_block(phone(390, 844))
   tab.type(size, "8")
-  drag_ball_to(tab, 360.0)
+  drag_up(phone(390, 844), tab, 28.0, 0.0)
   expect tab.attribute("1. Glass ball", "aria-pressed") == "true" and tab.value(size) == "4"
   tab.reload()
   for button in ["Tables", "My Table", "Arrange", "2. Glass block"] { tab.tap(button) }
@@ -36,13 +51,74 @@ test "on a phone, a typed size is kept when another piece is tapped in the pictu
 test "on a phone, a typed size and a drag of another piece are two changes, in that order" {
   set_time_limit(120s)
   tab = lay_ball_and_block(phone(390, 844))
-  [ball, block] = saved_table(tab).pieces else panic("there aren't two")
+  [ball, block] = ball_and_block.pieces else panic("there aren't two")
   larger = laid(:block, "glass", 8.0, 33.0, 12.0)
   tab.type(size, "8")
-  drag_ball_to(tab, 320.0)
+  drag_up(phone(390, 844), tab, 28.0, 2.0)
   expect saved_table(tab).pieces == [laid(:ball, "glass", 4.0, 28.0, 14.0), larger]
   tab.tap("Undo")
   expect saved_table(tab).pieces == [ball, larger]
   tab.tap("Undo")
   expect saved_table(tab).pieces == [ball, block]
+}
+
+// A way of leaving a field.
+type Exit = key(Text) | press(Text) | drag(across: F64, centimeters: F64) | link | reload
+
+const exits: List<Exit> = [
+  :key("enter"), :key("tab"), :press("Sound"), :press("Tables"), :press("How to play"),
+  :press("Share"), :press("Done"), :press("Add prism"), :press("1. Glass ball"), :press("Remove"),
+  :drag(28.0, 0.0), :drag(28.0, 2.0), :drag(33.0, 2.0), :drag(10.0, 0.0), :link, :reload,
+]
+
+fn leave(screen: Screen, tab: BrowserTab, exit: Exit) {
+  match exit {
+    :key(key) => tab.press(key)
+    :press(button) => screen.press(tab, button)
+    :drag(across, centimeters) => drag_up(screen, tab, across, centimeters)
+    :link => tab.visit("/#table=syrup,20_end")
+    :reload => tab.reload()
+  }
+}
+
+// What leaving does to the table, quite apart from the number.
+fn after_leaving(arranged: Arrangement, exit: Exit) -> Arrangement {
+  match exit {
+    :press("Add prism") => arranged.after(:add(:prism))
+    :press("Remove") => arranged.after(:remove(1))
+    :drag(across, centimeters) if centimeters > 0.0 => {
+      position = if across == 28.0 { 0 } else { 1 }
+      piece = arranged.pieces[position]
+      arranged.after(:alter(position, piece.with_typed(:up, 12.0 + centimeters)))
+    }
+    else => arranged
+  }
+}
+
+// Goes back to arranging the two pieces, with the block picked.
+fn start_over(screen: Screen, tab: BrowserTab) {
+  if tab.is_visible("Close") { screen.press(tab, "Close") }
+  if not tab.is_visible("Done") {
+    for button in ["Tables", "My Table", "Arrange"] { screen.press(tab, button) }
+  }
+
+  tab.store(:local, "my-table", json.encode(ball_and_block))
+  screen.press(tab, "2. Glass block")
+}
+
+test "a number is kept for what it was typed for, however its field is left" {
+  set_time_limit(240s)
+  screen = each(phone(390, 844), desk(1280, 800))
+  (field, typed, kept) = each(
+    (size, "5", ball_and_block.after(:alter(1, laid(:block, "glass", 5.0, 33.0, 12.0)))),
+    (eye, "10", ball_and_block.after(:seat(20))),
+  )
+
+  tab = lay_ball_and_block(screen)
+  for exit in exits {
+    tab.type(field, typed)
+    leave(screen, tab, exit)
+    expect (exit, saved_table(tab)) == (exit, after_leaving(kept, exit))
+    start_over(screen, tab)
+  }
 }
