@@ -5,6 +5,7 @@ import ./commands
 import ./game
 import ./laying/link
 import ./my_table
+import ./typing
 
 // What Share last gave, and whether the browser copied it. That's none until it has said.
 pub var shared_link = ""
@@ -34,6 +35,7 @@ task open_link {
   // The router first puts back the scroll that the address had, which would undo the table's.
   await sleep(0s)
   fragment = router.fragment()
+  await typing.finish()
   if link.read(fragment) is some(arranged) {
     commands.sit_down(:shared(arranged))
     @is_link_refused = false

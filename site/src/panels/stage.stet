@@ -8,6 +8,7 @@ import ../picture/phantom { Phantom }
 import ../picture/still_life { StillLife }
 import ../pilot
 import ../playback
+import ../typing
 import ../vector { Vector, at }
 import ../viewpoint
 
@@ -16,6 +17,8 @@ fn place_in_room(event: PointerEvent) -> Vector { viewpoint.current.place_at(spo
 
 fn press(event: PointerEvent) {
   if game.phase == :arranging {
+    // A finger leaves the focus where it is until it's lifted.
+    await typing.finish()
     my_table.grab(event.id, place_in_room(event))
   } else {
     pilot.press_at(event.id, spot_of(event))
@@ -32,7 +35,7 @@ pub view Stage() {
     role="img"
     aria-label="The cafe table"
     class.arranging={game.phase == :arranging}
-    on.pointerdown={if event.button == 0 { press(event) }}
+    on.pointerdown={if event.button == 0 { await press(event) }}
     on.pointermove={
       pilot.drag_to(event.id, spot_of(event))
       my_table.drag_to(event.id, place_in_room(event))
