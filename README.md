@@ -13,7 +13,7 @@ It's written in Stet, whose pages are experimental. It needs Node 22.15 or later
 
 - **Aim** by dragging on the picture, or with the slider or the arrow keys. The dots show the first part of the way, and the loupe shows what the next boundary will do.
 - **Launch** and pause with Space or the main button. Space does that whichever button was last clicked or tapped. It presses another button only if you've reached that with Tab, or in a dialog, or once the ride has ended.
-- **Steer** by holding an arrow key or a steering button, or by pressing where you want to go. You turn at most 3° a second. With several fingers down, the latest on the picture leads, or else the latest on a button.
+- **Steer** by holding an arrow key or a steering button, or by pressing where you want to go. You turn at most 3° a second. With several fingers down, the latest on the picture leads, or else the latest on a button. Every button takes a tap while another finger is down, and that finger goes on steering.
 - **Ask for a hint** with H, whenever no dialog is open and you aren't arranging, or with its button while aiming or after a miss or a trap. It shows at once, and the ride stays as it is. A launch puts it away until you aim again.
 - **Replay** a finished ride with its slider, or pick a boundary from the list. `?` shows the other keys.
 - **Ride from here**, or G, takes a finished ride up again at the moment that its replay shows, if that's before the end and no dialog is open. It waits there, paused. The try that you gave up becomes one of the three old trails, and a hint is put away. Aim again still goes back to the straw, with the aim that you launched at.
@@ -124,7 +124,7 @@ It's all in site/src.
 | The rules for a laid table | laying/ |
 | Proofs about rounding, which never run | snell, rounding |
 | The tables | seats, levels, layouts, tableware |
-| The state | game, my_table, typing, tally, sharing, pilot, playback, viewpoint, commands, chimes, speaker |
+| The state | game, my_table, typing, tally, sharing, pilot, fingers, playback, viewpoint, commands, chimes, speaker |
 | The page | app, words, panels/ and the drawings in picture/ |
 
 Of Stet's own parts it uses the look, icons, dialogs, tooltips, shortcuts, extra/undo, and extra/data_table for the replay. It leaves out four that might have fitted. Tabs would take the arrow keys, which aim and steer, so tables are chosen in a dialog. extra/zoomable would take drags and the arrow keys too, and here the camera moves by itself. Toasts would repeat what the caption under the picture already says, and a refusal has to go as soon as it's no longer true. extra/sortable puts rows in order, where pieces are dragged about a picture and keep the order that they came in.

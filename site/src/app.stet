@@ -2,6 +2,7 @@
 import widgets/tooltips
 import ./chimes
 import ./commands
+import ./fingers
 import ./game
 import ./panels/arranger { Arranger }
 import ./panels/boundaries { Boundaries }

@@ -52,40 +52,46 @@ fn tap_with_grip(tab: BrowserTab, target: Str, grip: Grip) {
   for finger in if grip.is_up_last { [2, 1] } else { [1, 2] } { tab.finger_up(finger: finger) }
 }
 
-fn pause_on_straw(tab: BrowserTab) {
-  tab.reload()
-  for _ in 0..2 { tab.press("space") }
+fn pause_on_straw() -> BrowserTab {
+  tab = phone(390, 844).open()
+  for key in ["f", "space", "space"] { tab.press(key) }
+  tab
 }
+
+// Each button that's on show in a ride, and those that take it back.
+const buttons: List<(Text, List<Text>)> = [
+  ("Resume", ["Pause"]),
+  ("Aim again", ["Launch", "Pause"]),
+  ("Follow the glint", ["Follow the glint"]),
+  ("Sound", ["Sound"]),
+  ("How to play", ["Close"]),
+  ("Tables", ["Close"]),
+]
 
 test "every button does just what one tap does, whatever another finger is doing" {
   set_time_limit(240s)
-  tab = phone(390, 844).open()
-  button = each("Resume", "Aim again", "Follow the glint", "Sound", "How to play", "Tables")
-  pause_on_straw(tab)
+  (button, way_back) = buttons[each(0..buttons.size)]
+  tab = pause_on_straw()
+  before = tab.screen()
   tab.tap(button)
   after_one_tap = tab.screen()
-  if button == "Sound" { tab.tap(button) }
   for choice in 0..8 {
-    pause_on_straw(tab)
-    expect tab.screen() != after_one_tap
-    grip = Grip {
-      is_on_picture: choice % 2 == 0,
-      is_down_first: choice % 4 < 2,
-      is_up_last: choice < 4,
-    }
-
-    tap_with_grip(tab, button, grip)
+    // Close comes up just where Tables was, and a tap that's too soon would count as a double one.
+    if tab.is_visible("Close") { wait(1s) }
+    for other in way_back { tab.tap(other) }
+    wait(1s)
+    expect tab.screen() == before and before != after_one_tap
+    (is_on_picture, is_down_first, is_up_last) = (choice % 2 == 0, choice % 4 < 2, choice < 4)
+    tap_with_grip(tab, button, Grip { is_on_picture, is_down_first, is_up_last })
     expect tab.screen() == after_one_tap
-    if button == "Sound" { tab.tap(button) }
   }
 }
 
 test "a held finger goes on steering through any number of taps, and a slide off isn't one" {
   set_time_limit(120s)
-  tab = phone(390, 844).open()
-  for key in ["f", "space", "space"] { tab.press(key) }
+  tab = pause_on_straw()
   hold(tab, each(false, true))
-  for seconds in 1..=3 {
+  for steered in ["1.8", "3.6", "5.4"] {
     tab.finger_down("Resume", 20.0, 20.0, finger: 2)
     tab.finger_move("Resume", 20.0, 120.0, finger: 2)
     tab.finger_up(finger: 2)
@@ -93,6 +99,6 @@ test "a held finger goes on steering through any number of taps, and a slide off
     wait(600ms)
     second_finger_taps(tab, "Pause")
     wait(1s)
-    expect tab.texts(css(".steered")) == ["Steered {(1.5 * F64(seconds)).to_fixed(1)}°"]
+    expect tab.texts(css(".steered")) == ["Steered {steered}°"]
   }
 }
