@@ -1,7 +1,7 @@
 // What becomes of a number that's typed without Enter.
 import json
-import test_tabs { BrowserTab, css }
-import ./helpers { Screen, desk, laid, phone, saved_table, stage, table_of }
+import test_tabs { BrowserTab, css, wait }
+import ./helpers { Screen, desk, laid, phone, refusal, saved_table, stage, table_of }
 import ./laying/arrangement { Arrangement }
 
 with test_tabs
@@ -60,6 +60,37 @@ test "on a phone, a typed size and a drag of another piece are two changes, in t
   expect saved_table(tab).pieces == [ball, larger]
   tab.tap("Undo")
   expect saved_table(tab).pieces == [ball, block]
+}
+
+const eyes_limit = "The eye must be from 9 to 19 cm up."
+const sizes_limit = "A piece's size must be from 2 to 12 cm."
+
+fn check_reason(screen: Screen, tab: BrowserTab, reason: Str) {
+  wait(10s)
+  expect refusal(tab) == reason and screen.shows(tab, css(".refusal"))
+}
+
+test "a press that leaves a refused number does its job, and the reason stays until the next one" {
+  set_time_limit(120s)
+  screen = each(desk(1280, 800), phone(390, 844))
+  tab = screen.open()
+  for button in ["Tables", "My Table", "Arrange"] { screen.press(tab, button) }
+  tab.type(eye, "20")
+  screen.press(tab, "Done")
+  expect tab.is_visible("Launch") and saved_table(tab).eye == 31
+  check_reason(screen, tab, eyes_limit)
+  helpers.set_aim(tab, 80.0)
+  expect refusal(tab) == ""
+
+  for button in ["Arrange", "Add block"] { screen.press(tab, button) }
+  tab.type(size, "13")
+  screen.press(tab, "Add prism")
+  expect saved_table(tab).pieces
+    == [laid(:block, "glass", 4.0, 28.0, 12.0), laid(:prism, "glass", 4.0, 33.0, 12.0)]
+  expect tab.attribute("2. Glass prism", "aria-pressed") == "true"
+  check_reason(screen, tab, sizes_limit)
+  screen.press(tab, "1. Glass block")
+  expect refusal(tab) == ""
 }
 
 // A way of leaving a field.
