@@ -153,3 +153,62 @@ test "a number is kept for what it was typed for, however its field is left" {
     start_over(screen, tab)
   }
 }
+
+test "a refused number's reason stays in view, however its field is left" {
+  set_time_limit(240s)
+  (screen, field, typed, reason) = each(
+    (desk(1280, 800), size, "13", sizes_limit),
+    (desk(320, 553), eye, "20", eyes_limit),
+    (phone(390, 844), eye, "12.3", "Lengths go by half centimeters."),
+    (phone(667, 375), "Up (cm)", "1", "A piece can't go below the table."),
+  )
+
+  tab = lay_ball_and_block(screen)
+
+  // A reload leaves no page to give a reason on.
+  for exit in exits.filter(exit => exit != :reload) {
+    tab.type(field, typed)
+    leave(screen, tab, exit)
+    expect (exit, saved_table(tab)) == (exit, after_leaving(ball_and_block, exit))
+    check_reason(screen, tab, reason)
+
+    // What's behind a dialog is covered.
+    if tab.is_visible("Close") { expect tab.is_visible(css(":popover-open .refusal")) }
+    start_over(screen, tab)
+    expect refusal(tab) == ""
+  }
+}
+
+test "after Done, a reason goes with whatever is done next" {
+  set_time_limit(120s)
+  screen = each(desk(1280, 800), phone(390, 844))
+  tab = lay_ball_and_block(screen)
+  next_things: List<Exit> = [
+    :key("right"), :drag(10.0, 0.0), :press("Hint"), :press("Launch"), :press("Sound"),
+    :press("Share"),
+  ]
+
+  for next in next_things {
+    tab.type(eye, "20")
+    screen.press(tab, "Done")
+    check_reason(screen, tab, eyes_limit)
+    leave(screen, tab, next)
+    expect refusal(tab) == ""
+    start_over(screen, tab)
+  }
+}
+
+test "when what a refused number was left for is refused too, both reasons are given" {
+  set_time_limit(120s)
+  screen = each(desk(1280, 800), phone(320, 553))
+  tab = lay_ball_and_block(screen)
+  tab.type(size, "13")
+  drag_up(screen, tab, 28.0, 14.0)
+  expect tab.texts(css(".refusal")) == [sizes_limit, "A piece can't go above the ceiling."]
+  for _ in 0..6 { screen.press(tab, "Add ball") }
+  tab.type(eye, "20")
+  screen.press(tab, "Add prism")
+  for reason in [eyes_limit, "A table holds at most eight pieces."] {
+    expect screen.shows(tab, css(".refusal", text: reason))
+  }
+}
