@@ -36,6 +36,7 @@ It's the last card under Tables, and starts as Tap Water. It has no stars. In th
 - **Choose** water or syrup, and an eye from 9 to 19 cm up. **Add** up to eight balls, blocks and prisms, of any material or of wood, from 2 to 12 cm in size. Drag one, or pick it from the list and type its numbers. A prism's center is equally far from its three corners.
 - **The limits.** A piece lies between the left wall and 48 cm across, and between the table and the ceiling, and may touch those. It stays 0.5 cm from where the glint starts. Lengths go by half centimeters and turns by whole degrees. Anything else is refused with the reason, and isn't rounded. A turn of -10° is kept as 350°.
 - **A typed number** takes effect at Enter, or when you leave its field in any way, and before whatever you left it for.
+- **A refusal's reason** stays until your next press or key, and the press that led to it still does its job. It's above the fields, or at the foot of the window if those have gone, are scrolled away or are behind a dialog. Only reloading or closing the page loses it.
 - **A drag** is one change, made when you let go. Let go where the piece isn't allowed, and it stays where it was.
 - **Undo** takes back each change since the page was loaded, including **Clear** and **Keep**. If another tab changes My Table, this one follows, puts away any ride on it, and has nothing left to undo.
 - **Share** shows a link that holds the whole table, and copies it if it may. The link opens **A Shared Table**, which leaves My Table alone until you press **Keep**. A link that's cut short, unreadable or beyond a limit gets "That link isn't a table." Leaving a shared table takes its link out of the address.
@@ -127,4 +128,4 @@ It's all in site/src.
 | The state | game, my_table, typing, tally, sharing, pilot, fingers, playback, viewpoint, commands, chimes, speaker |
 | The page | app, words, panels/ and the drawings in picture/ |
 
-Of Stet's own parts it uses the look, icons, dialogs, tooltips, shortcuts, extra/undo, and extra/data_table for the replay. It leaves out four that might have fitted. Tabs would take the arrow keys, which aim and steer, so tables are chosen in a dialog. extra/zoomable would take drags and the arrow keys too, and here the camera moves by itself. Toasts would repeat what the caption under the picture already says, and a refusal has to go as soon as it's no longer true. extra/sortable puts rows in order, where pieces are dragged about a picture and keep the order that they came in.
+Of Stet's own parts it uses the look, icons, dialogs, tooltips, shortcuts, extra/undo, and extra/data_table for the replay. It leaves out four that might have fitted. Tabs would take the arrow keys, which aim and steer, so tables are chosen in a dialog. extra/zoomable would take drags and the arrow keys too, and here the camera moves by itself. Toasts would repeat what the caption under the picture already says, and can't be put away by the next press, as a refusal is. extra/sortable puts rows in order, where pieces are dragged about a picture and keep the order that they came in.

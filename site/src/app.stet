@@ -14,6 +14,7 @@ import ./panels/heading { Heading }
 import ./panels/help { Help }
 import ./panels/loupe { Loupe }
 import ./panels/masthead { Masthead }
+import ./panels/refusals { FloatingRefusals }
 import ./panels/share { Share }
 import ./panels/stage { Stage }
 import ./panels/tables { Tables }
@@ -60,6 +61,7 @@ view Page() {
       some(:share) => <Share on.close={commands.close_dialog()}/>
       none => {}
     }
+    <FloatingRefusals/>
     <tooltips.Tooltips/>
   </div>
 }

@@ -1,4 +1,5 @@
 // My Table, which is kept in the browser, and the changes that this visit has made to it.
+import browser
 import storage
 import extra/undo
 import ./game
@@ -25,9 +26,23 @@ pub live on_show: Arrangement = if @drag is some(drag) {
   @kept
 }
 
-// Why the latest change wasn't made, or why the one that's being dragged won't be.
-var refused: Refusal? = none
-pub live refusal: Refusal? = @dragged?.fault() else @refused
+// Why the latest press or key didn't make its changes. One press can ask for two, since it also
+// leaves the field that was being typed in.
+var refused: List<Refusal> = []
+
+// Those, and why the change that's being dragged won't be made.
+pub live refusals = with_reason(@refused, @dragged?.fault())
+
+fn with_reason(reasons: [Refusal], another: Refusal?) -> List<Refusal> {
+  if another is some(reason) and not reasons.has(reason) { reasons + [reason] } else { reasons }
+}
+
+// These hear of the next thing that's done before any control does, or any field is left.
+task put_away_refusals {
+  window.on_pointerdown(_ => @refused = [], capture: true)
+  window.on_keydown(event => if not event.repeat { @refused = [] }, capture: true)
+  window.on_input(_ => @refused = [], capture: true)
+}
 
 // The place in the list of the piece whose numbers are on show.
 pub var picked: Size? = none
@@ -48,7 +63,7 @@ pub fn make(change: Change) {
 
 fn refuse(reason: Refusal) {
   settle()
-  @refused = reason
+  @refused = with_reason(@refused, reason)
 }
 
 pub fn type_eye(centimeters: F64) {
@@ -63,7 +78,7 @@ pub fn pick(position: Size) {
 pub fn add(form: Form) {
   position = @kept.pieces.size
   make(:add(form))
-  if @refused is none { @picked = position }
+  if @kept.pieces.size > position { @picked = position }
 }
 
 pub fn alter(piece: Piece) { make(:alter(@picked else return, piece)) }
@@ -105,11 +120,8 @@ pub fn undo_change() {
   if @history.undo(edit earlier) { @saved.set(earlier) }
 }
 
-// Puts away the last refusal, and any drag that's unfinished.
-pub fn settle() {
-  @refused = none
-  @drag = none
-}
+// Puts away any drag that's unfinished.
+pub fn settle() { @drag = none }
 
 // Undoing this tab's changes would now erase the other's.
 fn follow_other_tab() {

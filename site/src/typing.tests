@@ -212,3 +212,19 @@ test "when what a refused number was left for is refused too, both reasons are g
     expect screen.shows(tab, css(".refusal", text: reason))
   }
 }
+
+fn distance_below_picture(tab: BrowserTab, button: Str) -> F64 {
+  tab.bounding_box(button).y - tab.bounding_box(stage()).y
+}
+
+// A number takes effect in the middle of a press, which would be lost if its button moved.
+test "a number that's kept or refused moves no button" {
+  set_time_limit(120s)
+  tab = lay_ball_and_block(phone(each(320, 360, 390), 640))
+  for typed in ["13", "5"] {
+    _ = helpers.count(tab)
+    before = distance_below_picture(tab, "Add prism")
+    helpers.enter(tab, size, typed)
+    expect distance_below_picture(tab, "Add prism").is_near(before, 0.5)
+  }
+}

@@ -3,18 +3,11 @@ import icons { Icon }
 import ../laying/arrangement { Drink }
 import ../laying/pieces { Form, Measure, Piece, Stuff }
 import ../my_table
+import ./refusals { Notice }
 
 pub view Arranger() {
   <section class="panel arranger" aria-label="Arranging My Table">
-    <div class="notice" id="arranger" tabindex="-1">
-      if my_table.refusal is some(refusal) {
-        <p class="refusal" role="alert">{refusal.reason}</p>
-      } else {
-        <p class="muted">
-          "Where pieces overlap, the later one fills the space. Wood always stops the glint."
-        </p>
-      }
-    </div>
+    <Notice/>
     <Pieces/>
     if my_table.picked_piece is some(piece) { <PieceFields key={my_table.picked} piece={piece}/> }
     <div class="fields">

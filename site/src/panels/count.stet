@@ -4,11 +4,13 @@ import ../tally
 
 pub view Count() {
   <p class="panel count" role="status">
-    if tally.winning_aims is some(winning) {
-      <strong>"{winning.size} of {aim_count}"</strong>
-      " aims reach the eye without steering."
-    } else {
-      "Counting…"
-    }
+    <span>
+      if tally.winning_aims is some(winning) {
+        <strong>"{winning.size} of {aim_count}"</strong>
+        " aims reach the eye without steering."
+      } else {
+        "Counting…"
+      }
+    </span>
   </p>
 }
