@@ -116,8 +116,26 @@ async function check({ width, height, mobile }, { table, link = "", aim, count, 
 const desk = { width: 1280, height: 800, mobile: false }, phone = { width: 390, height: 844, mobile: true };
 const grenadine = { table: "Neat Grenadine", aim: 137, count: 24, samples: ["17 Syrup → Air reflects 43.0° 43.0°"] };
 
+// These have the widest rows, and a list that's too long to be drawn all at once.
+const diamonds = {
+  link: "#table=water,31_block,diamond,8,60,20,0_block,crystal,8,68,20,0_block,diamond,8,76,20,0_end",
+  aim: 80,
+  count: 6,
+  samples: ["4 Diamond → Crystal bends 6.3° 9.0°"],
+};
+
+const merry_go_round = {
+  link: "#table=syrup,18_block,air,8,17,12,0_prism,diamond,12,20,12,0_block,diamond,8,56,16,0"
+    + "_prism,glass,12,48,12,90_prism,glass,8,88,13,53_end",
+  aim: 90,
+  count: 219,
+  samples: [],
+};
+
 try {
-  for (const screen of [desk, phone]) await check(screen, grenadine);
+  for (const ride of [grenadine, diamonds, merry_go_round]) {
+    for (const screen of [desk, phone]) await check(screen, ride);
+  }
 } finally {
   server.close();
   await send("Browser.close").catch(() => {});

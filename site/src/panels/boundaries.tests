@@ -1,6 +1,11 @@
 // That the replay's list cuts nothing off. test/large_font.mjs tries it with a larger font.
+import random
 import test_tabs { BrowserTab, css }
 import ../helpers { all_rows, desk, is_inside, phone, ride_at }
+import ../laying/link
+import ../layouts { Layout }
+import ../replay
+import ../ride { Ride }
 
 with test_tabs
 
@@ -24,4 +29,43 @@ test "rows between diamond and crystal are given in full" {
   expect rows.size == 6
   expect rows[3..5]
     == ["4 Diamond → Crystal bends 6.3° 9.0°", "5 Crystal → Diamond bends 9.0° 6.3°"]
+}
+
+// Of the rides that are soon over, this is the one that meets most boundaries.
+fn busiest_ride(layout: Layout) -> (F64, Ride) {
+  rides = List.filled_by(72, i => {
+    aim = F64(i) * 5.0 - 175.0
+    var flown = layout.launch(aim)
+    for _ in 0..100 { flown.advance(layout.scene, 0.1, 0.0) }
+    (aim, flown)
+  })
+
+  rides
+      .filter(((_, flown)) => flown.ending is not none and flown.log.meetings.size <= 30)
+      .max_by(((_, flown)) => flown.log.meetings.size)
+    else panic("none is soon over")
+}
+
+fn in_full(row: Row) -> Text {
+  outcome = if row.is_reflection { "reflects" } else { "bends" }
+  angles = "{row.angle_in.to_fixed(1)}° {row.angle_out.to_fixed(1)}°"
+  "{row.number} {row.from.label} → {row.into.label} {outcome} {angles}"
+}
+
+test "at any laid table and any width, every row is given in full" {
+  set_time_limit(120s)
+  seed = each(0..6)
+  var dice = random.new(u64(seed))
+  arranged = helpers.any_table(edit dice)
+  (aim, flown) = busiest_ride(arranged.layout())
+  tab = (if seed % 2 == 0 { phone(320, 568) } else { desk(320, 568) }).open(
+    "/#{link.write(arranged)}"
+  )
+  ride_at(tab, aim)
+  for width in [320, 320 + dice.below(100), 320 + dice.below(1600)] {
+    tab.resize(width, 568)
+    check_whole(tab)
+    expect all_rows(tab) == replay.rows(flown.log).map(row => in_full(row))
+    check_whole(tab)
+  }
 }
