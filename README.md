@@ -6,7 +6,7 @@ It's written in Stet, whose pages are experimental. It needs Node 22.15 or later
 
     stet run --watch    # serves it at http://127.0.0.1:8080
     stet prove          # proves the claims
-    stet test           # runs the tests
+    stet test           # runs the tests, and with --scripts one in a larger font
     stet release        # writes the site to site/dist
 
 ## Playing
@@ -15,7 +15,7 @@ It's written in Stet, whose pages are experimental. It needs Node 22.15 or later
 - **Launch** and pause with Space or the main button. Space does that whichever button was last clicked or tapped. It presses another button only if you've reached that with Tab, or in a dialog, or once the ride has ended.
 - **Steer** by holding an arrow key or a steering button, or by pressing where you want to go. You turn at most 3° a second. With several fingers down, the latest on the picture leads, or else the latest on a button. Every button takes a tap while another finger is down, and that finger goes on steering.
 - **Ask for a hint** with H, whenever no dialog is open and you aren't arranging, or with its button while aiming or after a miss or a trap. It shows at once, and the ride stays as it is. A launch puts it away until you aim again.
-- **Replay** a finished ride with its slider, or pick a boundary from the list. `?` shows the other keys.
+- **Replay** a finished ride with its slider, or pick a boundary from the list. Each row is given in full, on two lines if need be, from 320 pixels wide, or from 390 with a 20-pixel font. `?` shows the other keys.
 - **Ride from here**, or G, takes a finished ride up again at the moment that its replay shows, if that's before the end and no dialog is open. It waits there, paused. The try that you gave up becomes one of the three old trails, and a hint is put away. Aim again still goes back to the straw, with the aim that you launched at.
 
 A ride that's taken up is one way from the straw. It keeps the time, the boundaries, the reflections toward being trapped and the steering from before that moment, and nothing from after it. So the star for not steering goes only to a way with no steering in it, and a ride that was never steered ends as it did before if it's left alone. No star is ever taken back.

@@ -33,7 +33,7 @@ chromium.stdio[4].setEncoding("utf8").on("data", text => {
   const messages = (unread + text).split("\0");
   unread = messages.pop();
   for (const message of messages.map(text => JSON.parse(text))) {
-    chromium.emit(message.method ?? `reply ${message.id}`, message);
+    chromium.emit(message.method ? `${message.method} ${message.sessionId}` : `reply ${message.id}`, message);
   }
 });
 
@@ -99,7 +99,7 @@ async function check({ width, height, mobile }, { table, link = "", aim, count, 
     source: "{ const ask = requestAnimationFrame; requestAnimationFrame = then => ask(now => then(now * 10)) }",
   });
 
-  const loaded = once(chromium, "Page.loadEventFired");
+  const loaded = once(chromium, `Page.loadEventFired ${sessionId}`);
   await tell("Page.navigate", { url: `http://127.0.0.1:${server.address().port}/${link}` });
   await Promise.race([loaded, gone]);
   const expression = `(${ride_and_read})(${JSON.stringify(table)}, ${aim})`;
@@ -134,7 +134,7 @@ const merry_go_round = {
 
 try {
   for (const ride of [grenadine, diamonds, merry_go_round]) {
-    for (const screen of [desk, phone]) await check(screen, ride);
+    await Promise.all([desk, phone].map(screen => check(screen, ride)));
   }
 } finally {
   server.close();
