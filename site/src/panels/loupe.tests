@@ -71,3 +71,18 @@ test "the loupe shows a shallow approach coming back on the side that it came fr
   expect path_of(tab, ".side.material-syrup") == "M 0 0 L 80.0 0.0 A 80 80 0 0 1 -80.0 0.0 Z"
   expect path_of(tab, ".side.material-air") == "M 0 0 L -80.0 0.0 A 80 80 0 0 1 80.0 0.0 Z"
 }
+
+test "at any width, the loupe's words are clear of its heading and its edges" {
+  set_time_limit(120s)
+  tab = helpers.phone(320, 568)
+    .open("/#table=water,31_block,diamond,8,60,20,0_block,crystal,8,68,20,0_end")
+  ride_at(tab, 80.0)
+  for width in [320, 340, 360, 390, 1280] {
+    tab.resize(width, 568)
+    for boundary in 1..=5 {
+      tab.click("Go to boundary {boundary}")
+      words = tab.bounding_box(css(".readings"))
+      expect helpers.is_inside(words, tab.bounding_box(css(".closeup")))
+    }
+  }
+}
