@@ -1,6 +1,6 @@
-.closeup { display: flex; gap: 0.9rem; align-items: center; justify-content: center; height: 10.4rem; padding: 0 0.9rem 0.9rem }
-svg { flex: none; width: 9.5rem }
-.readings { flex: 1; font-variant-numeric: tabular-nums }
+.closeup { display: flex; gap: 0.9rem; align-items: center; justify-content: center; min-height: 10.4rem; padding: 0 0.9rem 0.9rem }
+svg { min-width: 0; width: 9.5rem }
+.readings { flex: 1 0 9.6rem; font-variant-numeric: tabular-nums }
 p { margin: 0 0 0.2rem }
 .sides { font-size: 1.05rem; font-weight: 600 }
 .verdict { color: var(--light); font-weight: 600 }
