@@ -19,6 +19,11 @@ main, aside { display: flex; flex-direction: column; gap: 0.75rem; min-width: 0 
   .cafe { --under-picture: 16rem }
 }
 
+/* Where the picture can't shrink to leave that room, the page has to be long enough to scroll to it. */
+@media (max-height: 38rem), (pointer: coarse) {
+  .cafe { padding-bottom: 5rem }
+}
+
 @media (max-width: 58rem), (max-width: 72rem) and (max-height: 34.5rem) {
   .cafe { grid-template-columns: minmax(0, max(24rem, (100dvh - var(--under-picture)) * 1200 / 680)); padding-inline: 0.5rem }
 

@@ -62,7 +62,7 @@ test "on a sideways phone, a chosen table and its count toward the trap stay in 
 // The least windows, and those on each side of a change of layout.
 const edges: List<(Int, Int)> = [
   (320, 553), (667, 375), (641, 553), (667, 552), (928, 553), (929, 553), (929, 375), (1153, 375),
-  (1153, 552), (700, 740),
+  (1153, 552), (700, 740), (1024, 658),
 ]
 
 // These lean toward small windows, where there's least room to spare.
