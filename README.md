@@ -66,7 +66,7 @@ Below, a *flight* is one straight move of the glint, to a surface or to the end 
 - Proved: a flight stops at the next surface within reach. If the material beyond is different it adds exactly one entry to the log, with that place and time, and otherwise it adds none. Moving on never changes or removes an entry, and taking a ride up removes just those from after that moment. Entries are in order of time. The first starts in the material round the straw, and each other in the one that the entry before left the glint in. The replay's rows are one for each entry, in the same order, with its number, materials, outcome and both angles.
 - Also proved: the next surface is the nearest one ahead, of the room or of something on the table. A clear face is passed over only if it touches the opaque thing ahead, to within 0.000001 of a unit, or if the glint is inside something that was added later. An opaque surface ends the ride, and crossing a boundary never takes the glint past one.
 - Only tested: where a ray crosses one side or one circle, which material a point is in, and that a ride is made of nothing but such flights, or the first part of one where it was taken up. The tests ride all 720 aims at the eight tables, generated rides that steer, and rides on generated laid tables, half of which have faces and corners in a level glint's way. They walk along each trail, a few units at a time, to see that no boundary was missed or made up, and nothing opaque was passed through.
-- Only tested: that the page shows those rows. They're read back at the eight tables, for the longest unsteered ride there, which has 24, and at a few laid tables. Picking a row, to go to its moment, is only tested too.
+- Only tested: that the page shows those rows. They're read back at the eight tables, for the longest unsteered ride there, which has 24, and at a few laid tables. Picking a row, to go to its moment, is only tested too. So is that no row is cut off, which is tried at generated tables and widths, and with a 20-pixel font.
 
 **On reaching the eye, the page draws where the straw would seem to be.**
 - Proved: there's such a place just when the eye is reached. It's straight back along the heading that the glint arrived on, at its apparent depth or at the edge of the room, whichever is nearer.
@@ -84,12 +84,15 @@ Below, a *flight* is one straight move of the glint, to a surface or to the end 
 - Only tested: that a ride that was never steered ends as it did before. The tests take up all 720 aims at the eight tables, and rides on generated laid tables, on a boundary, a hair before one and in between.
 - Only tested: when the button and G work, the pause, the old trail, the hint, and that the slider stays still on a phone.
 
-It's also proved that a ride wins stars just when it reaches the eye, that the third is for getting there unsteered, and that adding a star to those saved loses no other. Each table's second star, the hints, the dots, the camera, the controls and the rest of the picture are only tested. So is the fact that every star can be won.
+It's also proved that a ride wins stars just when it reaches the eye, that the third is for getting there unsteered, and that adding a star to those saved loses no other. Each table's second star, the hints, the dots, the camera, the controls and the rest of the picture are only tested. So is the fact that every star can be won. So are what's in view in a small window, and a tap beside another finger, for which the phone is Chromium's emulated one.
 
 **Every laid table is within the limits, and its link or a reload gives back exactly that table.**
 - Proved: no table can be made, by any code, with more than eight pieces, an eye out of range or a piece that fails the check on pieces. Any other can be. A piece that passes is from 2 to 12 cm, doesn't have the glint's start inside it, and has all of its outline within the room and 48 cm across, give or take rounding. Reading a table's link gives back exactly that table.
 - Only tested: a piece's outline from its numbers, its distance from the glint's start, and that the check refuses no piece that's allowed. Those are compared with a separate model.
 - Only tested: that a link that's cut short is refused, that what's saved comes back, and all that the page does with a change, a drag, Undo, Share and Keep. What's saved is checked against the limits each time that it's read.
+
+**A typed number is kept for what it was typed for, or refused with a reason that can be read.**
+- Only tested: the tests leave a field by keys, buttons, the picture, a link and a reload, with a finger and with a mouse.
 
 **A laid table's count and hint agree with real rides.**
 - Proved: each of the 720 aims gets a trial ride, and just those that pass are counted, once each. There's a hint just when there's such an aim, and it's ten degrees wide and holds one. The clear pieces come after the tumbler in the order that they were added, and no wood is left out.
