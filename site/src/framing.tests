@@ -92,7 +92,11 @@ fn tour(screen: Screen) {
   screen.press(tab, "Hint")
   tab.type("Moment of the replay", "2")
   check_playable(screen, tab)
+
+  // This may come up where Hint was, and a press that's too soon would count as a double one.
+  wait(1s)
   screen.press(tab, "Ride from here")
+  expect caption(tab) == "Paused."
   check_playable(screen, tab)
   scroll_away(tab)
   tab.press("n")

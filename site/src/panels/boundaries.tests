@@ -2,8 +2,8 @@
 import random
 import test_tabs { BrowserTab, css }
 import ../helpers { all_rows, desk, is_inside, phone, ride_at }
+import ../laying/arrangement { Arrangement }
 import ../laying/link
-import ../layouts { Layout }
 import ../replay
 import ../ride { Ride }
 
@@ -32,18 +32,17 @@ test "rows between diamond and crystal are given in full" {
 }
 
 // Of the rides that are soon over, this is the one that meets most boundaries.
-fn busiest_ride(layout: Layout) -> (F64, Ride) {
-  rides = List.filled_by(72, i => {
-    aim = F64(i) * 5.0 - 175.0
-    var flown = layout.launch(aim)
+fn busiest_ride(arranged: Arrangement) -> (F64, Ride)? {
+  layout = arranged.layout()
+  var rides = List<(F64, Ride)>()
+  for degrees in -175..=180 by 5 {
+    var flown = layout.launch(F64(degrees))
     for _ in 0..100 { flown.advance(layout.scene, 0.1, 0.0) }
-    (aim, flown)
-  })
+    is_soon_over = flown.ending is not none and flown.log.meetings.size <= 30
+    if is_soon_over { rides.push((F64(degrees), flown)) }
+  }
 
-  rides
-      .filter(((_, flown)) => flown.ending is not none and flown.log.meetings.size <= 30)
-      .max_by(((_, flown)) => flown.log.meetings.size)
-    else panic("none is soon over")
+  rides.max_by(((_, flown)) => flown.log.meetings.size)
 }
 
 fn in_full(row: Row) -> Text {
@@ -57,10 +56,9 @@ test "at any laid table and any width, every row is given in full" {
   seed = each(0..6)
   var dice = random.new(u64(seed))
   arranged = helpers.any_table(edit dice)
-  (aim, flown) = busiest_ride(arranged.layout())
-  tab = (if seed % 2 == 0 { phone(320, 568) } else { desk(320, 568) }).open(
-    "/#{link.write(arranged)}"
-  )
+  (aim, flown) = busiest_ride(arranged) else panic("none is soon over")
+  screen = if seed % 2 == 0 { phone(320, 568) } else { desk(320, 568) }
+  tab = screen.open("/#{link.write(arranged)}")
   ride_at(tab, aim)
   for width in [320, 320 + dice.below(100), 320 + dice.below(1600)] {
     tab.resize(width, 568)
