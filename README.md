@@ -118,6 +118,12 @@ Where the prover can't rule out a failure, these are checked as the page runs: a
 - A frame's steering is one turn, made as the frame begins. A ride that's taken up partway through a frame keeps and counts all of that turn, and can't turn again until the rest of the frame has passed. So taking it up over and over is no way to turn faster.
 - The view follows the glint, unless the device asks for less motion.
 
+## Limits
+
+- An arrow key that's pressed during the replay, and held through Ride from here, doesn't steer until it's pressed again.
+- Text that isn't a number, such as "1e", gets a separate notice with a Dismiss button, unlike the other refusals.
+- The game has been tried only in Chromium, and on no real phone.
+
 ## The code
 
 It's all in site/src.
