@@ -94,3 +94,19 @@ test "clicking about at random breaks nothing" {
   tab.set_frame_rate(10)
   tab.run_random_steps(60)
 }
+
+test "the stars, the table and the sound that an earlier page saved still open" {
+  awards = ["seen", "special", "hands_off"].map(
+    star => "\{\"level\":\"cats_chandelier\",\"star\":\"{star}\"}"
+  )
+  ball = `{"form":"ball","stuff":{"clear":"glass"},"size":8,"across":56,"up":24,"turn":0}`
+  tab = open_tab("/")
+  tab.store(:local, "stars", "\{\"awards\":[{awards.join(",")}]}")
+  tab.store(:local, "my-table", "\{\"drink\":\"syrup\",\"eye\":31,\"pieces\":[{ball}]}")
+  tab.store(:local, "muted", "true")
+  tab.reload()
+  expect tab.texts(css("h2")) == ["Table 1 Tap Water"] and tab.texts(css(".total")) == ["3 of 24"]
+  expect tab.attribute("Sound", "aria-pressed") == "false"
+  sit_at(tab, "My Table")
+  expect helpers.count(tab) == 6
+}

@@ -38,3 +38,15 @@ test "with the sound off, none is played, until it's turned on again" {
   watch_replay(tab)
   expect notes() == on_the_way
 }
+
+test "a miss ends on two low notes" {
+  ride_at(open_tab("/"), 0.0)
+  expect notes() == [880.0, 196.0, 164.8]
+}
+
+test "a reflection is an octave above the note of the material that it's in" {
+  tab = open_tab("/")
+  helpers.sit_at(tab, "Neat Grenadine")
+  ride_at(tab, 45.0)
+  expect notes().first() == 1174.6
+}

@@ -113,3 +113,22 @@ test "H does nothing in a dialog" with test_tabs {
   for key in ["?", "h", "escape"] { tab.press(key) }
   expect tab.count(css(".hint-fan")) == 0
 }
+
+test "a hint from mid-ride stays to its end, goes when it's taken up, and is back for aiming"
+    with test_tabs {
+  tab = open_tab("/")
+  tab.set_frame_rate(10)
+  helpers.set_aim(tab, 77.0)
+  tab.click("Launch")
+  wait(1s)
+  tab.click("Pause")
+  tab.press("h")
+  tab.click("Resume")
+  helpers.finish_ride(tab)
+  expect caption(tab) == "Missed. You hit the wall. Try aiming between 75° and 85°."
+  helpers.take_up(tab, 2.0)
+  expect caption(tab) == "Paused." and tab.count(css(".hint-fan")) == 0
+  tab.click("Aim again")
+  expect caption(tab) == "Try aiming between 75° and 85°."
+  expect tab.count(css(".hint-fan")) == 1 and tab.count(css(".old-trail")) == 2
+}

@@ -1,5 +1,5 @@
 import test_tabs { css, open_tab, wait }
-import ../helpers { caption, place_of }
+import ../helpers { caption, count, enter, path_of, place_of }
 
 with test_tabs
 
@@ -22,4 +22,28 @@ test "the ride waits while the tables are being looked at" {
   wait(10s)
   tab.press("escape")
   expect caption(tab) == "Paused." and place_of(tab, ".glint") == waiting_at
+}
+
+test "at a shared table no card is the current one, and My Table's is drawn apart from the stage" {
+  set_time_limit(120s)
+  tab = helpers.arrange()
+  tab.click("Add block")
+  enter(tab, "Size (cm)", "8")
+  tab.click("Add ball")
+  tab.type("Material", "Air")
+  enter(tab, "Across (cm)", "28")
+  tab.visit("/#table=water,31_ball,air,8,56,24,0_block,glass,16,56,24,0_end")
+  expect count(tab) == 6
+  tab.click("Tables")
+  expect tab.count(css(".table-card[aria-current]")) == 0
+
+  // The stage's pieces are in the other order, so its cut would take the whole block away.
+  card = ".table-card[aria-label='My Table'] .laid"
+  expect tab.count(css("{card} > [clip-path='url(#card-4)'] > .material-glass")) == 1
+  expect tab.count(css("#card-4")) == 1
+  expect path_of(tab, "#card-4 path").ends_with(path_of(tab, "{card} > .material-air"))
+  tab.click("My Table")
+  expect count(tab) == 8
+  tab.click("Tables")
+  expect tab.attribute(css(".table-card[aria-current]"), "aria-label") == "My Table"
 }
