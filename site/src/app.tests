@@ -1,7 +1,8 @@
 import test_tabs { css, open_tab }
-import ./helpers { caption, place_of, ride_at, sit_at }
-import ./vector { at }
+import ./helpers/playing { ride_at, sit_at }
+import ./helpers/reading { caption, count, place_of, points_of }
 import ./levels
+import ./vector { at }
 
 with test_tabs
 
@@ -18,7 +19,7 @@ test "on reaching the eye, the page draws the straw where it seems to be" {
   expect caption(tab) == "Seen! The straw seems to be in the water, 1.6 cm from where it is."
 
   // The straw leans back by 26.2 degrees, and the glass has turned the light by 5.4 more.
-  [foot, top] = helpers.points_of(tab, ".phantom .stripes") else panic("it isn't straight")
+  [foot, top] = points_of(tab, ".phantom .stripes") else panic("it isn't straight")
   expect (top - foot).bearing().to_fixed(1) == "-31.6"
   expect place_of(tab, ".phantom circle") == at(317.9, 483.2)
   expect tab.is_visible("Is that straw broken?")
@@ -108,5 +109,5 @@ test "the stars, the table and the sound that an earlier page saved still open" 
   expect tab.texts(css("h2")) == ["Table 1 Tap Water"] and tab.texts(css(".total")) == ["3 of 24"]
   expect tab.attribute("Sound", "aria-pressed") == "false"
   sit_at(tab, "My Table")
-  expect helpers.count(tab) == 6
+  expect count(tab) == 6
 }

@@ -1,8 +1,9 @@
 import random
-import ./helpers { any_table, rides_seen, steps_along }
+import ./helpers/laid_tables { any_table, merry_go_round }
+import ./helpers/rides { rides_seen, steps_along }
+import ./illusion
 import ./levels { Level }
 import ./ride { Ride }
-import ./illusion
 
 // Whether a point is under a label, which is 176 by 32, or within `reach` of that each way.
 fn is_under(center: Vector, point: Vector, reach: Vector) -> Bool {
@@ -49,7 +50,7 @@ test "so it is on any table that can be laid" {
 }
 
 test "so it is after a ride of two minutes" {
-  layout = helpers.merry_go_round().layout()
+  layout = merry_go_round().layout()
   var ride = layout.launch(90.0)
   ride.advance(layout.scene, 600.0, 0.0)
   check_label(ride, layout)

@@ -1,5 +1,6 @@
 import test_tabs { BrowserTab, css, open_tab, wait }
-import ./helpers { caption, ride_at }
+import ./helpers/playing { ride_at, sit_at }
+import ./helpers/reading { caption }
 
 type Listener {}
 
@@ -46,7 +47,7 @@ test "a miss ends on two low notes" {
 
 test "a reflection is an octave above the note of the material that it's in" {
   tab = open_tab("/")
-  helpers.sit_at(tab, "Neat Grenadine")
+  sit_at(tab, "Neat Grenadine")
   ride_at(tab, 45.0)
   expect notes().first() == 1174.6
 }

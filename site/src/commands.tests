@@ -1,5 +1,6 @@
 import test_tabs { BrowserTab, css, open_tab, wait }
-import ./helpers { caption, ride_at }
+import ./helpers/playing { finish_ride, ride_at, set_aim }
+import ./helpers/reading { caption }
 
 with test_tabs
 
@@ -36,7 +37,7 @@ test "asking for a replay in the middle of a ride does nothing, then or later" {
   tab.click("Launch")
   wait(500ms)
   tab.press("r")
-  helpers.finish_ride(tab)
+  finish_ride(tab)
   expect tab.count(css(".splash")) == 2 and not tab.is_visible("Stop")
 }
 
@@ -142,7 +143,7 @@ test "until a ride ends, Space does what the main button says from every stop th
 test "Space launches after a click on an aim button, and pauses after a click on Sound" {
   tab = open_tab("/")
   tab.set_frame_rate(10)
-  helpers.set_aim(tab, 79.0)
+  set_aim(tab, 79.0)
   tab.click("Aim clockwise")
   tab.press("space")
   expect tab.is_visible("Pause")
@@ -150,7 +151,7 @@ test "Space launches after a click on an aim button, and pauses after a click on
   tab.press("space")
   expect caption(tab) == "Paused." and tab.attribute("Sound", "aria-pressed") == "false"
   tab.press("space")
-  helpers.finish_ride(tab)
+  finish_ride(tab)
   expect caption(tab).starts_with("Seen!")
   tab.click("Aim again")
   expect tab.texts(css(".aim")) == ["79.5°"]
@@ -159,7 +160,7 @@ test "Space launches after a click on an aim button, and pauses after a click on
 test "a button that's reached with Tab takes Space itself, even if it was clicked before" {
   tab = open_tab("/")
   if each(false, true) { tab.click("Aim clockwise") }
-  helpers.set_aim(tab, 79.0)
+  set_aim(tab, 79.0)
   tab.press("tab")
   expect tab.is_focused("Aim clockwise")
   tab.press("space")
@@ -226,10 +227,10 @@ test "in a dialog and after a ride, Space presses the button that has the focus"
 test "a Space that's held until the ride has ended doesn't repeat the last click either" {
   tab = open_tab("/")
   tab.set_frame_rate(10)
-  helpers.set_aim(tab, 180.0)
+  set_aim(tab, 180.0)
   for button in ["Launch", "Pause", "Follow the glint"] { tab.click(button) }
   tab.key_down("space")
-  helpers.finish_ride(tab)
+  finish_ride(tab)
   tab.key_repeat("space")
   tab.key_up("space")
   expect main_button(tab) == "Aim again"

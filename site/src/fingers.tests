@@ -1,6 +1,8 @@
 // Buttons that are tapped while another finger is down.
 import test_tabs { BrowserTab, css, wait }
-import ./helpers { caption, finish_ride, phone, place_of, ride_at, stage, take_up }
+import ./helpers/playing { finish_ride, ride_at, take_up }
+import ./helpers/reading { caption, place_of, stage }
+import ./helpers/screens { phone }
 
 with test_tabs
 

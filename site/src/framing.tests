@@ -1,7 +1,9 @@
 // What's in view when the player hasn't scrolled.
 import random
 import test_tabs { BrowserTab, css, wait }
-import ./helpers { Screen, caption, desk, phone, set_aim, stage }
+import ./helpers/playing { set_aim }
+import ./helpers/reading { caption, stage }
+import ./helpers/screens { Screen, desk, phone }
 
 with test_tabs
 

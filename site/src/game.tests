@@ -1,9 +1,10 @@
 import test_tabs { BrowserTab, css, open_tab, wait }
-import ./helpers { caption, finish_ride, path_of, place_of }
+import ./helpers/playing { finish_ride, ride_at }
+import ./helpers/reading { all_rows, caption, path_of, place_of }
+import ./logbook
+import ./optics
 import ./picture/paths
 import ./scene { Solid }
-import ./optics
-import ./logbook
 import ./vector { Vector, at }
 
 with test_tabs
@@ -47,8 +48,8 @@ test "the glint on the page moves at its material's speed, in the ride and in th
   stretch = stretches[each(0..stretches.size)]
   tab = open_tab("/")
   tab.set_frame_rate(10)
-  helpers.sit_at(tab, stretch.table)
-  helpers.set_aim(tab, stretch.aim)
+  playing.sit_at(tab, stretch.table)
+  playing.set_aim(tab, stretch.aim)
   tab.click("Launch")
   check_speed(tab, stretch)
   finish_ride(tab)
@@ -106,8 +107,8 @@ test "on the page, each opaque thing ends the ride and is named" {
     (:glass_bridge, :lamp, "the lampshade"),
     (:proposal, :ring, "the ring's band"),
   ] {
-    helpers.sit_at(tab, table.title)
-    helpers.ride_at(tab, first_aim_to(solid, table))
+    playing.sit_at(tab, table.title)
+    ride_at(tab, first_aim_to(solid, table))
     expect caption(tab) == "Missed. You hit {name}."
   }
 }
@@ -120,7 +121,7 @@ fn row_for(number: Int, meeting: logbook.Meeting) -> Text {
 
 fn check_shown(tab: BrowserTab, ride: Ride, table: Level) {
   meetings = ride.log.meetings
-  expect helpers.all_rows(tab) == List.filled_by(meetings.size, i => row_for(i + 1, meetings[i]))
+  expect all_rows(tab) == List.filled_by(meetings.size, i => row_for(i + 1, meetings[i]))
   expect path_of(tab, ".trail") == paths.line(ride.trail().map(waypoint => waypoint.place))
   straw = illusion.of(ride, table.layout().scene) else panic("it wasn't seen")
   expect path_of(tab, ".sight") == paths.line([ride.ray.origin, straw.place])
@@ -131,15 +132,15 @@ test "at every table, the page shows the rows, the trail and the straw that the 
   table = Level.all[each(0..Level.all.size)]
   bearing = if table == :tap_water { 80.0 } else { hints.special_aim(table) }
   tab = open_tab("/")
-  helpers.sit_at(tab, table.title)
-  helpers.ride_at(tab, bearing)
+  playing.sit_at(tab, table.title)
+  ride_at(tab, bearing)
   check_shown(tab, by_the_rules(table, bearing), table)
 }
 
 test "so it does when steering has changed the way into an eye that would have been reached anyway" {
   tab = open_tab("/")
   tab.set_frame_rate(10)
-  helpers.set_aim(tab, 80.0)
+  playing.set_aim(tab, 80.0)
   tab.click("Launch")
   wait(3s)
   tab.key_down("up")
@@ -162,8 +163,8 @@ test "the dots stop where the glint is about to be trapped" {
   set_time_limit(120s)
   tab = open_tab("/")
   tab.set_frame_rate(10)
-  helpers.sit_at(tab, "The Round Carafe")
-  helpers.set_aim(tab, 43.0)
+  playing.sit_at(tab, "The Round Carafe")
+  playing.set_aim(tab, 43.0)
   tab.click("Launch")
   wait(2s)
   foretold = end_of_dots(tab)
@@ -182,8 +183,8 @@ test "at every frame, the dots end where the glint is 1.7 seconds later, however
 
   tab = open_tab("/")
   tab.set_frame_rate(10)
-  helpers.sit_at(tab, title)
-  helpers.set_aim(tab, bearing)
+  playing.sit_at(tab, title)
+  playing.set_aim(tab, bearing)
   tab.click("Launch")
   var foretold = List<Vector>(), reached = List<Vector>()
   while tab.is_visible("Pause") {

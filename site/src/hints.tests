@@ -1,5 +1,6 @@
 import test_tabs { BrowserTab, css, open_tab, wait }
-import ./helpers { caption, ride_at, sit_at }
+import ./helpers/playing { finish_ride, ride_at, set_aim, sit_at, take_up }
+import ./helpers/reading { caption, cells, path_of }
 
 test "a hint always has its aim inside it" (level: Level, progress: Progress) {
   hint = hint_for(level, progress)
@@ -44,7 +45,7 @@ test "after a miss, H or the button shows the hint beside the ending" with test_
   ride_at(tab, 0.0)
   if each(true, false) { tab.press("h") } else { tab.click("Hint") }
   expect caption(tab) == "Missed. You hit the ceiling. Try aiming between 75° and 85°."
-  expect tab.is_visible("1 boundary") and helpers.cells(tab).size == 5
+  expect tab.is_visible("1 boundary") and cells(tab).size == 5
 }
 
 // These are all at The Round Carafe.
@@ -61,14 +62,14 @@ table Situation | aim: F64 | has_button: Bool {
 fn get_into(tab: BrowserTab, situation: Situation) {
   tab.set_frame_rate(10)
   tab.press("n")
-  helpers.set_aim(tab, situation.aim)
+  set_aim(tab, situation.aim)
   if situation == :aiming { return }
   tab.click("Launch")
   wait(300ms)
   match situation {
     :riding => {}
     :paused => tab.click("Pause")
-    else => helpers.finish_ride(tab)
+    else => finish_ride(tab)
   }
 
   if situation == :replaying {
@@ -78,7 +79,7 @@ fn get_into(tab: BrowserTab, situation: Situation) {
 }
 
 fn ride_on_show(tab: BrowserTab) -> List<Text> {
-  tab.texts(css(".controls, .loupe, .boundaries")) + [helpers.path_of(tab, ".trail")]
+  tab.texts(css(".controls, .loupe, .boundaries")) + [path_of(tab, ".trail")]
 }
 
 test "in every situation, H shows the hint at once and changes nothing else" with test_tabs {
@@ -118,15 +119,15 @@ test "a hint from mid-ride stays to its end, goes when it's taken up, and is bac
     with test_tabs {
   tab = open_tab("/")
   tab.set_frame_rate(10)
-  helpers.set_aim(tab, 77.0)
+  set_aim(tab, 77.0)
   tab.click("Launch")
   wait(1s)
   tab.click("Pause")
   tab.press("h")
   tab.click("Resume")
-  helpers.finish_ride(tab)
+  finish_ride(tab)
   expect caption(tab) == "Missed. You hit the wall. Try aiming between 75° and 85°."
-  helpers.take_up(tab, 2.0)
+  take_up(tab, 2.0)
   expect caption(tab) == "Paused." and tab.count(css(".hint-fan")) == 0
   tab.click("Aim again")
   expect caption(tab) == "Try aiming between 75° and 85°."

@@ -1,5 +1,5 @@
 import random
-import ./helpers { any_table }
+import ./helpers/laid_tables { any_table, merry_go_round }
 import ./hints { winning_aim }
 import ./layouts { Layout }
 import ./logbook { Meeting }
@@ -269,7 +269,7 @@ test "so does one on any table that can be laid" (seed: u32) {
 
 test "so does one that goes round for minutes" {
   var dice = random.new(each(1, 2, 3))
-  check_ends_as_before(helpers.merry_go_round().layout(), 90.0, edit dice)
+  check_ends_as_before(merry_go_round().layout(), 90.0, edit dice)
 }
 
 // The slow way to go back is to launch again, and steer the same way until that moment.

@@ -1,9 +1,8 @@
 import json
 import test_tabs { BrowserTab, css, open_blank_tab, open_tab, wait }
-import ./helpers {
-  arrange, block_and_prism, bubble, caption, count, laid, open_my_table, refusal, ride_at,
-  saved_table, stage, sit_at, table_of,
-}
+import ./helpers/laid_tables { block_and_prism, bubble, laid, merry_go_round, table_of }
+import ./helpers/playing { arrange, enter, open_my_table, ride_at, set_aim, sit_at }
+import ./helpers/reading { all_rows, caption, cells, count, refusal, saved_table, stage }
 
 with test_tabs
 
@@ -36,7 +35,7 @@ test "the hint holds an aim that gets there, even if it's asked for before the c
   expect caption(tab) == "Try aiming between 30° and 40°." and tab.count(css(".hint-fan")) == 1
   ride_at(tab, 35.5)
   expect caption(tab) == "Seen! The straw seems to be on the ceiling, 21.7 cm from where it is."
-  expect helpers.all_rows(tab)[3..]
+  expect all_rows(tab)[3..]
     == ["4 Air → Crystal bends 69.4° 33.4°", "5 Crystal → Air bends 26.6° 49.5°"]
 }
 
@@ -140,7 +139,7 @@ test "a count that's for another table is never shown, however quickly that chan
   tab.click("2. Crystal prism")
   for pause in [0ms, 3ms, 7ms, 12ms, 25ms] {
     for (turn, aims) in [("10", 2), ("20", 0), ("0", 3)] {
-      helpers.enter(tab, "Turn (°)", turn)
+      enter(tab, "Turn (°)", turn)
       right = "{aims} of 720 aims reach the eye without steering."
       always(() => tab.is_visible("Counting…") or tab.is_visible(right), () => wait(pause))
     }
@@ -191,14 +190,14 @@ test "clicking about at random while arranging breaks nothing, and leaves a tabl
 
 test "the replay lists all 219 boundaries of a ride that takes two minutes" {
   set_time_limit(240s)
-  tab = open_my_table(helpers.merry_go_round())
+  tab = open_my_table(merry_go_round())
   tab.click("Follow the glint")
   tab.set_frame_rate(10)
-  helpers.set_aim(tab, 90.0)
+  set_aim(tab, 90.0)
   tab.click("Launch")
   wait(131s)
   expect caption(tab).starts_with("Seen!") and tab.is_visible("219 boundaries")
-  expect helpers.cells(tab).has("219") and tab.count(css(".splash")) == 219
+  expect cells(tab).has("219") and tab.count(css(".splash")) == 219
   list = tab.bounding_box(css("#boundary-rows"))
   expect tab.bounding_box("Go to boundary 219").overlaps(list)
 

@@ -1,5 +1,6 @@
 import random
-import ./helpers { any_table, rides_seen }
+import ./helpers/laid_tables { any_table }
+import ./helpers/rides { rides_seen }
 import ./layouts { Layout }
 import ./levels { Level }
 

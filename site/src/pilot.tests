@@ -1,6 +1,7 @@
 import random
 import test_tabs { BrowserTab, css, open_tab, wait }
-import ./helpers { caption, finish_ride, place_of, ride_at, stage }
+import ./helpers/playing { finish_ride, ride_at, set_aim }
+import ./helpers/reading { caption, place_of, stage }
 
 with test_tabs
 
@@ -133,7 +134,7 @@ test "an arrow key that's still held when the ride ends doesn't scroll the page"
   tab = open_tab("/")
   tab.set_frame_rate(10)
   tab.resize(800, 600)
-  helpers.set_aim(tab, 180.0)
+  set_aim(tab, 180.0)
   tab.click("Launch")
   tab.key_down("down")
   finish_ride(tab)

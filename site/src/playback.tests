@@ -1,5 +1,6 @@
 import test_tabs { BrowserTab, becomes_true, css, open_tab, wait }
-import ./helpers { all_rows, cells, place_of, ride_at }
+import ./helpers/playing { finish_ride, ride_at, set_aim, sit_at }
+import ./helpers/reading { all_rows, cells, place_of }
 import ./vector { at }
 
 with test_tabs
@@ -95,7 +96,7 @@ fn is_in_view(tab: BrowserTab, number: Int) -> Bool {
 test "a long list keeps up with the glint, and has every row in order" {
   set_time_limit(120s)
   tab = open_tab("/")
-  helpers.sit_at(tab, "Neat Grenadine")
+  sit_at(tab, "Neat Grenadine")
   ride_at(tab, 45.0)
   expect tab.is_visible("23 boundaries") and is_in_view(tab, 23) and not is_in_view(tab, 1)
   expect cells(tab).reversed()[..5].reversed()
@@ -148,7 +149,7 @@ const longest_ride: List<Text> = [
 test "the longest ride has every row, with the right materials and angles" {
   set_time_limit(120s)
   tab = open_tab("/")
-  helpers.sit_at(tab, "Neat Grenadine")
+  sit_at(tab, "Neat Grenadine")
   ride_at(tab, 137.0)
   expect all_rows(tab) == longest_ride
   expect tab.is_visible("24 boundaries") and current(tab) == ["24"]
@@ -165,8 +166,8 @@ test "a steered ride that's longer still is listed as it goes, and a pause adds 
   set_time_limit(120s)
   tab = open_tab("/")
   tab.set_frame_rate(10)
-  helpers.sit_at(tab, "Neat Grenadine")
-  helpers.set_aim(tab, 140.5)
+  sit_at(tab, "Neat Grenadine")
+  set_aim(tab, 140.5)
   tab.focus("Launch")
 
   // The key takes half a degree off the aim, and then steers for the whole ride.
@@ -178,7 +179,7 @@ test "a steered ride that's longer still is listed as it goes, and a pause adds 
   wait(2s)
   expect so_far.size == 3 and all_rows(tab) == so_far
   tab.click("Resume")
-  helpers.finish_ride(tab)
+  finish_ride(tab)
   listed = all_rows(tab)
   expect listed[..3] == so_far and tab.is_visible("25 boundaries")
   expect listed.map(row => row.cut(' ').0.to_int() else 0) == List.filled_by(25, i => i + 1)
@@ -187,13 +188,13 @@ test "a steered ride that's longer still is listed as it goes, and a pause adds 
 // It's trapped in a corner of the tumbler, where its last two boundaries are 0.5 ms apart.
 fn ride_into_corner(tab: BrowserTab) {
   tab.set_frame_rate(10)
-  helpers.sit_at(tab, "The Proposal")
-  helpers.set_aim(tab, -22.0)
+  sit_at(tab, "The Proposal")
+  set_aim(tab, -22.0)
   tab.click("Launch")
   tab.key_down("left")
   wait(2200ms)
   tab.key_up("left")
-  helpers.finish_ride(tab)
+  finish_ride(tab)
 }
 
 test "a row can be picked however soon after it the ride ended" {
@@ -209,7 +210,7 @@ test "on a phone, the list keeps up without scrolling the picture away" {
   set_time_limit(120s)
   tab = open_tab("/")
   tab.resize(390, 800)
-  helpers.sit_at(tab, "Neat Grenadine")
+  sit_at(tab, "Neat Grenadine")
   picture = tab.bounding_box(css(".stage"))
   ride_at(tab, 45.0)
   expect tab.bounding_box(css(".stage")) == picture and is_in_view(tab, 23)

@@ -1,6 +1,8 @@
 // Ride from here, as a player uses it.
 import test_tabs { BrowserTab, css, open_tab, wait }
-import ./helpers { caption, finish_ride, path_of, place_of, ride_at, take_up }
+import ./helpers/laid_tables { merry_go_round }
+import ./helpers/playing { arrange, finish_ride, open_my_table, ride_at, set_aim, sit_at, take_up }
+import ./helpers/reading { all_rows, caption, cells, count, path_of, place_of }
 import ./vector
 
 with test_tabs
@@ -61,11 +63,11 @@ test "a miss is taken up where the replay shows it, and steered into the eye" {
 
 test "a ride can be taken up again and again, and leaves three old trails at most" {
   tab = after_ride_at(77.0)
-  (place, rows) = (place_of(tab, ".glint"), helpers.cells(tab))
+  (place, rows) = (place_of(tab, ".glint"), cells(tab))
   take_up(tab, 2.0)
   leave_alone(tab)
   expect caption(tab) == wall and place_of(tab, ".glint") == place and tab.is_visible("5.9 s")
-  expect helpers.cells(tab) == rows
+  expect cells(tab) == rows
   take_up(tab, 3.0)
   hold(tab, "right")
   expect caption(tab) == wall
@@ -93,7 +95,7 @@ test "steering from before the moment still counts" {
 test "steering from after the moment doesn't count" {
   tab = open_tab("/")
   tab.set_frame_rate(10)
-  helpers.set_aim(tab, 80.0)
+  set_aim(tab, 80.0)
   tab.click("Launch")
   wait(2s)
   tab.key_down("right")
@@ -133,7 +135,7 @@ test "at a shared table it puts the hint away, and changes neither the count nor
   expect tab.count(css(".hint-fan")) == 0 and caption(tab) == "Paused."
   hold(tab, "right")
   expect centimeters_off(tab, "on the ceiling").round() == 24.0
-  expect helpers.count(tab) == 3 and stars(tab) == "0 of 24"
+  expect count(tab) == 3 and stars(tab) == "0 of 24"
 }
 
 test "G takes up a replay that's playing, and the ride stays there" {
@@ -160,7 +162,7 @@ fn check_g_does_nothing(tab: BrowserTab) {
 }
 
 test "G does nothing while aiming, riding, paused or arranging, or at the end of a ride" {
-  tab = helpers.arrange()
+  tab = arrange()
   tab.set_frame_rate(10)
   check_g_does_nothing(tab)
   for button in ["Done", "Launch", "Pause", "Resume"] {
@@ -220,27 +222,27 @@ test "Space sets off a ride that was taken up by a click, by G on the slider, or
 test "a trapped ride is taken up at a row of the list, with its reflections so far" {
   set_time_limit(120s)
   tab = open_tab("/")
-  helpers.sit_at(tab, "The Round Carafe")
+  sit_at(tab, "The Round Carafe")
   ride_at(tab, 43.0)
-  rows = helpers.all_rows(tab)
+  rows = all_rows(tab)
 
   // The last row is the end of the ride.
   tab.click("Go to boundary 11")
   expect not tab.is_visible("Ride from here")
   tab.click("Go to boundary 5")
   tab.press("g")
-  expect caption(tab) == "Paused." and helpers.all_rows(tab) == rows[..5]
+  expect caption(tab) == "Paused." and all_rows(tab) == rows[..5]
   expect said(tab, ".trap-warning strong") == "4 of 10"
   leave_alone(tab)
-  expect caption(tab).starts_with("Trapped!") and helpers.all_rows(tab) == rows
+  expect caption(tab).starts_with("Trapped!") and all_rows(tab) == rows
 }
 
 test "a ride of two minutes is taken up far from either end, and its list goes on from there" {
   set_time_limit(240s)
-  tab = helpers.open_my_table(helpers.merry_go_round())
+  tab = open_my_table(merry_go_round())
   tab.click("Follow the glint")
   tab.set_frame_rate(10)
-  helpers.set_aim(tab, 90.0)
+  set_aim(tab, 90.0)
   tab.click("Launch")
   wait(131s)
   ending = caption(tab)
@@ -263,7 +265,7 @@ test "the button fits a phone, and the slider stays under the finger as it comes
 
   // These have the shortest and the longest of the buttons that go with it.
   for (title, aim) in [("Tap Water", 180.0), ("The Proposal", 72.0)] {
-    helpers.sit_at(tab, title)
+    sit_at(tab, title)
     ride_at(tab, aim)
     tab.focus(slider)
     (track, bar) = (tab.bounding_box(slider), tab.bounding_box(css(".controls")))

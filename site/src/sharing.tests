@@ -1,7 +1,7 @@
 import test_tabs { BrowserTab, css, open_tab }
-import ./helpers {
-  arrange, block_and_prism, bubble, caption, count, open_my_table, ride_at, saved_table, sit_at,
-}
+import ./helpers/laid_tables { block_and_prism, bubble }
+import ./helpers/playing { arrange, open_my_table, ride_at, sit_at }
+import ./helpers/reading { caption, count, saved_table }
 
 with test_tabs
 

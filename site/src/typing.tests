@@ -1,7 +1,10 @@
 // What becomes of a number that's typed without Enter.
 import json
 import test_tabs { BrowserTab, css, wait }
-import ./helpers { Screen, desk, laid, phone, refusal, saved_table, stage, table_of }
+import ./helpers/laid_tables { laid, table_of }
+import ./helpers/playing { enter, set_aim }
+import ./helpers/reading { count, refusal, saved_table, stage }
+import ./helpers/screens { Screen, desk, phone }
 import ./laying/arrangement { Arrangement }
 
 with test_tabs
@@ -79,7 +82,7 @@ test "a press that leaves a refused number does its job, and the reason stays un
   screen.press(tab, "Done")
   expect tab.is_visible("Launch") and saved_table(tab).eye == 31
   check_reason(screen, tab, eyes_limit)
-  helpers.set_aim(tab, 80.0)
+  set_aim(tab, 80.0)
   expect refusal(tab) == ""
 
   for button in ["Arrange", "Add block"] { screen.press(tab, button) }
@@ -222,9 +225,9 @@ test "a number that's kept or refused moves no button" {
   set_time_limit(120s)
   tab = lay_ball_and_block(phone(each(320, 360, 390), 640))
   for typed in ["13", "5"] {
-    _ = helpers.count(tab)
+    _ = count(tab)
     before = distance_below_picture(tab, "Add prism")
-    helpers.enter(tab, size, typed)
+    enter(tab, size, typed)
     expect distance_below_picture(tab, "Add prism").is_near(before, 0.5)
   }
 }

@@ -1,5 +1,6 @@
 import test_tabs { BrowserTab, css, open_blank_tab, open_tab, wait }
-import ./helpers { finish_ride, place_of, stage }
+import ./helpers/playing { set_aim, sit_at }
+import ./helpers/reading { place_of, stage }
 
 with test_tabs
 
@@ -12,8 +13,8 @@ fn view_box(tab: BrowserTab) -> List<F64> {
 test "the camera keeps the glint in view and stays in the room, and pulls back at the end" {
   tab = open_tab("/")
   tab.set_frame_rate(10)
-  helpers.sit_at(tab, "The Cat's Crystal")
-  helpers.set_aim(tab, 67.0)
+  sit_at(tab, "The Cat's Crystal")
+  set_aim(tab, 67.0)
   tab.click("Launch")
   for _ in 0..12 {
     wait(500ms)
@@ -30,7 +31,7 @@ test "the camera keeps the glint in view and stays in the room, and pulls back a
 test "pressing above the glint steers up, wherever the camera has gone" {
   tab = open_tab("/")
   tab.set_frame_rate(10)
-  helpers.set_aim(tab, 90.0)
+  set_aim(tab, 90.0)
   tab.click("Launch")
   wait(600ms)
   tab.click("Pause")

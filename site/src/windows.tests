@@ -1,6 +1,6 @@
 // Which of app.css's layouts a window gets.
 import test_tabs { BoundingBox, css }
-import ./helpers { Screen, desk, phone }
+import ./helpers/screens { Screen, desk, phone }
 
 with test_tabs
 

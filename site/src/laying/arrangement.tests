@@ -1,5 +1,5 @@
 import random
-import ../helpers { block_and_prism, bubble, laid, table_of }
+import ../helpers/laid_tables { any_table, block_and_prism, bubble, laid, table_of }
 import ../illusion
 import ../ride { Ride }
 import ../vector { at }
@@ -106,7 +106,7 @@ test "new pieces are allowed, and keep apart, until there are eight" (form: Form
 
 test "there's room for a new piece on any table that isn't full" (seed: u32, form: Form) {
   var dice = random.new(seed)
-  arranged = helpers.any_table(edit dice)
+  arranged = any_table(edit dice)
   if arranged.pieces.size == 8 { return }
   expect arranged.after(:add(form)).pieces[..arranged.pieces.size] == arranged.pieces
 }

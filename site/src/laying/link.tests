@@ -1,6 +1,6 @@
 import json
 import random
-import ../helpers { any_table, block_and_prism }
+import ../helpers/laid_tables { any_table, block_and_prism }
 
 test "a link spells out the whole table, and goes on meaning that" {
   expect write(arrangement.start()) == "table=water,31_end"

@@ -1,5 +1,5 @@
 import random
-import ../helpers { laid }
+import ../helpers/laid_tables { any_piece, laid }
 
 fn corners_of(piece: Piece) -> List<Text> {
   :polygon(corners) = piece.shape() else panic("it's round")
@@ -79,6 +79,6 @@ fn is_allowed_by_model(piece: Piece) -> Bool {
 test "a piece is allowed just when a walk round its outline keeps within the limits" (seed: u32) {
   set_time_limit(120s)
   var dice = random.new(Int(seed))
-  piece = helpers.any_piece(edit dice)
+  piece = any_piece(edit dice)
   expect (piece.fault() is none) == is_allowed_by_model(piece)
 }

@@ -1,5 +1,6 @@
 import test_tabs { BrowserTab, css, open_tab }
-import ../helpers { ride_at }
+import ../helpers/playing { open_my_table, ride_at, sit_at }
+import ../helpers/screens { desk }
 
 with test_tabs
 
@@ -20,20 +21,20 @@ test "Keep and its warning are under the picture once the glint is seen, until i
 }
 
 test "the warning leaves its room under the title, so that the picture doesn't move" {
-  tab = helpers.desk(1280, 800).open("/#table=water,31_end")
+  tab = desk(1280, 800).open("/#table=water,31_end")
   picture = tab.bounding_box(css(".stage"))
   ride_at(tab, 80.0)
   expect not tab.is_visible(warning_in("hgroup")) and tab.bounding_box(css(".stage")) == picture
 }
 
 test "Arrange is beside the title, except while arranging, and has no warning" {
-  tab = helpers.open_my_table()
+  tab = open_my_table()
   expect beside_title(tab) == ["Arrange", "Share"]
   ride_at(tab, 80.0)
   expect beside_title(tab) == ["Share"] and tab.count(warning_in("main")) == 0
   expect tab.is_visible(css("hgroup p", text: "Lay it as you like."))
   tab.click("Arrange")
   expect beside_title(tab) == ["Share"] and tab.count("Arrange") == 0
-  helpers.sit_at(tab, "Soda")
+  sit_at(tab, "Soda")
   expect beside_title(tab).is_empty()
 }

@@ -1,8 +1,7 @@
 import test_tabs { BrowserTab, css, open_tab, wait }
-import ../helpers {
-  add, arrange, block_and_prism, bubble, caption, count, enter, laid, open_my_table, refusal,
-  ride_at, saved_table, sit_at,
-}
+import ../helpers/laid_tables { block_and_prism, bubble, laid, table_of }
+import ../helpers/playing { add, arrange, enter, open_my_table, ride_at, set_aim, sit_at }
+import ../helpers/reading { all_rows, caption, count, path_of, refusal, saved_table, stage }
 
 with test_tabs
 
@@ -29,7 +28,7 @@ test "Arrange puts away the ride, the old trails and the hint, and keeps the aim
   ride_at(tab, 180.0)
   tab.click("Aim again")
   tab.click("Hint")
-  helpers.set_aim(tab, 80.0)
+  set_aim(tab, 80.0)
   tab.click("Launch")
   wait(each(1500ms, 10s))
   tab.click("Arrange")
@@ -44,7 +43,7 @@ test "while arranging, nothing aims or launches" {
   tab = arrange()
   before = tab.screen().replace("Counting…", "5 of 720 aims reach the eye without steering.")
   for key in ["space", "right", "shift+up", "a", "h", "r", "n"] { tab.press(key) }
-  tab.point_at(helpers.stage(), 700.0, 100.0)
+  tab.point_at(stage(), 700.0, 100.0)
   tab.pointer_down()
   tab.pointer_up()
   tab.press("space")
@@ -117,7 +116,7 @@ test "arranging still works when storage is full" {
 fn ride_and_return(tab: BrowserTab, aim: F64) -> List<Text> {
   tab.click("Done")
   ride_at(tab, aim)
-  said = helpers.all_rows(tab) + [caption(tab)]
+  said = all_rows(tab) + [caption(tab)]
   tab.click("Arrange")
   said
 }
@@ -202,7 +201,7 @@ test "a piece can be picked, reshaped and removed" {
   tab.click("1. Wood block")
   expect ["Material", "Shape", "Size (cm)", "Across (cm)", "Up (cm)"].map(field => tab.value(field))
     == ["wood", "block", "6", "35", "11"]
-  expect helpers.path_of(tab, ".picked") == helpers.path_of(tab, ".wood")
+  expect path_of(tab, ".picked") == path_of(tab, ".wood")
   tab.type("Shape", "Ball")
   expect tab.texts(css("#pieces button")) == ["1. Wood ball", "2. Crystal prism"]
   tab.click("Remove")
@@ -212,7 +211,7 @@ test "a piece can be picked, reshaped and removed" {
 }
 
 test "a shape that doesn't fit, or a blank number, leaves the piece as it was" {
-  tab = arrange(helpers.table_of([laid(:prism, "ice", 6.0, 30.0, 2.0)]))
+  tab = arrange(table_of([laid(:prism, "ice", 6.0, 30.0, 2.0)]))
   tab.click("1. Ice prism")
   tab.type("Shape", "Block")
   expect refusal(tab) == "A piece can't go below the table." and tab.value("Shape") == "prism"

@@ -1,7 +1,10 @@
 // That the replay's list cuts nothing off. test/large_font.mjs tries it with a larger font.
 import random
 import test_tabs { BrowserTab, css }
-import ../helpers { all_rows, desk, is_inside, phone, ride_at }
+import ../helpers/laid_tables { any_table }
+import ../helpers/playing { ride_at }
+import ../helpers/reading { all_rows }
+import ../helpers/screens { desk, is_inside, phone }
 import ../laying/arrangement { Arrangement }
 import ../laying/link
 import ../replay
@@ -55,7 +58,7 @@ test "at any laid table and any width, every row is given in full" {
   set_time_limit(120s)
   seed = each(0..6)
   var dice = random.new(u64(seed))
-  arranged = helpers.any_table(edit dice)
+  arranged = any_table(edit dice)
   (aim, flown) = busiest_ride(arranged) else panic("none is soon over")
   screen = if seed % 2 == 0 { phone(320, 568) } else { desk(320, 568) }
   tab = screen.open("/#{link.write(arranged)}")

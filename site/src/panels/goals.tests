@@ -1,5 +1,5 @@
 import test_tabs { BrowserTab, css, open_tab }
-import ../helpers { ride_at, sit_at }
+import ../helpers/playing { finish_ride, ride_at, set_aim, sit_at }
 import ../hints
 import ../levels { Level }
 
@@ -65,10 +65,10 @@ test "two tabs that play at once keep each other's stars" {
   (first, second) = (open_tab("/"), open_tab("/"))
   sit_at(second, "Soda")
   first.set_frame_rate(10)
-  helpers.set_aim(first, 80.0)
+  set_aim(first, 80.0)
   first.click("Launch")
   ride_at(second, 75.0)
-  helpers.finish_ride(first)
+  finish_ride(first)
   expect total(first) == "4 of 24" and total(second) == "4 of 24"
 }
 

@@ -1,5 +1,7 @@
 import test_tabs { BrowserTab, css, open_tab, wait }
-import ../helpers { path_of, ride_at, set_aim }
+import ../helpers/playing { ride_at, set_aim, sit_at }
+import ../helpers/reading { path_of }
+import ../helpers/screens { is_inside, phone }
 
 with test_tabs
 
@@ -56,7 +58,7 @@ test "in a replay, the loupe shows the boundary that was chosen" {
 
 test "the loupe shows a shallow approach coming back on the side that it came from" {
   tab = open_tab("/")
-  helpers.sit_at(tab, "Neat Grenadine")
+  sit_at(tab, "Neat Grenadine")
   expect readings(tab) == [
     "Syrup → Air",
     "Comes in at 45.0°",
@@ -74,15 +76,14 @@ test "the loupe shows a shallow approach coming back on the side that it came fr
 
 test "at any width, the loupe's words are clear of its heading and its edges" {
   set_time_limit(120s)
-  tab = helpers.phone(320, 568)
-    .open("/#table=water,31_block,diamond,8,60,20,0_block,crystal,8,68,20,0_end")
+  tab = phone(320, 568).open("/#table=water,31_block,diamond,8,60,20,0_block,crystal,8,68,20,0_end")
   ride_at(tab, 80.0)
   for width in [320, 340, 360, 390, 1280] {
     tab.resize(width, 568)
     for boundary in 1..=5 {
       tab.click("Go to boundary {boundary}")
       words = tab.bounding_box(css(".readings"))
-      expect helpers.is_inside(words, tab.bounding_box(css(".closeup")))
+      expect is_inside(words, tab.bounding_box(css(".closeup")))
     }
   }
 }

@@ -2,7 +2,8 @@
 // game, by Snell's law and the tumbler's measurements. The others are the rules' own answers, which
 // levels.tests and illusion.tests check.
 import test_tabs { BrowserTab, css, open_tab, wait }
-import ../helpers { caption, path_of, place_of, ride_at, set_aim, sit_at }
+import ../helpers/playing { ride_at, set_aim, sit_at }
+import ../helpers/reading { caption, path_of, place_of, points_of }
 import ../levels { Level }
 import ../optics { Material }
 import ../scene { Scene, Solid }
@@ -57,7 +58,7 @@ test "the straw looks broken at the waterline, just while the glint is in the ey
   expect path_of(tab, ".faded .stripes") == "M 330.0 570.0 L 231.5 370.0"
 
   // It's the part of the straw that the glint left from that's put at the end of the line of sight.
-  [foot, top] = helpers.points_of(tab, ".phantom .stripes") else panic("it isn't straight")
+  [foot, top] = points_of(tab, ".phantom .stripes") else panic("it isn't straight")
   expect foot.distance_to(top).is_near(222.9, 0.15)
   expect foot.distance_to(at(317.9, 483.2)).is_near(100.3, 0.15)
   expect top.distance_to(at(317.9, 483.2)).is_near(122.6, 0.15)

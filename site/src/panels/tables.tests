@@ -1,5 +1,6 @@
 import test_tabs { css, open_tab, wait }
-import ../helpers { caption, count, enter, path_of, place_of }
+import ../helpers/playing { arrange, enter }
+import ../helpers/reading { caption, count, path_of, place_of }
 
 with test_tabs
 
@@ -26,7 +27,7 @@ test "the ride waits while the tables are being looked at" {
 
 test "at a shared table no card is the current one, and My Table's is drawn apart from the stage" {
   set_time_limit(120s)
-  tab = helpers.arrange()
+  tab = arrange()
   tab.click("Add block")
   enter(tab, "Size (cm)", "8")
   tab.click("Add ball")

@@ -1,5 +1,6 @@
 import test_tabs { BrowserTab, css, open_tab, wait }
-import ../helpers { caption, ride_at, sit_at }
+import ../helpers/playing { ride_at, set_aim, sit_at }
+import ../helpers/reading { caption }
 
 with test_tabs
 
@@ -31,7 +32,7 @@ test "the count climbs through a ride, and reads 10 just when the glint is trapp
   tab = open_tab("/")
   tab.set_frame_rate(10)
   sit_at(tab, "The Round Carafe")
-  helpers.set_aim(tab, 43.0)
+  set_aim(tab, 43.0)
   tab.click("Launch")
   while tab.is_visible("Pause") {
     // Every boundary but the first is a reflection.

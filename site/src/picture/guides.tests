@@ -1,5 +1,6 @@
 import test_tabs { css }
-import ../helpers { arrange, enter, path_of }
+import ../helpers/playing { arrange, enter }
+import ../helpers/reading { path_of }
 
 with test_tabs
 

@@ -1,5 +1,7 @@
 import test_tabs { BoundingBox, BrowserTab, css, open_tab }
-import ../helpers { caption, place_of, points_of, ride_at, sit_at }
+import ../helpers/playing { ride_at, sit_at }
+import ../helpers/reading { caption, place_of, points_of }
+import ../helpers/rides { steps_along }
 import ../vector { Vector }
 
 with test_tabs
@@ -41,7 +43,7 @@ test "the label is in the picture, hides none of the result, and points to the s
 
   expect points_of(tab, ".phantom .stripes").all(end => 56.0 <= end.y <= 600.0)
   for (line, reach) in [(".trail", 5.0), (".sight", 1.0), (".aura", 10.0)] {
-    expect not helpers.steps_along(points_of(tab, line)).any(point => is_near(label, point, reach))
+    expect not steps_along(points_of(tab, line)).any(point => is_near(label, point, reach))
   }
 
   expect not boxes(tab, ":is(.skin, .hair, .hat, .remark)").any(box => box.overlaps(label))

@@ -1,11 +1,13 @@
 import test_tabs { BrowserTab, css }
-import ../helpers { bubble, laid, open_my_table, path_of, table_of }
+import ../helpers/laid_tables { block_and_prism, bubble, laid, table_of }
+import ../helpers/playing { open_my_table, sit_at }
+import ../helpers/reading { path_of, stage }
 
 with test_tabs
 
 // Whether the browser finds that element uppermost at this place in the room.
 fn is_on_top(tab: BrowserTab, selector: Str, x: F64, y: F64) -> Bool {
-  tab.point_at(helpers.stage(), x, y)
+  tab.point_at(stage(), x, y)
   tab.count(css(".stage {selector}:hover")) == 1
 }
 
@@ -29,8 +31,8 @@ test "wood is drawn over a later piece" {
 }
 
 test "My Table's card pictures it" {
-  tab = open_my_table(helpers.block_and_prism())
-  helpers.sit_at(tab, "Soda")
+  tab = open_my_table(block_and_prism())
+  sit_at(tab, "Soda")
   tab.click("Tables")
   card = ".table-card[aria-label='My Table']"
   expect path_of(tab, "{card} .wood") == "M 760.0 320.0 L 760.0 440.0 L 640.0 440.0 L 640.0 320.0 Z"
