@@ -1,6 +1,6 @@
 import random
 import ./helpers/laid_tables { any_table, merry_go_round }
-import ./helpers/rides { rides_seen, steps_along }
+import ./helpers/rides { rides_seen, steps_along, unsteered }
 import ./illusion
 import ./levels { Level }
 import ./ride { Ride }
@@ -51,9 +51,7 @@ test "so it is on any table that can be laid" {
 
 test "so it is after a ride of two minutes" {
   layout = merry_go_round().layout()
-  var ride = layout.launch(90.0)
-  ride.advance(layout.scene, 600.0, 0.0)
-  check_label(ride, layout)
+  check_label(unsteered(layout, 90.0, seconds: 600.0), layout)
 }
 
 test "a trail that fills the room leaves the label the rafters or the front of the table" {

@@ -1,7 +1,7 @@
 import test_tabs { BrowserTab, css, open_tab, wait }
 import ./helpers/playing { finish_ride, ride_at }
 import ./helpers/reading { all_rows, caption, path_of, place_of }
-import ./logbook
+import ./helpers/rides { rows_for, unsteered }
 import ./optics
 import ./picture/paths
 import ./scene { Solid }
@@ -81,17 +81,9 @@ test "a ride waits while its tab is hidden, and the gap counts as a tenth of a s
   expect place_of(tab, ".glint").distance_to(start).is_near(38.35, 0.15)
 }
 
-// The same ride by the rules alone, with no page.
-fn by_the_rules(table: Level, bearing: F64) -> Ride {
-  laid = table.layout()
-  var ride = laid.launch(bearing)
-  ride.advance(laid.scene, 120.0, 0.0)
-  ride
-}
-
 fn first_aim_to(solid: Solid, table: Level) -> F64 {
   aims = List.filled_by(361, half_degrees => F64(half_degrees) / 2.0)
-  aims.first_where(bearing => by_the_rules(table, bearing).ending == :struck(solid))
+  aims.first_where(bearing => unsteered(table.layout(), bearing).ending == :struck(solid))
     else panic("no aim gets there")
 }
 
@@ -113,15 +105,8 @@ test "on the page, each opaque thing ends the ride and is named" {
   }
 }
 
-fn row_for(number: Int, meeting: logbook.Meeting) -> Text {
-  verdict = if meeting.is_reflection() { "reflects" } else { "bends" }
-  angles = "{meeting.angle_in().to_fixed(1)}° {meeting.angle_out().to_fixed(1)}°"
-  "{number} {meeting.from.label} → {meeting.into.label} {verdict} {angles}"
-}
-
 fn check_shown(tab: BrowserTab, ride: Ride, table: Level) {
-  meetings = ride.log.meetings
-  expect all_rows(tab) == List.filled_by(meetings.size, i => row_for(i + 1, meetings[i]))
+  expect all_rows(tab) == rows_for(ride)
   expect path_of(tab, ".trail") == paths.line(ride.trail().map(waypoint => waypoint.place))
   straw = illusion.of(ride, table.layout().scene) else panic("it wasn't seen")
   expect path_of(tab, ".sight") == paths.line([ride.ray.origin, straw.place])
@@ -134,7 +119,7 @@ test "at every table, the page shows the rows, the trail and the straw that the 
   tab = open_tab("/")
   playing.sit_at(tab, table.title)
   ride_at(tab, bearing)
-  check_shown(tab, by_the_rules(table, bearing), table)
+  check_shown(tab, unsteered(table.layout(), bearing), table)
 }
 
 test "so it does when steering has changed the way into an eye that would have been reached anyway" {

@@ -6,7 +6,7 @@ import ./scene { Body, Prop }
 import ./vector { at, toward }
 
 // Rides without steering, in a room whose one prop is an eye.
-fn ridden(bodies: [Body], eye: Vector, from: Vector, bearing: F64) -> (Ride, Scene) {
+fn ride_among(bodies: [Body], eye: Vector, from: Vector, bearing: F64) -> (Ride, Scene) {
   room = Scene { bodies, props: [Prop { solid: :eye, shape: :disc(eye, 20.0) }] }
   var ride = Ride(room, Ray { origin: from, heading: toward(bearing) })
   ride.advance(room, 60.0, 0.0)
@@ -19,7 +19,7 @@ fn prism(corner: Vector, one: Vector, other: Vector) -> Body {
 }
 
 test "through nothing but air, the straw seems to be where it is" {
-  (ride, room) = ridden([], at(900.0, 300.0), at(200.0, 300.0), 90.0)
+  (ride, room) = ride_among([], at(900.0, 300.0), at(200.0, 300.0), 90.0)
   illusion = of(ride, room) else panic("it wasn't seen")
   expect illusion.centimeters_off < 1e-6 and illusion.whereabouts == :within(:air)
   expect illusion.lean(ride, -20.0).is_near(-20.0, 1e-6)
@@ -27,7 +27,7 @@ test "through nothing but air, the straw seems to be where it is" {
 
 test "under 133 of water, it seems to be under 100" {
   pool = Body { material: :water, shape: shape.box(100.0, 400.0, 500.0, 590.0) }
-  (ride, room) = ridden([pool], at(300.0, 150.0), at(300.0, 533.0), 0.0)
+  (ride, room) = ride_among([pool], at(300.0, 150.0), at(300.0, 533.0), 0.0)
   illusion = of(ride, room) else panic("it wasn't seen")
   expect illusion.place.distance_to(at(300.0, 500.0)) < 1e-3
   expect illusion.whereabouts == :within(:water) and illusion.centimeters_off.is_near(1.65, 1e-3)
@@ -35,7 +35,7 @@ test "under 133 of water, it seems to be under 100" {
 
 test "light that's turned down into the eye puts the straw on the ceiling" {
   turner = prism(at(750.0, 250.0), at(750.0, 150.0), at(850.0, 250.0))
-  (ride, room) = ridden([turner], at(800.0, 500.0), at(200.0, 200.0), 90.0)
+  (ride, room) = ride_among([turner], at(800.0, 500.0), at(200.0, 200.0), 90.0)
   illusion = of(ride, room) else panic("it wasn't seen")
   expect illusion.place.distance_to(at(800.0, scene.ceiling)) < 1e-3
   expect illusion.whereabouts == :on(:ceiling)
@@ -43,7 +43,7 @@ test "light that's turned down into the eye puts the straw on the ceiling" {
 
 test "a reflection shows the straw's mirror image" {
   turner = prism(at(750.0, 450.0), at(750.0, 350.0), at(850.0, 450.0))
-  (ride, room) = ridden([turner], at(800.0, 550.0), at(700.0, 400.0), 90.0)
+  (ride, room) = ride_among([turner], at(800.0, 550.0), at(700.0, 400.0), 90.0)
   illusion = of(ride, room) else panic("it wasn't seen")
 
   // An upright straw, in a mirror that slopes down to the right, has its top to the left.
@@ -51,14 +51,14 @@ test "a reflection shows the straw's mirror image" {
 }
 
 test "there's no illusion if the eye is missed" {
-  (ride, room) = ridden([], at(900.0, 300.0), at(200.0, 300.0), 80.0)
+  (ride, room) = ride_among([], at(900.0, 300.0), at(200.0, 300.0), 80.0)
   expect of(ride, room) is none
 }
 
 test "light that comes a long way round puts the straw upright on the wall" {
   down = prism(at(750.0, 250.0), at(750.0, 150.0), at(850.0, 250.0))
   back = prism(at(750.0, 350.0), at(850.0, 350.0), at(750.0, 450.0))
-  (ride, room) = ridden([down, back], at(600.0, 400.0), at(200.0, 200.0), 90.0)
+  (ride, room) = ride_among([down, back], at(600.0, 400.0), at(200.0, 200.0), 90.0)
   illusion = of(ride, room) else panic("it wasn't seen")
   expect illusion.place.distance_to(at(1200.0, 400.0)) < 1e-3
   expect illusion.whereabouts == :on(:wall) and illusion.lean(ride, -20.0) == 0.0

@@ -1,5 +1,6 @@
 import random
 import ./helpers/laid_tables { any_table, merry_go_round }
+import ./helpers/rides { unsteered }
 import ./hints { winning_aim }
 import ./layouts { Layout }
 import ./logbook { Meeting }
@@ -8,22 +9,16 @@ import ./ride { Ride }
 import ./scene { Scene, Solid }
 import ./vector { Vector }
 
-fn ridden(level: Level, aim: F64) -> Ride {
-  layout = level.layout()
-  var ride = layout.launch(aim)
-  ride.advance(layout.scene, 120.0, 0.0)
-  ride
-}
-
 test "every table can be won without steering, but not from the aim that it starts with" (
   level: Level,
 ) {
-  expect ridden(level, winning_aim(level)).is_seen()
-  expect not ridden(level, level.layout().first_aim).is_seen()
+  layout = level.layout()
+  expect unsteered(layout, winning_aim(level)).is_seen()
+  expect not unsteered(layout, layout.first_aim).is_seen()
 }
 
 test "a shallow approach is trapped in the grenadine" {
-  expect ridden(:grenadine, each(42.5, 45.0, 47.5, -45.0)).ending == :trapped
+  expect unsteered(Level.grenadine.layout(), each(42.5, 45.0, 47.5, -45.0)).ending == :trapped
 }
 
 // The tests below check a finished ride against the table itself. They never cast a ray, as the
@@ -124,8 +119,7 @@ test "every aim at every table lists just the boundaries on its trail, in order"
   set_time_limit(120s)
   layout = Level.all[each(0..Level.all.size)].layout()
   for half_degrees in -360..360 {
-    var ride = layout.launch(F64(half_degrees) / 2.0)
-    ride.advance(layout.scene, 120.0, 0.0)
+    ride = unsteered(layout, F64(half_degrees) / 2.0)
     check_ending(ride, layout.scene)
     check_stretches(ride, layout.scene)
     check_meetings(ride, layout.scene)
@@ -139,19 +133,19 @@ type Milliseconds = Int where 0 <= it <= 100
 type Turn = Int where -1 <= it <= 1
 
 // The player holds a turn for ten frames of this length.
-data Hold { turn: Turn, frame: Milliseconds }
+data Stint { turn: Turn, frame: Milliseconds }
 
 test "so does a ride that's steered, at any frame rate" (
   level: Level,
   aim: HalfDegrees,
-  holds: List<Hold>,
+  stints: List<Stint>,
 ) {
   set_time_limit(120s)
   layout = level.layout()
   var ride = layout.launch(F64(aim) / 2.0)
-  for hold in holds {
+  for stint in stints {
     for _ in 0..10 {
-      ride.advance(layout.scene, F64(hold.frame) / 1000.0, F64(hold.turn))
+      ride.advance(layout.scene, F64(stint.frame) / 1000.0, F64(stint.turn))
     }
   }
 
@@ -198,7 +192,7 @@ test "the frame rate makes no difference to where an unsteered ride goes" (level
   var ride = layout.launch(winning_aim(level))
   frame = 1.0 / each(24.0, 144.0)
   while ride.ending is none { ride.advance(layout.scene, frame, 0.0) }
-  at_once = ridden(level, winning_aim(level))
+  at_once = unsteered(layout, winning_aim(level))
   expect ride.log.meetings.size == at_once.log.meetings.size
   expect ride.ray.origin.distance_to(at_once.ray.origin) < 1e-6
 }
@@ -206,7 +200,7 @@ test "the frame rate makes no difference to where an unsteered ride goes" (level
 // What all 720 unsteered rides come to: how many are seen, how many are trapped, the boundaries
 // that they meet and the seconds that they take.
 fn totals(level: Level) -> Text {
-  rides = List.filled_by(720, i => ridden(level, F64(i - 360) / 2.0))
+  rides = List.filled_by(720, i => unsteered(level.layout(), F64(i - 360) / 2.0))
   (seen, trapped) = (rides.count(it => it.is_seen()), rides.count(it => it.ending == :trapped))
   var seconds = 0.0
   for ride in rides { seconds += ride.seconds }
@@ -314,18 +308,17 @@ test "a steered ride that's taken up is where the replay shows it, and as if flo
 test "a way that's pieced together from many tries lists just the boundaries on its trail" (
   level: Level,
   aim: HalfDegrees,
-  tries: List<Hold>,
+  tries: List<Stint>,
   seed: u32,
 ) {
   set_time_limit(120s)
   var dice = random.new(seed)
   layout = level.layout()
-  var ride = layout.launch(F64(aim) / 2.0)
-  ride.advance(layout.scene, 120.0, 0.0)
-  for hold in tries {
+  var ride = unsteered(layout, F64(aim) / 2.0)
+  for stint in tries {
     ride = ride.taken_up_at(any_moment(ride, edit dice))
     for _ in 0..10 {
-      ride.advance(layout.scene, F64(hold.frame) / 1000.0, F64(hold.turn))
+      ride.advance(layout.scene, F64(stint.frame) / 1000.0, F64(stint.turn))
     }
 
     ride.advance(layout.scene, 120.0, 0.0)

@@ -1,3 +1,4 @@
+import ./helpers/rides { story }
 import ./scene { Body }
 import ./vector { at, toward }
 
@@ -11,14 +12,6 @@ const tank = Scene {
 
 fn launched(scene: Scene, x: F64, y: F64, bearing: F64) -> Ride {
   Ride(scene, Ray { origin: at(x, y), heading: toward(bearing) })
-}
-
-// Each meeting in a few words, such as "water 30.0 glass 25.9".
-fn story(ride: Ride) -> List<Text> {
-  ride.log.meetings.map(meeting => {
-    after = meeting.material_after().name
-    "{meeting.from.name} {meeting.angle_in().to_fixed(1)} {after} {meeting.angle_out().to_fixed(1)}"
-  })
 }
 
 test "a glint bends at each face of a tank, and ends on the wall" {

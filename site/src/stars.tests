@@ -1,3 +1,4 @@
+import ./helpers/rides { unsteered }
 import ./hints { special_aim }
 import ./replay
 
@@ -63,8 +64,7 @@ test "every aim wins the second star just when it does what the table asks" {
   level = Level.all[each(0..Level.all.size)]
   layout = level.layout()
   for half_degrees in -360..360 {
-    var glint = layout.launch(F64(half_degrees) / 2.0)
-    glint.advance(layout.scene, 120.0, 0.0)
+    glint = unsteered(layout, F64(half_degrees) / 2.0)
     expect won_by(glint, level).has(:special) == meets_goal(glint, level)
   }
 }

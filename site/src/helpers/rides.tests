@@ -3,6 +3,12 @@ import ../layouts { Layout }
 import ../ride { Ride }
 import ../vector { Vector }
 
+pub fn unsteered(layout: Layout, aim: F64, seconds: F64 = 120.0) -> Ride {
+  var ride = layout.launch(aim)
+  ride.advance(layout.scene, seconds, 0.0)
+  ride
+}
+
 // Rides every aim, holding one turn all the way, and keeps the rides that reach the eye.
 pub fn rides_seen(layout: Layout, turn: F64) -> List<Ride> {
   var seen = List<Ride>()
@@ -13,6 +19,24 @@ pub fn rides_seen(layout: Layout, turn: F64) -> List<Ride> {
   }
 
   seen
+}
+
+// Each meeting in a few words, such as "water 30.0 glass 25.9".
+pub fn story(ride: Ride) -> List<Text> {
+  ride.log.meetings.map(meeting => {
+    after = meeting.material_after().name
+    "{meeting.from.name} {meeting.angle_in().to_fixed(1)} {after} {meeting.angle_out().to_fixed(1)}"
+  })
+}
+
+// What the replay's list should say, such as "1 Water → Glass bends 15.7° 13.7°".
+pub fn rows_for(ride: Ride) -> List<Text> {
+  List.filled_by(ride.log.meetings.size, i => {
+    meeting = ride.log.meetings[i]
+    verdict = if meeting.is_reflection() { "reflects" } else { "bends" }
+    angles = "{meeting.angle_in().to_fixed(1)}° {meeting.angle_out().to_fixed(1)}°"
+    "{i + 1} {meeting.from.label} → {meeting.into.label} {verdict} {angles}"
+  })
 }
 
 // Walks along a line, by steps of 2 units at most.

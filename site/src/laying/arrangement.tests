@@ -1,24 +1,14 @@
 import random
 import ../helpers/laid_tables { any_table, block_and_prism, bubble, laid, table_of }
+import ../helpers/rides { story, unsteered }
 import ../illusion
-import ../ride { Ride }
 import ../vector { at }
 import ../words
 
-fn ridden(layout: Layout, aim: F64) -> Ride {
-  var ride = layout.launch(aim)
-  ride.advance(layout.scene, 60.0, 0.0)
-  ride
-}
-
-// Each boundary in a few words, such as "water 30.0 glass 25.9", and then how the ride ended.
-fn story(layout: Layout, aim: F64) -> List<Text> {
-  ride = ridden(layout, aim)
-  var lines = ride.log.meetings.map(meeting => {
-    after = meeting.material_after().name
-    "{meeting.from.name} {meeting.angle_in().to_fixed(1)} {after} {meeting.angle_out().to_fixed(1)}"
-  })
-
+// An unsteered ride's story, and then what the page would say of its ending.
+fn story_to_end(layout: Layout, aim: F64) -> List<Text> {
+  ride = unsteered(layout, aim)
+  var lines = story(ride)
   if ride.ending is some(ending) { lines.push(words.ending_of(ending)) }
   if illusion.of(ride, layout.scene) is some(seen) { lines.push(words.illusion_of(seen)) }
   lines
@@ -27,10 +17,10 @@ fn story(layout: Layout, aim: F64) -> List<Text> {
 test "it starts as Tap Water" {
   (mine, tap_water) = (start().layout(), layouts.tap_water())
   expect mine.scene == tap_water.scene and mine.eye == tap_water.eye
-  expect story(mine, 80.0) == story(tap_water, 80.0)
+  expect story_to_end(mine, 80.0) == story_to_end(tap_water, 80.0)
   for half_degrees in -360..360 {
     (here, there) =
-      (ridden(mine, F64(half_degrees) / 2.0), ridden(tap_water, F64(half_degrees) / 2.0))
+      (unsteered(mine, F64(half_degrees) / 2.0), unsteered(tap_water, F64(half_degrees) / 2.0))
     expect here.ending == there.ending and here.log.meetings.size == there.log.meetings.size
     expect here.ray.origin.distance_to(there.ray.origin) < 0.05
   }
@@ -38,18 +28,19 @@ test "it starts as Tap Water" {
 
 test "the drink and the eye can be changed" {
   syrup = start().after(:pour(:syrup)).after(:seat(20)).layout()
-  expect story(syrup, 80.0).last() == "Missed. You hit the wall."
-  expect story(syrup, 86.5).last() == "The straw seems to be in the syrup, 2.0 cm from where it is."
+  expect story_to_end(syrup, 80.0).last() == "Missed. You hit the wall."
+  expect story_to_end(syrup, 86.5).last()
+    == "The straw seems to be in the syrup, 2.0 cm from where it is."
   expect start().after(:seat(each(18, 38))) succeeds
   expect start().after(:seat(each(17, 39))) fails :eye
 }
 
 test "wood stops the glint, and a prism gets it over the top" {
   layout = block_and_prism().layout()
-  expect story(layout, 80.0)[2..] == ["Missed. You hit the wood."]
-  expect ridden(layout, 35.5).log.meetings.map(meeting => meeting.into)
+  expect story_to_end(layout, 80.0)[2..] == ["Missed. You hit the wood."]
+  expect unsteered(layout, 35.5).log.meetings.map(meeting => meeting.into)
     == [:air, :glass, :air, :crystal, :air]
-  expect story(layout, 35.5)[3..] == [
+  expect story_to_end(layout, 35.5)[3..] == [
     "air 69.4 crystal 33.4",
     "crystal 26.6 air 49.5",
     "Seen!",
@@ -59,21 +50,26 @@ test "wood stops the glint, and a prism gets it over the top" {
 
 test "faces that touch are one boundary, or none if they're of one material" {
   glass = laid(:block, "glass", 4.0, 30.0, 10.0)
-  expect story(table_of([glass, laid(:block, "diamond", 4.0, 34.0, 10.0)]).layout(), 80.0)[2..] == [
-    "air 15.4 glass 10.1",
-    "glass 10.1 diamond 6.3",
-    "diamond 6.3 air 15.4",
-    "Missed. You hit the guest, but not the eye.",
-  ]
-  expect story(table_of([glass, laid(:block, "glass", 4.0, 34.0, 10.0)]).layout(), 80.0)[4..]
+  expect story_to_end(
+    table_of([glass, laid(:block, "diamond", 4.0, 34.0, 10.0)]).layout(),
+    80.0,
+  )[2..]
+    == [
+      "air 15.4 glass 10.1",
+      "glass 10.1 diamond 6.3",
+      "diamond 6.3 air 15.4",
+      "Missed. You hit the guest, but not the eye.",
+    ]
+  expect story_to_end(table_of([glass, laid(:block, "glass", 4.0, 34.0, 10.0)]).layout(), 80.0)[4..]
     == ["Seen!", "The straw seems to be in the water, 4.5 cm from where it is."]
 }
 
 test "the later piece fills the space, but wood always stops the glint" {
-  expect story(bubble().layout(), 80.0)[6..] == ["Missed. You hit the guest, but not the eye."]
-  expect story(table_of(bubble().pieces.reversed()).layout(), 80.0)[4] == "Seen!"
+  expect story_to_end(bubble().layout(), 80.0)[6..]
+    == ["Missed. You hit the guest, but not the eye."]
+  expect story_to_end(table_of(bubble().pieces.reversed()).layout(), 80.0)[4] == "Seen!"
   buried = table_of([laid(:ball, "wood", 4.0, 32.0, 10.0), laid(:block, "glass", 8.0, 32.0, 10.0)])
-  expect story(buried.layout(), 80.0)[3..] == ["Missed. You hit the wood."]
+  expect story_to_end(buried.layout(), 80.0)[3..] == ["Missed. You hit the wood."]
 }
 
 test "a level glint passes over a top face, runs inside a bottom one, and meets a corner's upper face" {
@@ -88,11 +84,11 @@ test "a level glint passes over a top face, runs inside a bottom one, and meets 
   )
 
   layout = table_of([doorway, piece]).layout()
-  lines = story(layout, 90.0)
+  lines = story_to_end(layout, 90.0)
   expect lines[0] == "water 0.0 air 0.0" and lines[1..lines.size - 1].join(", ") == expected
   expect lines.last() == "Missed. You hit the guest, but not the eye."
   if piece.turn == 45 {
-    expect ridden(layout, 90.0).log.meetings[1].heading_after().y > 0.0
+    expect unsteered(layout, 90.0).log.meetings[1].heading_after().y > 0.0
   }
 }
 

@@ -1,5 +1,6 @@
 import random
 import ../helpers/laid_tables { any_table, block_and_prism, bubble, laid, merry_go_round, table_of }
+import ../helpers/rides { unsteered }
 import ../ride { Ride }
 import ./arrangement { Arrangement, start }
 
@@ -63,8 +64,7 @@ test "along a face or into a corner, the frame rate makes no difference" (seed: 
 test "an aim that gets there after 54 seconds is counted, and one that takes 130 isn't" {
   layout = merry_go_round().layout()
   for (aim, seconds, is_counted) in [(-180, "53.8", true), (180, "129.8", false)] {
-    var ride = layout.launch(F64(aim) / 2.0)
-    ride.advance(layout.scene, 600.0, 0.0)
+    ride = unsteered(layout, F64(aim) / 2.0, seconds: 600.0)
     expect ride.is_seen() and ride.seconds.to_fixed(1) == seconds
     expect winning_aims(layout).has(aim) == is_counted
   }

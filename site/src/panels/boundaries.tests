@@ -4,10 +4,10 @@ import test_tabs { BrowserTab, css }
 import ../helpers/laid_tables { any_table }
 import ../helpers/playing { ride_at }
 import ../helpers/reading { all_rows }
+import ../helpers/rides { rows_for }
 import ../helpers/screens { desk, is_inside, phone }
 import ../laying/arrangement { Arrangement }
 import ../laying/link
-import ../replay
 import ../ride { Ride }
 
 with test_tabs
@@ -48,12 +48,6 @@ fn busiest_ride(arranged: Arrangement) -> (F64, Ride)? {
   rides.max_by(((_, flown)) => flown.log.meetings.size)
 }
 
-fn in_full(row: Row) -> Text {
-  outcome = if row.is_reflection { "reflects" } else { "bends" }
-  angles = "{row.angle_in.to_fixed(1)}° {row.angle_out.to_fixed(1)}°"
-  "{row.number} {row.from.label} → {row.into.label} {outcome} {angles}"
-}
-
 test "at any laid table and any width, every row is given in full" {
   set_time_limit(120s)
   seed = each(0..6)
@@ -66,7 +60,7 @@ test "at any laid table and any width, every row is given in full" {
   for width in [320, 320 + dice.below(100), 320 + dice.below(1600)] {
     tab.resize(width, 568)
     check_whole(tab)
-    expect all_rows(tab) == replay.rows(flown.log).map(row => in_full(row))
+    expect all_rows(tab) == rows_for(flown)
     check_whole(tab)
   }
 }
