@@ -1,6 +1,7 @@
 import test_tabs { css, open_tab }
 import ./helpers/playing { ride_at, sit_at }
 import ./helpers/reading { caption, count, place_of, points_of }
+import ./helpers/screens { desk }
 import ./levels
 import ./vector { at }
 
@@ -75,12 +76,11 @@ test "the page fits a phone, upright or sideways" {
 }
 
 test "on a phone, the picture, Launch and the loupe are all in view at every table" {
-  tab = open_tab("/")
-  tab.resize(390, 800)
+  screen = desk(390, 800)
+  tab = screen.open()
   for _ in levels.Level.all {
     for part in [".stage", "#proceed", ".loupe svg"] {
-      box = tab.bounding_box(css(part))
-      expect box.y >= 0.0 and box.y + box.height <= 800.0
+      expect screen.shows(tab, css(part), slack: 0.0)
     }
 
     column = [".play", ".loupe", ".goals", ".boundaries"].map(part => tab.bounding_box(css(part)))

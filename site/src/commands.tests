@@ -1,6 +1,6 @@
 import test_tabs { BrowserTab, css, open_tab, wait }
 import ./helpers/playing { finish_ride, ride_at, set_aim }
-import ./helpers/reading { caption }
+import ./helpers/reading { caption, text_of }
 
 with test_tabs
 
@@ -71,7 +71,7 @@ test "the sound stays off after a reload" {
 }
 
 // A key that's held for a moment too long repeats.
-fn hold(tab: BrowserTab, key: Str, repeats: Int) {
+fn long_press(tab: BrowserTab, key: Str, repeats: Int) {
   tab.key_down(key)
   for _ in 0..repeats { tab.key_repeat(key) }
   tab.key_up(key)
@@ -79,14 +79,14 @@ fn hold(tab: BrowserTab, key: Str, repeats: Int) {
 
 test "holding N moves on by one table" {
   tab = open_tab("/")
-  hold(tab, "n", 2)
+  long_press(tab, "n", 2)
   expect tab.texts(css("h2")) == ["Table 2 The Round Carafe"]
 }
 
 test "holding Space on the slider or the main button launches, and doesn't pause as well" {
   tab = open_tab("/")
   tab.focus(css(each("input[aria-label=Aim]", "#proceed")))
-  hold(tab, "space", 1)
+  long_press(tab, "space", 1)
   expect tab.is_visible("Pause")
 }
 
@@ -101,7 +101,7 @@ test "every shortcut leaves the page the same whether it's tapped or held" {
     }
 
     tapped.press(key)
-    hold(held, key, 3)
+    long_press(held, key, 3)
     expect held.screen() == tapped.screen()
   }
 }
@@ -173,10 +173,10 @@ fn enabled_buttons(tab: BrowserTab) -> List<Text> {
   shown.filter(button => not button.ends_with("disabled")).map(button => Text(button.cut(',').0))
 }
 
-fn main_button(tab: BrowserTab) -> Text { tab.texts(css("#proceed")).join("") }
+fn main_button(tab: BrowserTab) -> Text { text_of(tab, "#proceed") }
 
 // No presses of Space leave the player aiming, one riding, and two paused.
-fn start_over(tab: BrowserTab, presses: Int) {
+fn reload_and_press_space(tab: BrowserTab, presses: Int) {
   tab.reload()
   for _ in 0..presses { tab.press("space") }
 }
@@ -185,11 +185,11 @@ test "until a ride ends, Space does what the main button says, whatever was clic
   set_time_limit(240s)
   (presses, is_tapped) = (each(0..3), each(false, true))
   tab = open_tab("/")
-  start_over(tab, presses)
+  reload_and_press_space(tab, presses)
   buttons = enabled_buttons(tab)
   expect buttons.size >= 8
   for button in buttons {
-    start_over(tab, presses)
+    reload_and_press_space(tab, presses)
     tab.press_in("Follow the glint", "tab")
     if is_tapped { tab.tap(button) } else { tab.click(button) }
     if tab.count(css("dialog[open]")) > 0 {
@@ -199,7 +199,7 @@ test "until a ride ends, Space does what the main button says, whatever was clic
     for _ in 0..2 {
       next = if main_button(tab) == "Pause" { "Resume" } else { "Pause" }
       switched_on = tab.count(css("header [aria-pressed=true]"))
-      hold(tab, "space", 1)
+      long_press(tab, "space", 1)
       expect main_button(tab) == next and tab.count(css("dialog[open]")) == 0
       expect tab.count(css("header [aria-pressed=true]")) == switched_on
     }
@@ -220,7 +220,7 @@ test "in a dialog and after a ride, Space presses the button that has the focus"
   expect tab.count(css("dialog[open]")) == 0 and main_button(tab) == "Launch"
   ride_at(tab, 180.0)
   tab.click("Sound")
-  hold(tab, "space", 1)
+  long_press(tab, "space", 1)
   expect tab.attribute("Sound", "aria-pressed") == "true" and main_button(tab) == "Aim again"
 }
 

@@ -39,7 +39,7 @@ test "Resume and Pause take a tap while another finger steers" {
 // Where the steering finger is, and whether it goes down first and comes up last.
 data Grip { is_on_picture: Bool, is_down_first: Bool, is_up_last: Bool }
 
-fn hold(tab: BrowserTab, is_on_picture: Bool) {
+fn put_steering_finger_down(tab: BrowserTab, is_on_picture: Bool) {
   if is_on_picture {
     tab.finger_down(stage(), 600.0, 560.0)
   } else {
@@ -48,9 +48,9 @@ fn hold(tab: BrowserTab, is_on_picture: Bool) {
 }
 
 fn tap_with_grip(tab: BrowserTab, target: Str, grip: Grip) {
-  if grip.is_down_first { hold(tab, grip.is_on_picture) }
+  if grip.is_down_first { put_steering_finger_down(tab, grip.is_on_picture) }
   tab.finger_down(target, 20.0, 20.0, finger: 2)
-  if not grip.is_down_first { hold(tab, grip.is_on_picture) }
+  if not grip.is_down_first { put_steering_finger_down(tab, grip.is_on_picture) }
   for finger in if grip.is_up_last { [2, 1] } else { [1, 2] } { tab.finger_up(finger: finger) }
 }
 
@@ -92,7 +92,7 @@ test "every button does just what one tap does, whatever another finger is doing
 test "a held finger goes on steering through any number of taps, and a slide off isn't one" {
   set_time_limit(120s)
   tab = pause_on_straw()
-  hold(tab, each(false, true))
+  put_steering_finger_down(tab, each(false, true))
   for steered in ["1.8", "3.6", "5.4"] {
     tab.finger_down("Resume", 20.0, 20.0, finger: 2)
     tab.finger_move("Resume", 20.0, 120.0, finger: 2)

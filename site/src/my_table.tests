@@ -1,8 +1,9 @@
 import json
-import test_tabs { BrowserTab, css, open_blank_tab, open_tab, wait }
-import ./helpers/laid_tables { block_and_prism, bubble, laid, merry_go_round, table_of }
-import ./helpers/playing { arrange, enter, open_my_table, ride_at, set_aim, sit_at }
+import test_tabs { BrowserTab, css, open_tab, wait }
+import ./helpers/laid_tables { block_and_prism, bubble, laid, table_of }
+import ./helpers/playing { arrange, enter, open_my_table, ride_at, ride_merry_go_round, sit_at }
 import ./helpers/reading { all_rows, caption, cells, count, refusal, saved_table, stage }
+import ./helpers/screens { phone }
 
 with test_tabs
 
@@ -150,10 +151,8 @@ test "a count that's for another table is never shown, however quickly that chan
 
 test "on a phone, one finger drags a piece, and the picture, the count and any refusal are in view" {
   set_time_limit(120s)
-  tab = open_blank_tab()
-  tab.add_touch_screen()
-  tab.resize(390, 800)
-  tab.visit("/")
+  screen = phone(390, 800)
+  tab = screen.open()
   for target in ["Tables", "My Table", "Arrange", "Add ball"] { tab.tap(target) }
 
   // The fields are taller than the room that's left, and mustn't scroll the picture away.
@@ -168,11 +167,7 @@ test "on a phone, one finger drags a piece, and the picture, the count and any r
   expect saved_table(tab).pieces == [laid(:ball, "glass", 4.0, 35.0, 20.0)]
   tab.finger_down(stage(), 700.0, 200.0)
   tab.finger_move(stage(), 700.0, 20.0)
-  for part in [".stage", ".count", ".refusal"] {
-    box = tab.bounding_box(css(part))
-    expect box.y >= 0.0 and box.y + box.height <= 800.0
-  }
-
+  for part in [".stage", ".count", ".refusal"] { expect screen.shows(tab, css(part), slack: 0.0) }
   tab.finger_move(stage(), 500.0, 200.0)
   tab.cancel_touch()
   expect tab.value("Across (cm)") == "35" and not tab.overflows_horizontally(css("html"))
@@ -190,12 +185,7 @@ test "clicking about at random while arranging breaks nothing, and leaves a tabl
 
 test "the replay lists all 219 boundaries of a ride that takes two minutes" {
   set_time_limit(240s)
-  tab = open_my_table(merry_go_round())
-  tab.click("Follow the glint")
-  tab.set_frame_rate(10)
-  set_aim(tab, 90.0)
-  tab.click("Launch")
-  wait(131s)
+  tab = ride_merry_go_round()
   expect caption(tab).starts_with("Seen!") and tab.is_visible("219 boundaries")
   expect cells(tab).has("219") and tab.count(css(".splash")) == 219
   list = tab.bounding_box(css("#boundary-rows"))

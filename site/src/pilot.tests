@@ -1,36 +1,33 @@
 import random
 import test_tabs { BrowserTab, css, open_tab, wait }
 import ./helpers/playing { finish_ride, ride_at, set_aim }
-import ./helpers/reading { caption, place_of, stage }
+import ./helpers/reading { aim_shown, caption, place_of, stage, steered }
 
 with test_tabs
-
-fn aim(tab: BrowserTab) -> Text { tab.texts(css(".aim")).join("") }
-fn steered(tab: BrowserTab) -> Text { tab.texts(css(".steered")).join("") }
 
 test "the keys and the buttons move the aim, which wraps round at the bottom" {
   tab = open_tab("/")
   tab.press("right")
-  expect aim(tab) == "75.5°"
+  expect aim_shown(tab) == "75.5°"
   tab.press("shift+up")
-  expect aim(tab) == "70.5°"
+  expect aim_shown(tab) == "70.5°"
   tab.click("Aim anticlockwise")
-  expect aim(tab) == "70.0°"
+  expect aim_shown(tab) == "70.0°"
   tab.type(css("input[aria-label=Aim]"), "180")
   tab.click("Aim clockwise")
-  expect aim(tab) == "-179.5°"
+  expect aim_shown(tab) == "-179.5°"
 }
 
 test "dragging aims at the pointer, and hovering doesn't" {
   tab = open_tab("/")
   tab.point_at(stage(), 585.7, 180.0)
-  expect aim(tab) == "75.0°"
+  expect aim_shown(tab) == "75.0°"
   tab.pointer_down()
-  expect aim(tab) == "45.0°"
+  expect aim_shown(tab) == "45.0°"
   tab.point_at(stage(), 900.0, 480.0)
   tab.pointer_up()
   tab.point_at(stage(), 300.0, 100.0)
-  expect aim(tab) == "90.0°"
+  expect aim_shown(tab) == "90.0°"
 }
 
 test "aiming straight at the eye misses, and allowing for the bend doesn't" {
@@ -54,7 +51,7 @@ test "steering saves a near miss, and leaves the aim alone" {
   finish_ride(tab)
   expect caption(tab).starts_with("Seen!")
   tab.click("Aim again")
-  expect aim(tab) == "75.0°"
+  expect aim_shown(tab) == "75.0°"
 }
 
 test "two keys steer no harder than one, and opposite keys cancel" {
@@ -116,7 +113,7 @@ test "straight up is never a negative aim" {
   tab = open_tab("/")
   tab.point_at(stage(), 285.0, 100.0)
   tab.pointer_down()
-  expect aim(tab) == "0.0°"
+  expect aim_shown(tab) == "0.0°"
 }
 
 test "rolling from one steering button to the other keeps steering" {
@@ -147,7 +144,7 @@ test "an arrow key that's still held when the ride ends doesn't scroll the page"
 test "an arrow key that's part of a browser's shortcut is left to the browser" {
   tab = open_tab("/")
   tab.press(each("ctrl+right", "alt+up", "meta+down"))
-  expect aim(tab) == "75.0°"
+  expect aim_shown(tab) == "75.0°"
 }
 
 test "two keys and a button together steer no harder than one" {
@@ -184,10 +181,10 @@ test "a drag goes on aiming after a second finger has come and gone" {
   tab.finger_down(stage(), 585.7, 180.0, finger: 1)
   tab.finger_down(stage(), 900.0, 480.0, finger: 2)
   tab.finger_move(stage(), 485.7, 280.0, finger: 1)
-  expect aim(tab) == "90.0°"
+  expect aim_shown(tab) == "90.0°"
   tab.finger_up(finger: 2)
   tab.finger_move(stage(), 585.7, 180.0, finger: 1)
-  expect aim(tab) == "45.0°"
+  expect aim_shown(tab) == "45.0°"
 }
 
 table Touchable | is_on_picture: Bool | button: Str {

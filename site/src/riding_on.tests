@@ -1,8 +1,11 @@
 // Ride from here, as a player uses it.
 import test_tabs { BrowserTab, css, open_tab, wait }
-import ./helpers/laid_tables { merry_go_round }
-import ./helpers/playing { arrange, finish_ride, open_my_table, ride_at, set_aim, sit_at, take_up }
-import ./helpers/reading { all_rows, caption, cells, count, path_of, place_of }
+import ./helpers/playing {
+  arrange, finish_ride, ride_at, ride_merry_go_round, set_aim, sit_at, take_up,
+}
+import ./helpers/reading {
+  aim_shown, all_rows, caption, cells, count, path_of, place_of, star_total, steered, trap_count,
+}
 import ./vector
 
 with test_tabs
@@ -10,9 +13,6 @@ with test_tabs
 const wall = "Missed. You hit the wall."
 const guest = "Missed. You hit the guest, but not the eye."
 
-fn said(tab: BrowserTab, selector: Str) -> Text { tab.texts(css(selector)).join("") }
-fn stars(tab: BrowserTab) -> Text { said(tab, ".total") }
-fn steered(tab: BrowserTab) -> Text { said(tab, ".steered") }
 fn old_trails(tab: BrowserTab) -> Int { tab.count(css(".old-trail")) }
 
 fn centimeters_off(tab: BrowserTab, whereabouts: Str) -> F64 {
@@ -32,7 +32,8 @@ fn leave_alone(tab: BrowserTab) {
   finish_ride(tab)
 }
 
-fn hold(tab: BrowserTab, key: Str) {
+// It holds that arrow key until the ride ends.
+fn resume_steering(tab: BrowserTab, key: Str) {
   tab.key_down(key)
   tab.click("Resume")
   finish_ride(tab)
@@ -50,15 +51,15 @@ test "a miss is taken up where the replay shows it, and steered into the eye" {
   expect caption(tab) == "Paused." and steered(tab) == "Steered 0.0°" and tab.is_focused("Resume")
   expect place_of(tab, ".glint") == place and path_of(tab, ".trail") == so_far
   expect old_trails(tab) == 1 and path_of(tab, ".old-trail") == given_up
-  hold(tab, "right")
+  resume_steering(tab, "right")
   expect centimeters_off(tab, "in the water").round() == 3.0
-  expect tab.is_visible("4.5 s") and stars(tab) == "1 of 24"
+  expect tab.is_visible("4.5 s") and star_total(tab) == "1 of 24"
 
   // Its replay begins at the straw.
   tab.type("Moment of the replay", "0")
   expect place_of(tab, ".glint") == vector.at(285.7, 480.0)
   tab.click("Aim again")
-  expect said(tab, ".aim") == "77.0°" and old_trails(tab) == 2
+  expect aim_shown(tab) == "77.0°" and old_trails(tab) == 2
 }
 
 test "a ride can be taken up again and again, and leaves three old trails at most" {
@@ -69,11 +70,11 @@ test "a ride can be taken up again and again, and leaves three old trails at mos
   expect caption(tab) == wall and place_of(tab, ".glint") == place and tab.is_visible("5.9 s")
   expect cells(tab) == rows
   take_up(tab, 3.0)
-  hold(tab, "right")
+  resume_steering(tab, "right")
   expect caption(tab) == wall
   take_up(tab, 2.0)
   expect old_trails(tab) == 3
-  hold(tab, "right")
+  resume_steering(tab, "right")
   expect caption(tab).starts_with("Seen!")
   take_up(tab, 3.0)
   expect old_trails(tab) == 3
@@ -83,13 +84,13 @@ test "steering from before the moment still counts" {
   tab = after_ride_at(78.0)
   expect caption(tab) == guest
   take_up(tab, 1.0)
-  hold(tab, "right")
+  resume_steering(tab, "right")
   expect caption(tab) == guest
   take_up(tab, 2.0)
   expect steered(tab) == "Steered 3.0°"
   leave_alone(tab)
   expect caption(tab) == "Seen! The straw seems to be in the water, 1.5 cm from where it is."
-  expect tab.is_visible("4.5 s") and stars(tab) == "1 of 24"
+  expect tab.is_visible("4.5 s") and star_total(tab) == "1 of 24"
 }
 
 test "steering from after the moment doesn't count" {
@@ -106,21 +107,21 @@ test "steering from after the moment doesn't count" {
   expect steered(tab) == "Steered 0.0°"
   leave_alone(tab)
   expect caption(tab) == "Seen! The straw seems to be in the water, 1.6 cm from where it is."
-  expect stars(tab) == "2 of 24"
+  expect star_total(tab) == "2 of 24"
 }
 
 test "no star is taken back, and a ride that's taken up can win the one for steering" {
   tab = after_ride_at(80.0)
-  expect caption(tab).starts_with("Seen!") and stars(tab) == "2 of 24"
+  expect caption(tab).starts_with("Seen!") and star_total(tab) == "2 of 24"
   take_up(tab, 2.0)
-  hold(tab, "right")
-  expect caption(tab) == guest and stars(tab) == "2 of 24"
+  resume_steering(tab, "right")
+  expect caption(tab) == guest and star_total(tab) == "2 of 24"
   tab.click("Aim again")
   ride_at(tab, 83.0)
   expect caption(tab) == guest
   take_up(tab, 1.0)
-  hold(tab, "left")
-  expect caption(tab).starts_with("Seen!") and stars(tab) == "3 of 24"
+  resume_steering(tab, "left")
+  expect caption(tab).starts_with("Seen!") and star_total(tab) == "3 of 24"
   take_up(tab, 4.45)
   expect steered(tab) == "Steered 10.5°"
 }
@@ -133,9 +134,9 @@ test "at a shared table it puts the hint away, and changes neither the count nor
   expect tab.count(css(".hint-fan")) == 1
   take_up(tab, 4.3)
   expect tab.count(css(".hint-fan")) == 0 and caption(tab) == "Paused."
-  hold(tab, "right")
+  resume_steering(tab, "right")
   expect centimeters_off(tab, "on the ceiling").round() == 24.0
-  expect count(tab) == 3 and stars(tab) == "0 of 24"
+  expect count(tab) == 3 and star_total(tab) == "0 of 24"
 }
 
 test "G takes up a replay that's playing, and the ride stays there" {
@@ -232,19 +233,14 @@ test "a trapped ride is taken up at a row of the list, with its reflections so f
   tab.click("Go to boundary 5")
   tab.press("g")
   expect caption(tab) == "Paused." and all_rows(tab) == rows[..5]
-  expect said(tab, ".trap-warning strong") == "4 of 10"
+  expect trap_count(tab) == "4 of 10"
   leave_alone(tab)
   expect caption(tab).starts_with("Trapped!") and all_rows(tab) == rows
 }
 
 test "a ride of two minutes is taken up far from either end, and its list goes on from there" {
   set_time_limit(240s)
-  tab = open_my_table(merry_go_round())
-  tab.click("Follow the glint")
-  tab.set_frame_rate(10)
-  set_aim(tab, 90.0)
-  tab.click("Launch")
-  wait(131s)
+  tab = ride_merry_go_round()
   ending = caption(tab)
   take_up(tab, 100.0)
   wait(500ms)

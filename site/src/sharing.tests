@@ -1,14 +1,14 @@
 import test_tabs { BrowserTab, css, open_tab }
 import ./helpers/laid_tables { block_and_prism, bubble }
 import ./helpers/playing { arrange, open_my_table, ride_at, sit_at }
-import ./helpers/reading { caption, count, saved_table }
+import ./helpers/reading { caption, count, saved_table, text_of }
 
 with test_tabs
 
 const address = "/#table=water,31_block,wood,12,70,22,0_prism,crystal,16,66,44,0_end"
 const complaint = "That link isn't a table."
 
-fn title(tab: BrowserTab) -> Text { tab.texts(css("main h2")).join("") }
+fn title(tab: BrowserTab) -> Text { text_of(tab, "main h2") }
 
 test "Share shows the whole link and copies it, while aiming or arranging or at a shared table" {
   tab = open_my_table(block_and_prism())

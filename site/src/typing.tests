@@ -130,7 +130,7 @@ fn after_leaving(arranged: Arrangement, exit: Exit) -> Arrangement {
 }
 
 // Goes back to arranging the two pieces, with the block picked.
-fn start_over(screen: Screen, tab: BrowserTab) {
+fn return_to_block(screen: Screen, tab: BrowserTab) {
   if tab.is_visible("Close") { screen.press(tab, "Close") }
   if not tab.is_visible("Done") {
     for button in ["Tables", "My Table", "Arrange"] { screen.press(tab, button) }
@@ -153,7 +153,7 @@ test "a number is kept for what it was typed for, however its field is left" {
     tab.type(field, typed)
     leave(screen, tab, exit)
     expect (exit, saved_table(tab)) == (exit, after_leaving(kept, exit))
-    start_over(screen, tab)
+    return_to_block(screen, tab)
   }
 }
 
@@ -177,7 +177,7 @@ test "a refused number's reason stays in view, however its field is left" {
 
     // What's behind a dialog is covered.
     if tab.is_visible("Close") { expect tab.is_visible(css(":popover-open .refusal")) }
-    start_over(screen, tab)
+    return_to_block(screen, tab)
     expect refusal(tab) == ""
   }
 }
@@ -197,7 +197,7 @@ test "after Done, a reason goes with whatever is done next" {
     check_reason(screen, tab, eyes_limit)
     leave(screen, tab, next)
     expect refusal(tab) == ""
-    start_over(screen, tab)
+    return_to_block(screen, tab)
   }
 }
 

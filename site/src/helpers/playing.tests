@@ -1,8 +1,9 @@
 // Does on the page what a player would.
 import json
-import test_tabs { BrowserTab, becomes_true, css, open_tab }
+import test_tabs { BrowserTab, becomes_true, css, open_tab, wait }
 import ../laying/arrangement { Arrangement }
 import ../laying/pieces { Piece }
+import ./laid_tables { merry_go_round }
 import ./reading { saved_table }
 
 pub fn sit_at(tab: BrowserTab, title: Str) {
@@ -32,6 +33,17 @@ pub fn open_my_table(arranged: Arrangement? = none, browser: Str = "tab") -> Bro
   tab = open_tab("/", browser: browser)
   if arranged is some(saved) { tab.store(:local, "my-table", json.encode(saved)) }
   sit_at(tab, "My Table")
+  tab
+}
+
+// Rides for two minutes, to the eye, with the camera still.
+pub fn ride_merry_go_round() -> BrowserTab {
+  tab = open_my_table(merry_go_round())
+  tab.click("Follow the glint")
+  tab.set_frame_rate(10)
+  set_aim(tab, 90.0)
+  tab.click("Launch")
+  wait(131s)
   tab
 }
 

@@ -1,14 +1,20 @@
 // Reads back what the page shows, and what it has saved.
 import json
-import test_tabs { BrowserTab, becomes_true, css, role }
+import test_tabs { BoundingBox, BrowserTab, becomes_true, css, role }
 import ../laying/arrangement { Arrangement }
 import ../vector { Vector, at }
 
 pub fn stage() -> Text { role(:img, "The cafe table") }
 
-pub fn caption(tab: BrowserTab) -> Text { tab.texts(css(".caption")).join("") }
+// This is empty if nothing matches.
+pub fn text_of(tab: BrowserTab, selector: Str) -> Text { tab.texts(css(selector)).join("") }
 
-pub fn refusal(tab: BrowserTab) -> Text { tab.texts(css(".refusal")).join("") }
+pub fn caption(tab: BrowserTab) -> Text { text_of(tab, ".caption") }
+pub fn refusal(tab: BrowserTab) -> Text { text_of(tab, ".refusal") }
+pub fn aim_shown(tab: BrowserTab) -> Text { text_of(tab, ".aim") }
+pub fn steered(tab: BrowserTab) -> Text { text_of(tab, ".steered") }
+pub fn star_total(tab: BrowserTab) -> Text { text_of(tab, ".total") }
+pub fn trap_count(tab: BrowserTab) -> Text { text_of(tab, ".trap-warning strong") }
 
 // Reads the place out of a transform that begins "translate(X Y)".
 pub fn place_of(tab: BrowserTab, selector: Str) -> Vector {
@@ -29,6 +35,18 @@ pub fn points_of(tab: BrowserTab, selector: Str) -> List<Vector> {
   numbers.chunks(2).list().map(pair => at(pair[0], pair[1]))
 }
 
+// Where the browser has laid out each match, in the units of the whole room.
+pub fn boxes_in_room(tab: BrowserTab, selector: Str) -> List<BoundingBox> {
+  room = tab.bounding_box(css(".stage"))
+  scale = 1200.0 / room.width
+  tab.bounding_boxes(css(".stage {selector}")).map(box => BoundingBox {
+    x: (box.x - room.x) * scale,
+    y: (box.y - room.y) * scale,
+    width: box.width * scale,
+    height: box.height * scale,
+  })
+}
+
 pub fn cells(tab: BrowserTab) -> List<Text> { tab.texts(css(".boundaries tbody td")) }
 
 // The list draws only the rows that are in view, so this scrolls through it from the top.
@@ -46,7 +64,7 @@ pub fn all_rows(tab: BrowserTab) -> List<Text> {
 // Waits for the count of aims that reach the eye.
 pub fn count(tab: BrowserTab) -> Int {
   expect becomes_true(10s, () => not tab.is_visible("Counting…"))
-  said = tab.texts(css(".count")).join("")
+  said = text_of(tab, ".count")
   said.strip_suffix(" of 720 aims reach the eye without steering.")?.to_int()
     else panic("it says {said}")
 }

@@ -20,16 +20,18 @@ pub fn Screen.press(self, tab: BrowserTab, target: Str) {
   if @is_touched { tab.tap(target) } else { tab.click(target) }
 }
 
+// A page scrolls by whole pixels, so a box may be over an edge by half of one.
+const usual_slack = 0.5
+
 // Whether all of it is in the window, as that's scrolled now.
-pub fn Screen.shows(self, tab: BrowserTab, target: Str) -> Bool {
+pub fn Screen.shows(self, tab: BrowserTab, target: Str, slack: F64 = usual_slack) -> Bool {
   window = BoundingBox { x: 0.0, y: 0.0, width: F64(@width), height: F64(@height) }
-  tab.is_visible(target) and is_inside(tab.bounding_box(target), window)
+  tab.is_visible(target) and is_inside(tab.bounding_box(target), window, slack: slack)
 }
 
-// A page scrolls by whole pixels, so this allows half of one.
-pub fn is_inside(inner: BoundingBox, outer: BoundingBox) -> Bool {
-  inner.x >= outer.x - 0.5
-    and inner.y >= outer.y - 0.5
-    and inner.x + inner.width <= outer.x + outer.width + 0.5
-    and inner.y + inner.height <= outer.y + outer.height + 0.5
+pub fn is_inside(inner: BoundingBox, outer: BoundingBox, slack: F64 = usual_slack) -> Bool {
+  inner.x >= outer.x - slack
+    and inner.y >= outer.y - slack
+    and inner.x + inner.width <= outer.x + outer.width + slack
+    and inner.y + inner.height <= outer.y + outer.height + slack
 }

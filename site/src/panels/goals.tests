@@ -1,12 +1,12 @@
 import test_tabs { BrowserTab, css, open_tab }
 import ../helpers/playing { finish_ride, ride_at, set_aim, sit_at }
+import ../helpers/reading { star_total }
 import ../hints
 import ../levels { Level }
 
 with test_tabs
 
 fn earned(tab: BrowserTab) -> List<Text> { tab.texts(css(".goals .earned")) }
-fn total(tab: BrowserTab) -> Text { tab.texts(css(".total")).join("") }
 
 test "a star is counted once, and isn't lost by a later miss" {
   tab = open_tab("/")
@@ -18,7 +18,7 @@ test "a star is counted once, and isn't lost by a later miss" {
   }
 
   expect earned(tab) == ["Reach the eye", "Get there without steering"]
-  expect total(tab) == "2 of 24"
+  expect star_total(tab) == "2 of 24"
 }
 
 test "each table says what its second star is for" {
@@ -54,7 +54,7 @@ test "stars outlast a reload, which opens the first table that's still to win" {
   sit_at(tab, "The Proposal")
   ride_at(tab, 85.0)
   tab.reload()
-  expect total(tab) == "5 of 24" and earned(tab).is_empty()
+  expect star_total(tab) == "5 of 24" and earned(tab).is_empty()
   expect tab.texts(css("h2")) == ["Table 2 The Round Carafe"]
   tab.click("Tables")
   expect tab.count(css(".tables li:first-child .lit")) == 2
@@ -69,7 +69,7 @@ test "two tabs that play at once keep each other's stars" {
   first.click("Launch")
   ride_at(second, 75.0)
   finish_ride(first)
-  expect total(first) == "4 of 24" and total(second) == "4 of 24"
+  expect star_total(first) == "4 of 24" and star_total(second) == "4 of 24"
 }
 
 test "saved stars that can't be read don't stop the game" {
@@ -77,7 +77,7 @@ test "saved stars that can't be read don't stop the game" {
   tab.store(:local, "stars", "\{\"awards\": 7}")
   tab.reload()
   ride_at(tab, 80.0)
-  expect total(tab) == "2 of 24"
+  expect star_total(tab) == "2 of 24"
 }
 
 test "playing every table in turn ends with an ovation" {
@@ -92,9 +92,9 @@ test "playing every table in turn ends with an ovation" {
   }
 
   // That's two at each table, and the cat's special, which its only route wins.
-  expect tab.count(css(".ovation")) == 1 and total(tab) == "17 of 24"
+  expect tab.count(css(".ovation")) == 1 and star_total(tab) == "17 of 24"
 
   // With none left to win, a reload goes back to the first table.
   tab.reload()
-  expect tab.texts(css("h2")) == ["Table 1 Tap Water"] and total(tab) == "17 of 24"
+  expect tab.texts(css("h2")) == ["Table 1 Tap Water"] and star_total(tab) == "17 of 24"
 }

@@ -3,7 +3,7 @@
 // levels.tests and illusion.tests check.
 import test_tabs { BrowserTab, css, open_tab, wait }
 import ../helpers/playing { ride_at, set_aim, sit_at }
-import ../helpers/reading { caption, path_of, place_of, points_of }
+import ../helpers/reading { boxes_in_room, caption, path_of, place_of, points_of }
 import ../levels { Level }
 import ../optics { Material }
 import ../scene { Scene, Solid }
@@ -12,13 +12,8 @@ import ../vector { Vector, at }
 
 with test_tabs
 
-// The middle of each match as the browser has laid it out, in the units of the whole room.
 fn middles(tab: BrowserTab, selector: Str) -> List<Vector> {
-  room = tab.bounding_box(css(".stage"))
-  tab.bounding_boxes(css(".stage {selector}")).map(box => {
-    middle = at(box.x + box.width / 2.0, box.y + box.height / 2.0)
-    (middle - at(room.x, room.y)) * (scene.width / room.width)
-  })
+  boxes_in_room(tab, selector).map(box => at(box.x + box.width / 2.0, box.y + box.height / 2.0))
 }
 
 fn are_at(found: [Vector], places: [Vector]) -> Bool {

@@ -1,10 +1,8 @@
 import test_tabs { BrowserTab, css, open_tab, wait }
 import ../helpers/playing { ride_at, set_aim, sit_at }
-import ../helpers/reading { caption }
+import ../helpers/reading { caption, trap_count }
 
 with test_tabs
-
-fn count(tab: BrowserTab) -> Text { tab.texts(css(".trap-warning strong")).join("") }
 
 // The list draws only the rows that are in view, so this scrolls to the one that it picks.
 fn count_at(tab: BrowserTab, boundary: Int) -> Text {
@@ -13,7 +11,7 @@ fn count_at(tab: BrowserTab, boundary: Int) -> Text {
   }
 
   tab.click("Go to boundary {boundary}")
-  count(tab)
+  trap_count(tab)
 }
 
 test "the replay shows the count at each moment, until the glint gets out into the air" {
@@ -21,7 +19,7 @@ test "the replay shows the count at each moment, until the glint gets out into t
   tab = open_tab("/")
   sit_at(tab, "Neat Grenadine")
   ride_at(tab, 137.0)
-  expect count(tab) == "" and count_at(tab, 1) == ""
+  expect trap_count(tab) == "" and count_at(tab, 1) == ""
   for boundary in [2, 3, 4] { expect count_at(tab, boundary) == "1 of 10" }
   for boundary in [20, 21] { expect count_at(tab, boundary) == "9 of 10" }
   expect count_at(tab, 22) == ""
@@ -38,7 +36,7 @@ test "the count climbs through a ride, and reads 10 just when the glint is trapp
     // Every boundary but the first is a reflection.
     reflections = tab.count(css(".splash")) - 1
     expect reflections < 10
-    expect count(tab) == if reflections > 0 { "{reflections} of 10" } else { "" }
+    expect trap_count(tab) == if reflections > 0 { "{reflections} of 10" } else { "" }
     wait(100ms)
   }
 
@@ -47,5 +45,5 @@ test "the count climbs through a ride, and reads 10 just when the glint is trapp
   expect tab.bounding_box(css(".trap-warning")).overlaps(tab.bounding_box(css(".stage")))
   expect count_at(tab, 5) == "4 of 10" and count_at(tab, 11) == "10 of 10"
   tab.click("Aim again")
-  expect count(tab) == ""
+  expect trap_count(tab) == ""
 }

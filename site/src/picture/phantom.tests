@@ -1,22 +1,10 @@
-import test_tabs { BoundingBox, BrowserTab, css, open_tab }
+import test_tabs { BoundingBox, css, open_tab }
 import ../helpers/playing { ride_at, sit_at }
-import ../helpers/reading { caption, place_of, points_of }
+import ../helpers/reading { boxes_in_room, caption, place_of, points_of }
 import ../helpers/rides { steps_along }
 import ../vector { Vector }
 
 with test_tabs
-
-// Where the browser has laid out each match, in the units of the whole room.
-fn boxes(tab: BrowserTab, selector: Str) -> List<BoundingBox> {
-  room = tab.bounding_box(css(".stage"))
-  scale = 1200.0 / room.width
-  tab.bounding_boxes(css(".stage {selector}")).map(box => BoundingBox {
-    x: (box.x - room.x) * scale,
-    y: (box.y - room.y) * scale,
-    width: box.width * scale,
-    height: box.height * scale,
-  })
-}
 
 fn is_near(box: BoundingBox, point: Vector, reach: F64) -> Bool {
   -reach <= point.x - box.x <= box.width + reach and -reach <= point.y - box.y <= box.height + reach
@@ -36,8 +24,8 @@ test "the label is in the picture, hides none of the result, and points to the s
   sit_at(tab, title)
   ride_at(tab, aim)
   expect caption(tab) == "Seen! The straw seems to be {whereabouts} from where it is."
-  label = boxes(tab, ".label")[0]
-  for box in [label, boxes(tab, ".phantom")[0]] {
+  label = boxes_in_room(tab, ".label")[0]
+  for box in [label, boxes_in_room(tab, ".phantom")[0]] {
     expect 0.0 <= box.x <= 1200.0 - box.width and 0.0 <= box.y <= 680.0 - box.height
   }
 
@@ -46,7 +34,7 @@ test "the label is in the picture, hides none of the result, and points to the s
     expect not steps_along(points_of(tab, line)).any(point => is_near(label, point, reach))
   }
 
-  expect not boxes(tab, ":is(.skin, .hair, .hat, .remark)").any(box => box.overlaps(label))
+  expect not boxes_in_room(tab, ":is(.skin, .hair, .hat, .remark)").any(box => box.overlaps(label))
   [from, to] = points_of(tab, ".leader") else panic("it isn't straight")
   expect from == place_of(tab, ".phantom circle") and is_near(label, to, 0.0)
 }
