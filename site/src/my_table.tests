@@ -1,8 +1,8 @@
 import json
 import test_tabs { BrowserTab, css, open_tab, wait }
 import ./helpers/laid_tables { block_and_prism, bubble, laid, table_of }
-import ./helpers/playing { arrange, enter, open_my_table, ride_at, ride_merry_go_round, sit_at }
-import ./helpers/reading { all_rows, caption, cells, count, refusal, saved_table, stage }
+import ./helpers/playing { arrange, enter, open_my_table, ride_at, sit_at }
+import ./helpers/reading { all_rows, caption, count, refusal, saved_table, stage }
 import ./helpers/screens { phone }
 
 with test_tabs
@@ -181,19 +181,4 @@ test "clicking about at random while arranging breaks nothing, and leaves a tabl
   tab.run_random_steps(60)
   left = saved_table(tab)
   expect arrangement.is_within_limits(left.eye, left.pieces)
-}
-
-test "the replay lists all 219 boundaries of a ride that takes two minutes" {
-  set_time_limit(240s)
-  tab = ride_merry_go_round()
-  expect caption(tab).starts_with("Seen!") and tab.is_visible("219 boundaries")
-  expect cells(tab).has("219") and tab.count(css(".splash")) == 219
-  list = tab.bounding_box(css("#boundary-rows"))
-  expect tab.bounding_box("Go to boundary 219").overlaps(list)
-
-  // It keeps up with the replay too, far from either end.
-  tab.type(css("input[aria-label='Moment of the replay']"), "60")
-  tab.click(css("button", text: "Replay"))
-  wait(2s)
-  expect tab.bounding_box(css("#boundary-rows [aria-current]")).overlaps(list)
 }

@@ -49,6 +49,8 @@ pub fn boxes_in_room(tab: BrowserTab, selector: Str) -> List<BoundingBox> {
 
 pub fn cells(tab: BrowserTab) -> List<Text> { tab.texts(css(".boundaries tbody td")) }
 
+pub fn current_row(tab: BrowserTab) -> List<Text> { tab.texts(css(".boundaries [aria-current]")) }
+
 // The list draws only the rows that are in view, so this scrolls through it from the top.
 pub fn all_rows(tab: BrowserTab) -> List<Text> {
   var listed = List<Text>()

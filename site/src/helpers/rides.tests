@@ -52,3 +52,10 @@ pub fn steps_along(corners: [Vector]) -> List<Vector> {
 
   points
 }
+
+// The list after a ride at 80° at Tap Water. The figures come from Snell's law, worked for a wall
+// that leans out by 5.75 degrees.
+pub const tap_water_cells: List<Text> = [
+  "1", "Water → Glass", "bends", "15.7°", "13.7°",
+  "2", "Glass → Air", "bends", "13.7°", "21.2°",
+]
