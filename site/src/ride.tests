@@ -3,14 +3,18 @@ import ./scene { Body }
 import ./vector { at, toward }
 
 // A wall of glass 100 thick, with water against its left side.
-const tank = Scene {
+pub const tank = Scene {
   bodies: [
     Body { material: :water, shape: shape.box(100.0, 100.0, 300.0, 590.0) },
     Body { material: :glass, shape: shape.box(300.0, 100.0, 400.0, 590.0) },
   ],
 }
 
-fn launched(scene: Scene, x: F64, y: F64, bearing: F64) -> Ride {
+pub const cube = Scene {
+  bodies: [Body { material: :glass, shape: shape.box(100.0, 100.0, 300.0, 300.0) }],
+}
+
+pub fn launched(scene: Scene, x: F64, y: F64, bearing: F64) -> Ride {
   Ride(scene, Ray { origin: at(x, y), heading: toward(bearing) })
 }
 
@@ -63,7 +67,6 @@ test "two pieces of glass that touch have no boundary between them" {
 }
 
 test "a glint that's too shallow for every face is trapped, even when it runs into a corner" {
-  cube = Scene { bodies: [Body { material: :glass, shape: shape.box(100.0, 100.0, 300.0, 300.0) }] }
   var ride = launched(cube, each(150.0, 200.0), 200.0, 45.0)
   ride.advance(cube, 60.0, 0.0)
   expect ride.ending == :trapped
@@ -99,93 +102,4 @@ test "a face that touches something opaque is no boundary, whichever way roundin
       expect ride.ending == :struck(solid) and ride.log.meetings.is_empty()
     }
   }
-}
-
-// It goes straight for a second, and is then steered right to the end, by frames of 1/8 second.
-fn steered_through_tank() -> Ride {
-  var ride = launched(tank, 200.0, 300.0, 90.0)
-  ride.advance(tank, 1.0, 0.0)
-  while ride.ending is none { ride.advance(tank, 0.125, 1.0) }
-  ride
-}
-
-test "a ride that's taken up has the place, the time and the boundaries of that moment" {
-  var ride = launched(tank, 200.0, 300.0, 90.0)
-  ride.advance(tank, 60.0, 0.0)
-
-  // It has crossed 100 of water, in 133/170 of a second, and then 37/1.52 of glass.
-  earlier = ride.taken_up_at(1.0)
-  expect earlier.ray.origin.distance_to(at(324.342, 300.0)) < 1e-3
-  expect earlier.seconds == 1.0 and earlier.ending is none
-  expect story(earlier) == ["water 0.0 glass 0.0"]
-  expect earlier.trail().map(waypoint => waypoint.material) == [:water, :glass, :glass]
-}
-
-test "a ride that's taken up at 0 s is as it was launched, even if it was steered at once" {
-  var ride = launched(tank, 200.0, 300.0, 90.0)
-  while ride.ending is none { ride.advance(tank, 0.1, -1.0) }
-  expect ride.taken_up_at(0.0) == launched(tank, 200.0, 300.0, 90.0)
-}
-
-test "steering from before the moment is kept, and a turn that begins at it isn't" {
-  ride = steered_through_tank()
-  for (seconds, degrees) in [(0.5, 0.0), (1.0, 0.0), (1.001, 0.375), (1.125, 0.375), (1.5, 1.5)] {
-    earlier = ride.taken_up_at(seconds)
-    expect earlier.degrees_steered == degrees
-    expect earlier.ray.heading.bearing().is_near(90.0 + degrees, 1e-9)
-  }
-}
-
-test "a boundary is met once, whether the ride is taken up on it or a hair to either side" {
-  var ride = launched(tank, 200.0, 300.0, 100.0)
-  ride.advance(tank, 60.0, 0.0)
-  (boundary, hair) = (each(0, 1), each(-1e-8, -3e-16, 0.0, 3e-16))
-  var again = ride.taken_up_at(ride.log.meetings[boundary].approach.seconds + hair)
-  expect again.log.meetings.size == if hair < 0.0 { boundary } else { boundary + 1 }
-  again.advance(tank, 60.0, 0.0)
-  expect story(again) == story(ride) and again.ending == :struck(:wall)
-}
-
-test "a trapped ride that's taken up keeps its reflections so far, and is trapped again" {
-  cube = Scene { bodies: [Body { material: :glass, shape: shape.box(100.0, 100.0, 300.0, 300.0) }] }
-  var ride = launched(cube, 150.0, 200.0, 45.0)
-  ride.advance(cube, 60.0, 0.0)
-  var again = ride.taken_up_at(ride.seconds - 1e-12)
-  expect again.ending is none and again.log.reflections_since_air() == 9
-  again.advance(cube, 0.1, 0.0)
-  expect again.ending == :trapped and story(again) == story(ride)
-}
-
-test "no boundary is skipped by taking the ride up a hair before it, time after time" {
-  var ride = launched(tank, 200.0, 300.0, each(80.0, 90.0, 100.0))
-  ride.advance(tank, 60.0, 0.0)
-  first = story(ride)
-  for _ in 0..5 {
-    ride = ride.taken_up_at(ride.log.meetings[0].approach.seconds - 3e-16)
-    ride.advance(tank, 60.0, 0.0)
-    expect story(ride) == first
-  }
-}
-
-test "taking a ride up over and over is no way to turn faster" {
-  var ride = launched(tank, 500.0, 300.0, 90.0)
-  for try_number in 1..=100 {
-    while ride.ending is none { ride.advance(tank, 0.1, 1.0) }
-    ride = ride.taken_up_at(F64(try_number) / 100.0)
-
-    // It's never ahead by more than the frame that it's in.
-    expect 3.0 * ride.seconds - 1e-9 <= ride.degrees_steered <= 3.0 * (ride.seconds + 0.1) + 1e-9
-    expect ride.ray.heading.bearing().is_near(90.0 + ride.degrees_steered, 1e-9)
-  }
-}
-
-test "a ride that's taken up in a frame that turned steers again once that frame is over" {
-  // A boundary is met at 0.782 s, which is in the frame from 0.75 s to 0.875 s.
-  var ride = launched(tank, 200.0, 300.0, 90.0)
-  while ride.ending is none { ride.advance(tank, 0.125, 1.0) }
-  var again = ride.taken_up_at(each(0.765625, 0.8125))
-  again.advance(tank, 0.03125, -1.0)
-  expect again.degrees_steered == 2.625
-  again.advance(tank, 1.0 - again.seconds, -1.0)
-  expect again.degrees_steered == 3.0
 }

@@ -1,4 +1,4 @@
-// Ride from here, as a player uses it.
+// Ride from here, as a player uses it. taking_up.tests has the rules alone.
 import test_tabs { BrowserTab, css, open_tab, wait }
 import ./helpers/playing {
   arrange, finish_ride, ride_at, ride_merry_go_round, set_aim, sit_at, take_up,

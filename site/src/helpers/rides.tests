@@ -3,6 +3,15 @@ import ../layouts { Layout }
 import ../ride { Ride }
 import ../vector { Vector }
 
+// A place on the aim's slider, in half degrees, which may be either end.
+pub type SliderStop = Int where -360 <= it <= 360
+
+pub type Milliseconds = Int where 0 <= it <= 100
+pub type Turn = Int where -1 <= it <= 1
+
+// The player holds a turn for ten frames of this length.
+pub data Stint { turn: Turn, frame: Milliseconds }
+
 pub fn unsteered(layout: Layout, aim: F64, seconds: F64 = 120.0) -> Ride {
   var ride = layout.launch(aim)
   ride.advance(layout.scene, seconds, 0.0)
