@@ -42,14 +42,14 @@ test "on every ride that's seen, the label is in the picture and hides none of t
   for ride in rides { check_label(ride, layout) }
 }
 
-test "so it is on any table that can be laid" {
+test "on any laid table, the label is in the picture and hides none of the result" {
   set_time_limit(240s)
   var dice = random.new(each(0..40))
   layout = any_table(edit dice).layout()
   for ride in rides_seen(layout, dice.float() * 2.0 - 1.0) { check_label(ride, layout) }
 }
 
-test "so it is after a ride of two minutes" {
+test "after a ride of two minutes, the label is in the picture and hides none of the result" {
   layout = merry_go_round().layout()
   check_label(unsteered(layout, 90.0, seconds: 600.0), layout)
 }

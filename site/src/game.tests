@@ -122,7 +122,7 @@ test "at every table, the page shows the rows, the trail and the straw that the 
   check_shown(tab, unsteered(table.layout(), bearing), table)
 }
 
-test "so it does when steering has changed the way into an eye that would have been reached anyway" {
+test "the page shows the steered way into the eye, even if the unsteered one would have got there" {
   tab = open_tab("/")
   tab.set_frame_rate(10)
   playing.set_aim(tab, 80.0)

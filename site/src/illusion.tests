@@ -112,7 +112,7 @@ test "at every table, the straw lies back along the last of the trail, however t
   expect times_seen > 0
 }
 
-test "so it does on any table that can be laid" {
+test "on any laid table, the straw lies back along the last of the trail" {
   set_time_limit(240s)
   var dice = random.new(each(0..8)), times_seen = 0
   for _ in 0..10 {

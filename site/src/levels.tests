@@ -29,7 +29,7 @@ test "every aim at every table lists just the boundaries on its trail, in order"
   }
 }
 
-test "so does a ride that's steered, at any frame rate" (
+test "a steered ride lists just the boundaries on its trail, at any frame rate" (
   level: Level,
   half_degrees: SliderStop,
   stints: List<Stint>,

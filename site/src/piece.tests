@@ -64,7 +64,7 @@ test "on every ride that's seen, the piece is as much of the wet part as fits in
   for ride in rides { check_piece(ride, layout) }
 }
 
-test "so it is on any table that can be laid" {
+test "on any laid table, the piece is as much of the wet part as fits in the room" {
   set_time_limit(240s)
   var dice = random.new(each(0..40))
   layout = any_table(edit dice).layout()

@@ -130,7 +130,7 @@ test "every unsteered ride that's taken up and left alone ends as it did before"
   }
 }
 
-test "so does one on any table that can be laid" (seed: u32) {
+test "on any laid table, an unsteered ride that's taken up ends as it did before" (seed: u32) {
   set_time_limit(240s)
   var dice = random.new(seed)
   layout = any_table(edit dice).layout()
@@ -139,7 +139,7 @@ test "so does one on any table that can be laid" (seed: u32) {
   }
 }
 
-test "so does one that goes round for minutes" {
+test "an unsteered ride that goes round for minutes, and is taken up, ends as it did before" {
   var dice = random.new(each(1, 2, 3))
   check_ends_as_before(merry_go_round().layout(), 90.0, edit dice)
 }

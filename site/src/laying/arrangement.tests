@@ -14,7 +14,7 @@ fn story_to_end(layout: Layout, aim: F64) -> List<Text> {
   lines
 }
 
-test "it starts as Tap Water" {
+test "a laid table starts as Tap Water" {
   (mine, tap_water) = (start().layout(), layouts.tap_water())
   expect mine.scene == tap_water.scene and mine.eye == tap_water.eye
   expect story_to_end(mine, 80.0) == story_to_end(tap_water, 80.0)

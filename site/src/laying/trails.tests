@@ -27,11 +27,13 @@ fn check_laid_table(seed: u32) {
   }
 }
 
-test "so does a ride on any table that can be laid, level or not, and steered or not" (seed: u32) {
+test "on any laid table, a ride lists just the boundaries on its trail, whether steered or not" (
+  seed: u32,
+) {
   set_time_limit(240s)
   check_laid_table(seed)
 }
 
-test "so does one that meets two faces a hair apart, or goes round for minutes" {
+test "a ride lists just its trail's boundaries when faces are a hair apart, or it lasts minutes" {
   check_laid_table(each(361217659, 875885544, 4188292446, 3288428193))
 }
