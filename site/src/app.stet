@@ -45,7 +45,10 @@ view Page() {
         <Caption/>
         <Controls/>
       </div>
-      if game.level is some(level) { <Goals level={level}/> } else { <Count/> }
+      match game.table {
+        :cafe(level) => <Goals level={level}/>
+        :laid(_) => <Count/>
+      }
     </main>
     <aside>
       if game.phase == :arranging {

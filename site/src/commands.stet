@@ -42,7 +42,10 @@ pub fn run(order: Order) {
       game.show_hint()
       focus_main_button()
     }
-    :next_table => sit_down(:cafe(game.level?.next() else return))
+    :next_table => {
+      :cafe(level) = game.table else return
+      sit_down(:cafe(level.next() else return))
+    }
     :replay => playback.play_or_pause()
     :ride_on => {
       if not playback.is_rewound or @open_dialog is not none { return }

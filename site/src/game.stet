@@ -3,13 +3,12 @@ import storage
 import ./forecast { Forecast }
 import ./hints { Advice }
 import ./illusion { Illusion }
-import ./laying/arrangement { Arrangement }
 import ./laying/survey
 import ./layouts { Layout }
 import ./levels { Level }
 import ./my_table
 import ./ride { Ride, Steering, Waypoint }
-import ./seats { Seat }
+import ./seats { Seat, Table }
 import ./stars { Progress }
 import ./tally
 
@@ -23,16 +22,13 @@ pub live progress = @saved.value
 pub live usual_seat = Seat.cafe(@progress.first_unfinished() else Level.tap_water)
 pub var seat = @usual_seat
 
-// Just one of these two is none.
-pub live level: Level? = if @seat is :cafe(level) { level } else { none }
-
-pub live laid_table: Arrangement? = match @seat {
-  :cafe(_) => none
-  :mine => my_table.on_show
-  :shared(arranged) => arranged
+pub live table: Table = match @seat {
+  :cafe(level) => :cafe(level)
+  :mine => :laid(my_table.on_show)
+  :shared(arranged) => :laid(arranged)
 }
 
-pub live layout: Layout = @laid_table?.layout() else @level?.layout() else panic("there's no table")
+pub live layout: Layout = @table.layout()
 
 pub var aim = @layout.first_aim
 var launched: Ride? = none
@@ -91,11 +87,11 @@ pub fn pause() {
 }
 
 pub fn show_hint() {
-  found = if @level is some(level) {
-    some(hints.hint_for(level, @progress))
-  } else {
+  found = match @table {
+    :cafe(level) => some(hints.hint_for(level, @progress))
+
     // A hint shows at once, so it can't wait for a count that's under way.
-    hints.hint_among(tally.winning_aims else survey.winning_aims(@layout))
+    :laid(_) => hints.hint_among(tally.winning_aims else survey.winning_aims(@layout))
   }
 
   @asked_hint = if found is some(range) { :aim_within(range) } else { :no_way }
@@ -151,15 +147,15 @@ pub fn advance(seconds: F64, steering: Steering) {
   scene = @layout.scene
   if edit @launched is some(flying) { flying.advance(scene, seconds, steering) }
   if not @glint.is_seen() { return }
-  if @level is some(level) { award_stars(level) }
+  if @table is :cafe(level) { award_stars(level) }
 
   // A hint stays up through any number of misses, but now it has done its job.
   @asked_hint = none
 }
 
-fn award_stars(played: Level) {
-  won = stars.won_by(@glint, played)
+fn award_stars(level: Level) {
+  won = stars.won_by(@glint, level)
   @saved.change(it => {
-    for star in won { it.add(played, star) }
+    for star in won { it.add(level, star) }
   })
 }

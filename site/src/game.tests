@@ -81,16 +81,16 @@ test "a ride waits while its tab is hidden, and the gap counts as a tenth of a s
   expect place_of(tab, ".glint").distance_to(start).is_near(38.35, 0.15)
 }
 
-fn first_aim_to(solid: Solid, table: Level) -> F64 {
+fn first_aim_to(solid: Solid, level: Level) -> F64 {
   aims = List.filled_by(361, half_degrees => F64(half_degrees) / 2.0)
-  aims.first_where(bearing => unsteered(table.layout(), bearing).ending == :struck(solid))
+  aims.first_where(bearing => unsteered(level.layout(), bearing).ending == :struck(solid))
     else panic("no aim gets there")
 }
 
 test "on the page, each opaque thing ends the ride and is named" {
   set_time_limit(120s)
   tab = open_tab("/")
-  for (table, solid, name) in [
+  for (level, solid, name) in [
     (Level.tap_water, Solid.guest, "the guest, but not the eye"),
     (:tap_water, :wall, "the wall"),
     (:round_carafe, :cup, "the coffee cup"),
@@ -99,27 +99,27 @@ test "on the page, each opaque thing ends the ride and is named" {
     (:glass_bridge, :lamp, "the lampshade"),
     (:proposal, :ring, "the ring's band"),
   ] {
-    playing.sit_at(tab, table.title)
-    ride_at(tab, first_aim_to(solid, table))
+    playing.sit_at(tab, level.title)
+    ride_at(tab, first_aim_to(solid, level))
     expect caption(tab) == "Missed. You hit {name}."
   }
 }
 
-fn check_shown(tab: BrowserTab, ride: Ride, table: Level) {
+fn check_shown(tab: BrowserTab, ride: Ride, level: Level) {
   expect all_rows(tab) == rows_for(ride)
   expect path_of(tab, ".trail") == paths.line(ride.trail().map(waypoint => waypoint.place))
-  straw = illusion.of(ride, table.layout().scene) else panic("it wasn't seen")
+  straw = illusion.of(ride, level.layout().scene) else panic("it wasn't seen")
   expect path_of(tab, ".sight") == paths.line([ride.ray.origin, straw.place])
 }
 
 test "at every table, the page shows the rows, the trail and the straw that the rules give" {
   set_time_limit(120s)
-  table = Level.all[each(0..Level.all.size)]
-  bearing = if table == :tap_water { 80.0 } else { hints.special_aim(table) }
+  level = Level.all[each(0..Level.all.size)]
+  bearing = if level == :tap_water { 80.0 } else { hints.special_aim(level) }
   tab = open_tab("/")
-  playing.sit_at(tab, table.title)
+  playing.sit_at(tab, level.title)
   ride_at(tab, bearing)
-  check_shown(tab, unsteered(table.layout(), bearing), table)
+  check_shown(tab, unsteered(level.layout(), bearing), level)
 }
 
 test "the page shows the steered way into the eye, even if the unsteered one would have got there" {

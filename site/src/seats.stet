@@ -1,5 +1,6 @@
-// Where the player can sit: at one of the cafe's tables, or at one that's laid by hand.
+// Where the player can sit, and the two kinds of table that they can find there.
 import ./laying/arrangement { Arrangement }
+import ./layouts { Layout }
 import ./levels { Guest, Level }
 
 pub type Seat = cafe(Level) | mine | shared(Arrangement)
@@ -20,6 +21,19 @@ pub fn Seat.brief(self) -> Str {
   }
 }
 
-pub fn Seat.guest(self) -> Guest {
-  if self is :cafe(level) { level.guest } else { Level.tap_water.guest }
+// My Table and a shared one play and are drawn alike. Only the seat says whose it is.
+pub type Table = cafe(Level) | laid(Arrangement)
+
+pub fn Table.layout(self) -> Layout {
+  match self {
+    :cafe(level) => level.layout()
+    :laid(arranged) => arranged.layout()
+  }
+}
+
+pub fn Table.guest(self) -> Guest {
+  match self {
+    :cafe(level) => level.guest
+    :laid(_) => Level.tap_water.guest
+  }
 }

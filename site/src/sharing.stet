@@ -16,7 +16,7 @@ pub var is_link_refused = false
 pub action copy_link() {
   restart if running
 
-  arranged = game.laid_table else return
+  :laid(arranged) = game.table else return
   @shared_link = "{window.origin}{router.url.cut('#').0}#{link.write(arranged)}"
   @is_copied = none
   @is_copied = await Clipboard.write(@shared_link)

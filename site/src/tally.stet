@@ -10,7 +10,8 @@ var latest: Tally? = none
 
 // This is none until they've been counted for that very table.
 pub live winning_aims: List<Aim>? = if @latest is some(latest)
-    and game.laid_table == latest.arranged {
+    and game.table is :laid(arranged)
+    and arranged == latest.arranged {
   latest.winning
 } else {
   none
@@ -19,9 +20,9 @@ pub live winning_aims: List<Aim>? = if @latest is some(latest)
 // It takes longer than a frame, so it's done on another core. A count isn't stopped when the table
 // changes, since its worker would go too.
 task count {
-  run while game.laid_table is not none and @winning_aims is none
+  run while game.table is :laid(_) and @winning_aims is none
 
-  while game.laid_table is some(arranged) and @winning_aims is none {
+  while game.table is :laid(arranged) and @winning_aims is none {
     layout = arranged.layout()
     winning = await worker.run(() => survey.winning_aims(layout)) else survey.winning_aims(layout)
     @latest = Tally { arranged, winning }

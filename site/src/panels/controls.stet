@@ -58,13 +58,15 @@ view HintButton() {
 }
 
 view MoveOn() {
-  if game.level is none {
-    <ArrangeOrKeep is_primary/>
-    if game.seat is :shared(_) { <p class="keeps-warning muted">{game.seat.brief()}</p> }
-  } else if game.level?.next() is none {
-    <button class="primary" on.click={commands.run(:tables)}>"See your stars"</button>
-  } else {
-    <button class="primary" on.click={commands.run(:next_table)}>"Next table"</button>
+  match game.table {
+    :cafe(level) if level.next() is none => {
+      <button class="primary" on.click={commands.run(:tables)}>"See your stars"</button>
+    }
+    :cafe(_) => <button class="primary" on.click={commands.run(:next_table)}>"Next table"</button>
+    :laid(_) => {
+      <ArrangeOrKeep is_primary/>
+      if game.seat is :shared(_) { <p class="keeps-warning muted">{game.seat.brief()}</p> }
+    }
   }
 }
 

@@ -12,13 +12,13 @@ pub view Heading() {
   <div class="heading">
     <hgroup>
       <h2>
-        if game.level is some(level) { <small>"Table {level.number()}"</small> " " }
+        if game.table is :cafe(level) { <small>"Table {level.number()}"</small> " " }
         {game.seat.title()}
       </h2>
       // A shared table's is Keep's warning, which goes wherever Keep does.
       <p class.unseen={game.seat is :shared(_) and game.glint.is_seen()}>{game.seat.brief()}</p>
     </hgroup>
-    if game.level is none {
+    if game.table is :laid(_) {
       // Once the glint is seen, this is under the picture instead.
       if game.phase != :arranging and not game.glint.is_seen() { <ArrangeOrKeep/> }
       <button on.click={commands.share()}><Icon name={icons.link}/>"Share"</button>

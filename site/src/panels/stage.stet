@@ -49,12 +49,7 @@ pub view Stage() {
       my_table.cancel_drag(event.id)
     }
   >
-    <StillLife
-      layout={game.layout}
-      guest={game.seat.guest()}
-      laid_id={if game.level is none { "stage" } else { none }}
-      illusion={@illusion}
-    />
+    <StillLife id="stage" table={game.table} illusion={@illusion}/>
     if game.phase != :ended {
       for i, trail in game.old_trails key i { <beam.OldTrail trail={trail}/> }
     }

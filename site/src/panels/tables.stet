@@ -2,12 +2,11 @@
 import widgets/dialog
 import ../commands
 import ../game
-import ../layouts { Layout }
 import ../levels { Level }
 import ../my_table
 import ../picture/still_life { StillLife }
 import ../scene
-import ../seats { Seat }
+import ../seats { Seat, Table }
 import ./goals { Marks }
 
 pub view Tables(on.close) {
@@ -23,16 +22,16 @@ pub view Tables(on.close) {
     }
     <ul>
       for level in Level.all {
-        <Card seat={:cafe(level)} layout={level.layout()}>
+        <Card seat={:cafe(level)} table={:cafe(level)}>
           "{level.number()}. {level.title}" <Marks level={level}/>
         </Card>
       }
-      <Card seat={:mine} layout={my_table.kept.layout()}>{Seat.mine.title()}</Card>
+      <Card seat={:mine} table={:laid(my_table.kept)}>{Seat.mine.title()}</Card>
     </ul>
   </dialog.Dialog>
 }
 
-view Card(seat: Seat, layout: Layout, children: view()) {
+view Card(seat: Seat, table: Table, children: view()) {
   <li>
     <button
       class="plain table-card"
@@ -42,11 +41,7 @@ view Card(seat: Seat, layout: Layout, children: view()) {
       on.click={commands.sit_down(seat)}
     >
       <svg viewBox="0 0 {scene.width} {scene.height}" aria-hidden="true">
-        <StillLife
-          layout={layout}
-          guest={seat.guest()}
-          laid_id={if seat == :mine { "card" } else { none }}
-        />
+        <StillLife id="card" table={table}/>
       </svg>
       <span class="name">children()</span>
     </button>

@@ -1,8 +1,8 @@
 // Draws what's on a table. Clear bodies are drawn from the very outlines that bend the light.
 import ../illusion { Illusion }
 import ../layouts { Layout }
-import ../levels { Guest }
 import ../scene { Body }
+import ../seats { Table }
 import ../shape { Shape }
 import ../tableware { Straw }
 import ../vector { Vector, at, toward }
@@ -12,35 +12,40 @@ import ./paths
 import ./props { Opaque }
 import ./room { Room, Tabletop }
 
-// The guest looks at the straw, or at where it seems to be if there's an `illusion`. A table that's
-// laid by hand has a `laid_id`, which no other picture on the page may share.
-pub view StillLife(
-  layout: Layout,
-  guest: Guest,
-  laid_id: Literal? = none,
-  illusion: Illusion? = none,
-) {
+// The guest looks at the straw, or at where it seems to be if there's an `illusion`. A laid table's
+// clip paths are named after `id`, so two pictures of laid tables can't share one.
+pub view StillLife(id: Literal, table: Table, illusion: Illusion? = none) {
+  live layout = table.layout()
+
   <Room/>
   <Portrait
-    guest={guest}
-    eye={layout.eye}
-    gaze={illusion?.sight.heading else (layout.straw.source - layout.eye).unit()}
-    remark={illusion.map(seen => words.remark(guest, seen.whereabouts))}
+    guest={table.guest()}
+    eye={@layout.eye}
+    gaze={illusion?.sight.heading else (@layout.straw.source - @layout.eye).unit()}
+    remark={illusion.map(seen => words.remark(table.guest(), seen.whereabouts))}
   />
   <Tabletop/>
-  if laid_id is none { <Props layout={layout}/> }
-  <DrinkingStraw straw={layout.straw} is_broken={illusion is not none}/>
-  if laid_id is some(id) {
-    <g class="laid"><Overlapping bodies={layout.scene.bodies} id={id}/></g>
-
-    // Wood stops the glint whatever else is there, so it's drawn over everything.
-    <Props layout={layout}/>
-  } else {
-    for i, body in layout.scene.bodies key i {
-      if body.material == :crystal { <Threads shape={body.shape}/> }
-      <Clear body={body}/>
-    }
+  match table {
+    :cafe(_) => <CafeThings layout={@layout} is_broken={illusion is not none}/>
+    :laid(_) => <LaidThings id={id} layout={@layout} is_broken={illusion is not none}/>
   }
+}
+
+view CafeThings(layout: Layout, is_broken: Bool) {
+  <Props layout={layout}/>
+  <DrinkingStraw straw={layout.straw} is_broken={is_broken}/>
+  for i, body in layout.scene.bodies key i {
+    if body.material == :crystal { <Threads shape={body.shape}/> }
+    <Clear body={body}/>
+  }
+}
+
+view LaidThings(id: Literal, layout: Layout, is_broken: Bool) {
+  <DrinkingStraw straw={layout.straw} is_broken={is_broken}/>
+  <g class="laid"><Overlapping bodies={layout.scene.bodies} id={id}/></g>
+
+  // Wood stops the glint whatever else is there, so it's drawn over everything.
+  <Props layout={layout}/>
 }
 
 view Props(layout: Layout) {
