@@ -13,14 +13,6 @@ pub fn Seat.title(self) -> Str {
   }
 }
 
-pub fn Seat.brief(self) -> Str {
-  match self {
-    :cafe(level) => levels.brief(level)
-    :mine => "Lay it as you like."
-    :shared(_) => "Keep replaces My Table."
-  }
-}
-
 // My Table and a shared one play and are drawn alike. Only the seat says whose it is.
 pub type Table = cafe(Level) | laid(Arrangement)
 

@@ -7,18 +7,17 @@
 .steer[aria-pressed="true"] { border-color: var(--light); color: var(--light) }
 .clear { margin-right: auto }
 #proceed { min-width: 7.5rem }
-.keeps-warning { flex-basis: 100%; margin: -0.2rem 0; text-align: end }
 
-/* The buttons beside the slider keep their room, whatever they say and even unseen, so it stays still. */
+/* The buttons beside the slider keep their room, whatever they say and even when hidden, so it stays still. */
 .replay { min-width: 6rem }
-.unseen { visibility: hidden }
+.ride-on.unavailable { visibility: hidden }
 
 /* The bar is this narrow on a phone, and beside the picture in a short window. */
 @media (max-width: 40rem), (max-height: 34.5rem) {
   .instruments { flex-basis: 100%; min-width: 0; min-height: 2.9rem }
-  .controls > button, .steer { flex: 1; min-height: 2.9rem }
+  .controls > :global(button), .steer { flex: 1; min-height: 2.9rem }
 
-  /* Here it squeezes into the row under the slider, which stays one row, and so leaves no gap. */
-  .ride-on, .ride-on ~ :is(button, #proceed) { min-width: 0; padding: 0 0.3rem; line-height: 1.15; white-space: normal }
-  .unseen { display: none }
+  /* Here the slider has a row to itself, so Ride from here needn't keep its room. It squeezes into the row below. */
+  .ride-on, .ride-on ~ :global(:is(button, #proceed)) { min-width: 0; padding: 0 0.3rem; line-height: 1.15; white-space: normal }
+  .ride-on.unavailable { display: none }
 }

@@ -3,10 +3,11 @@ import icons { Icon }
 import ../commands
 import ../game { Phase }
 import ../laying/arrangement
+import ../levels { Level }
 import ../my_table
 import ../pilot
 import ../playback
-import ../sharing
+import ./arrange_or_keep
 
 table next_step(phase: Phase) -> Str {
   :arranging => "Done"
@@ -32,7 +33,7 @@ pub view Controls() {
         <div class="instruments"><Playback/></div>
         <button
           class="ride-on"
-          class.unseen={not playback.is_rewound}
+          class.unavailable={not playback.is_rewound}
           on.click={commands.run(:ride_on)}
         >
           "Ride from here"
@@ -49,7 +50,8 @@ pub view Controls() {
     >
       {next_step(game.phase)}
     </button>
-    if game.glint.is_seen() { <MoveOn/> }
+    if game.glint.is_seen() and game.table is :cafe(level) { <MoveOn level={level}/> }
+    <arrange_or_keep.InControls/>
   </div>
 }
 
@@ -57,28 +59,11 @@ view HintButton() {
   <button on.click={commands.run(:hint)}><Icon name={icons.lightbulb}/>"Hint"</button>
 }
 
-view MoveOn() {
-  match game.table {
-    :cafe(level) if level.next() is none => {
-      <button class="primary" on.click={commands.run(:tables)}>"See your stars"</button>
-    }
-    :cafe(_) => <button class="primary" on.click={commands.run(:next_table)}>"Next table"</button>
-    :laid(_) => {
-      <ArrangeOrKeep is_primary/>
-      if game.seat is :shared(_) { <p class="keeps-warning muted">{game.seat.brief()}</p> }
-    }
-  }
-}
-
-pub view ArrangeOrKeep(is_primary: Bool = false) {
-  if game.seat == :mine {
-    <button class.primary={is_primary} on.click={commands.arrange()}>
-      <Icon name={icons.shapes}/>"Arrange"
-    </button>
+view MoveOn(level: Level) {
+  if level.next() is none {
+    <button class="primary" on.click={commands.run(:tables)}>"See your stars"</button>
   } else {
-    <button class.primary={is_primary} on.click={sharing.keep()}>
-      <Icon name={icons.bookmark}/>"Keep"
-    </button>
+    <button class="primary" on.click={commands.run(:next_table)}>"Next table"</button>
   }
 }
 

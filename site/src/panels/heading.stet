@@ -2,8 +2,9 @@
 import icons { Icon }
 import ../commands
 import ../game
+import ../levels
 import ../sharing
-import ./controls { ArrangeOrKeep }
+import ./arrange_or_keep
 
 pub view Heading() {
   if sharing.is_link_refused {
@@ -15,12 +16,14 @@ pub view Heading() {
         if game.table is :cafe(level) { <small>"Table {level.number()}"</small> " " }
         {game.seat.title()}
       </h2>
-      // A shared table's is Keep's warning, which goes wherever Keep does.
-      <p class.unseen={game.seat is :shared(_) and game.glint.is_seen()}>{game.seat.brief()}</p>
+      match game.seat {
+        :cafe(level) => <p>{levels.brief(level)}</p>
+        :mine => <p>"Lay it as you like."</p>
+        :shared(_) => <arrange_or_keep.WarningUnderTitle/>
+      }
     </hgroup>
+    <arrange_or_keep.BesideTitle/>
     if game.table is :laid(_) {
-      // Once the glint is seen, this is under the picture instead.
-      if game.phase != :arranging and not game.glint.is_seen() { <ArrangeOrKeep/> }
       <button on.click={commands.share()}><Icon name={icons.link}/>"Share"</button>
     }
   </div>
