@@ -21,6 +21,7 @@ import ./panels/tables { Tables }
 import ./panels/trap_warning { TrapWarning }
 import ./picture/room { Paints }
 import ./pilot
+import ./scene
 import ./speaker { Speaker, WebAudio }
 
 with Speaker = WebAudio {}
@@ -31,6 +32,7 @@ claim never uses Speaker.play except [chimes.ring]
 view Page() {
   <div
     class="cafe dark"
+    style.--picture-ratio="{scene.width} / {scene.height}"
     on.pointerdown={commands.note_click()}
     on.keydown={commands.press_key(event)}
     on.keyup={pilot.release_key(event.key)}

@@ -48,3 +48,17 @@ test "with a touch screen, the picture's width and what's beside it go by the wi
 
   check_layout(screen, picture_width, controls_side, :below)
 }
+
+test "the controls take two rows just on a phone, or beside the picture" {
+  set_time_limit(120s)
+  (screen, is_tight) = each(
+    (desk(640, 800), true),
+    (desk(641, 800), false),
+    (desk(1280, 552), true),
+    (desk(1280, 553), false),
+  )
+
+  tab = screen.open()
+  side = side_of(tab.bounding_box("Hint"), tab.bounding_box(css(".instruments")))
+  expect side == if is_tight { Side.below } else { Side.beside }
+}

@@ -12,8 +12,8 @@
 .replay { min-width: 6rem }
 .ride-on.unavailable { visibility: hidden }
 
-/* The bar is this narrow on a phone, and beside the picture in a short window. */
-@media (max-width: 40rem), (max-height: 34.5rem) {
+/* app.css gives the bar this name where it's tight: on a phone, and beside the picture. The name is the whole test. */
+@container tight-controls (width > 0) {
   .instruments { flex-basis: 100%; min-width: 0; min-height: 2.9rem }
   .controls > :global(button), .steer { flex: 1; min-height: 2.9rem }
 
