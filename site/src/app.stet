@@ -1,9 +1,10 @@
 // A game in which the player rides a glint of light from a drinking straw to someone's eye.
 import widgets/tooltips
 import ./chimes
-import ./commands
+import ./dialogs
 import ./fingers
 import ./game
+import ./keyboard
 import ./panels/arranger { Arranger }
 import ./panels/boundaries { Boundaries }
 import ./panels/caption { Caption }
@@ -33,8 +34,8 @@ view Page() {
   <div
     class="cafe dark"
     style.--picture-ratio="{scene.width} / {scene.height}"
-    on.pointerdown={commands.note_click()}
-    on.keydown={commands.press_key(event)}
+    on.pointerdown={keyboard.note_click()}
+    on.keydown={keyboard.press_key(event)}
     on.keyup={pilot.release_key(event.key)}
   >
     <Paints/>
@@ -60,10 +61,10 @@ view Page() {
         <Boundaries/>
       }
     </aside>
-    match commands.open_dialog {
-      some(:tables) => <Tables on.close={commands.close_dialog()}/>
-      some(:help) => <Help on.close={commands.close_dialog()}/>
-      some(:share) => <Share on.close={commands.close_dialog()}/>
+    match dialogs.current {
+      some(:tables) => <Tables on.close={dialogs.close()}/>
+      some(:help) => <Help on.close={dialogs.close()}/>
+      some(:share) => <Share on.close={dialogs.close()}/>
       none => {}
     }
     <FloatingRefusals/>

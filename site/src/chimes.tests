@@ -51,3 +51,11 @@ test "a reflection is an octave above the note of the material that it's in" {
   ride_at(tab, 45.0)
   expect notes().first() == 1174.6
 }
+
+test "the sound stays off after a reload" {
+  tab = open_tab("/")
+  expect tab.attribute("Sound", "aria-pressed") == "true"
+  tab.press("s")
+  tab.reload()
+  expect tab.attribute("Sound", "aria-pressed") == "false"
+}

@@ -2,6 +2,7 @@
 import browser
 import router
 import ./commands
+import ./framing
 import ./game
 import ./laying/link
 import ./my_table
@@ -42,7 +43,7 @@ task open_link {
   } else if link.is_meant(fragment) {
     commands.sit_down(game.usual_seat)
     @is_link_refused = true
-    Window.scroll_into_view("refused-link")
+    framing.show_refused_link()
   } else if game.seat is :shared(_) {
     commands.sit_down(game.usual_seat)
   }

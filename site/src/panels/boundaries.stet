@@ -1,8 +1,8 @@
 // The replay's list of boundaries, which fills in as the glint meets them.
 import browser
 import extra/data_table
-import ../commands
 import ../game
+import ../keyboard
 import ../playback
 import ../replay { Row }
 import ./swatch { Sides }
@@ -76,7 +76,7 @@ view Rows() {
     id="boundary-rows"
     class="rows"
     // After a ride, Space is left to scroll the list or pick a row.
-    on.keydown.space={if game.phase != :ended { commands.press_space(event) }}
+    on.keydown.space={if game.phase != :ended { keyboard.press_space(event) }}
   >
     // The table's own body makes a worse guess at the height of the rows that aren't drawn.
     view body() {

@@ -1,7 +1,9 @@
 // The bar under the picture, whose controls change with the phase of play.
 import icons { Icon }
 import ../commands
+import ../framing
 import ../game { Phase }
+import ../keyboard
 import ../laying/arrangement
 import ../levels { Level }
 import ../my_table
@@ -90,8 +92,8 @@ view Aim() {
     value={game.aim}
     on.input={game.set_aim(value)}
     on.keydown.space={
-      commands.press_space(event)
-      commands.focus_main_button()
+      keyboard.press_space(event)
+      framing.focus_main_button()
     }
   />
   <button class="icon" aria-label="Aim clockwise" on.click={game.set_aim(game.aim + 0.5)}>

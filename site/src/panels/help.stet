@@ -1,7 +1,7 @@
 // How to play, and the optics that the game rests on.
 import widgets/dialog
 import widgets/shortcuts
-import ../commands
+import ../keyboard
 import ../optics { Material }
 import ../ride
 import ../words
@@ -43,7 +43,7 @@ pub view Help(on.close) {
           }
         </ul>
         <h3>"Keys"</h3>
-        <shortcuts.Sheet commands={commands.all}/>
+        <shortcuts.Sheet commands={keyboard.all_shortcuts}/>
       </div>
     </div>
   </dialog.Dialog>

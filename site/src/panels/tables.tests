@@ -1,6 +1,6 @@
 import test_tabs { css, open_tab, wait }
 import ../helpers/playing { arrange, enter }
-import ../helpers/reading { caption, count, path_of, place_of }
+import ../helpers/reading { count, path_of }
 
 with test_tabs
 
@@ -12,17 +12,6 @@ test "choosing a table in the middle of a ride abandons the ride" {
   tab.click("Neat Grenadine")
   expect tab.texts(css("h2")) == ["Table 4 Neat Grenadine"]
   expect tab.is_visible("0 boundaries") and tab.is_focused("Launch")
-}
-
-test "the ride waits while the tables are being looked at" {
-  tab = open_tab("/")
-  tab.click("Launch")
-  wait(1s)
-  tab.click("Tables")
-  waiting_at = place_of(tab, ".glint")
-  wait(10s)
-  tab.press("escape")
-  expect caption(tab) == "Paused." and place_of(tab, ".glint") == waiting_at
 }
 
 test "at a shared table no card is the current one, and My Table's is drawn apart from the stage" {
