@@ -15,13 +15,13 @@ import ./panels/heading { Heading }
 import ./panels/help { Help }
 import ./panels/loupe { Loupe }
 import ./panels/masthead { Masthead }
-import ./panels/refusals { FloatingRefusals }
 import ./panels/share { Share }
 import ./panels/stage { Stage }
 import ./panels/tables { Tables }
 import ./panels/trap_warning { TrapWarning }
 import ./picture/room { Paints }
 import ./pilot
+import ./refusals { FloatingRefusals }
 import ./scene
 import ./speaker { Speaker, WebAudio }
 

@@ -1,6 +1,6 @@
 // Which dialog is open.
+import ./dragging
 import ./game
-import ./my_table
 import ./pilot
 
 pub type Dialog = tables | help | share
@@ -11,7 +11,7 @@ pub var current: Dialog? = none
 pub fn open(dialog: Dialog) {
   game.pause()
   pilot.let_go()
-  my_table.settle()
+  dragging.stop()
   @current = dialog
 }
 

@@ -1,5 +1,6 @@
 // The state of play: the table, the aim and the ride.
 import storage
+import ./dragging
 import ./forecast { Forecast }
 import ./hints { Advice }
 import ./illusion { Illusion }
@@ -132,7 +133,7 @@ pub fn arrange() {
 }
 
 fn stop_arranging() {
-  my_table.settle()
+  dragging.stop()
   @is_arranging = false
 }
 

@@ -3,13 +3,15 @@ import icons { Icon }
 import ../laying/arrangement { Drink }
 import ../laying/pieces { Form, Measure, Piece, Stuff }
 import ../my_table
-import ./refusals { Notice }
+import ../picking
+import ../refusals { Notice }
+import ../typing { EyeField, MeasureField }
 
 pub view Arranger() {
   <section class="panel arranger" aria-label="Arranging My Table">
     <Notice/>
     <Pieces/>
-    if my_table.picked_piece is some(piece) { <PieceFields key={my_table.picked} piece={piece}/> }
+    if picking.piece is some(piece) { <PieceFields key={picking.position} piece={piece}/> }
     <div class="fields">
       <label>
         "Drink"
@@ -19,11 +21,7 @@ pub view Arranger() {
           }
         </select>
       </label>
-      <NumberField
-        label="Eye height (cm)"
-        number={pieces.centimeters(my_table.kept.eye)}
-        on.enter={my_table.type_eye(value)}
-      />
+      <EyeField/>
     </div>
   </section>
 }
@@ -31,7 +29,7 @@ pub view Arranger() {
 view Pieces() {
   <div class="choices" role="group" aria-label="Add a piece">
     for form in Form.all {
-      <button aria-label="Add {form.name}" on.click={my_table.add(form)}>
+      <button aria-label="Add {form.name}" on.click={picking.add(form)}>
         <Icon name={icons.plus}/>{form.label}
       </button>
     }
@@ -46,8 +44,8 @@ view Pieces() {
     for position, piece in my_table.kept.pieces key position {
       <button
         class="small"
-        aria-pressed={position == my_table.picked}
-        on.click={my_table.pick(position)}
+        aria-pressed={position == picking.position}
+        on.click={picking.pick(position)}
       >
         "{position + 1}. {piece.stuff.label()} {piece.form.name}"
       </button>
@@ -62,7 +60,7 @@ view PieceFields(piece: Piece) {
       "Material"
       <select
         value={Text(piece.stuff.word())}
-        on.change={my_table.alter(Piece { ..piece, stuff: Stuff.from_word(value) else return })}
+        on.change={picking.alter(Piece { ..piece, stuff: Stuff.from_word(value) else return })}
       >
         for stuff in Stuff.every_kind() key stuff.word() {
           <option value={stuff.word()}>{stuff.label()}</option>
@@ -71,33 +69,18 @@ view PieceFields(piece: Piece) {
     </label>
     <label>
       "Shape"
-      <select value={piece.form} on.change={my_table.alter(Piece { ..piece, form: value })}>
+      <select value={piece.form} on.change={picking.alter(Piece { ..piece, form: value })}>
         for form in Form.all { <option value={form.name}>{form.label}</option> }
       </select>
     </label>
-    for measure in Measure.all {
-      <NumberField
-        label={measure.label}
-        number={piece.reading(measure)}
-        step={measure.step}
-        on.enter={my_table.type_number(measure, value)}
-      />
-    }
+    for measure in Measure.all { <MeasureField piece={piece} measure={measure}/> }
     <button
       on.click={
-        my_table.remove()
+        picking.remove()
         Window.focus("pieces")
       }
     >
       <Icon name={icons.trash}/>"Remove"
     </button>
   </div>
-}
-
-// It has no least or greatest value, since the table gives its own reasons for refusing one.
-view NumberField(label: Str, number: F64, step: F64 = 0.5, on.enter: F64) {
-  <label>
-    {label}
-    <input type="number" step={step} value={number} on.change={on.enter(value)}/>
-  </label>
 }

@@ -1,6 +1,7 @@
 // The picture that the game is played in.
+import ../dragging
 import ../game
-import ../my_table
+import ../picking
 import ../picture/beam
 import ../picture/guides { Guides }
 import ../picture/paths
@@ -19,7 +20,7 @@ fn press(event: PointerEvent) {
   if game.phase == :arranging {
     // A finger leaves the focus where it is until it's lifted.
     await typing.finish()
-    my_table.grab(event.id, place_in_room(event))
+    dragging.grab(event.id, place_in_room(event))
   } else {
     pilot.press_at(event.id, spot_of(event))
   }
@@ -38,15 +39,15 @@ pub view Stage() {
     on.pointerdown={if event.button == 0 { await press(event) }}
     on.pointermove={
       pilot.drag_to(event.id, spot_of(event))
-      my_table.drag_to(event.id, place_in_room(event))
+      dragging.move_to(event.id, place_in_room(event))
     }
     on.pointerup={
       pilot.lift(event.id)
-      my_table.drop(event.id)
+      dragging.drop(event.id)
     }
     on.pointercancel={
       pilot.lift(event.id)
-      my_table.cancel_drag(event.id)
+      dragging.cancel(event.id)
     }
   >
     <StillLife id="stage" table={game.table} illusion={@illusion}/>
@@ -57,7 +58,7 @@ pub view Stage() {
       <beam.HintFan hint={hint} source={game.layout.straw.source}/>
     }
     if game.phase == :arranging {
-      <Guides picked={my_table.dragged else my_table.picked_piece}/>
+      <Guides picked={dragging.piece else picking.piece}/>
     }
     <beam.Trail trail={playback.trail}/>
     if game.phase is not (:ended | :arranging) { <beam.Forecast trail={game.way_ahead.trail}/> }
