@@ -1,8 +1,8 @@
 // Finds a clear spot for the label "Seems to be here", as near as it can to the apparent straw.
 import ./layouts { Layout }
-import ./piece { Piece }
 import ./scene
 import ./vector { Vector, at }
+import ./wet_part { WetPart }
 
 // The label reaches this far from its middle.
 pub const label_reach = at(88.0, 16.0)
@@ -24,7 +24,7 @@ pub data Callout { center: Vector, anchor: Vector }
 data Stroke { from: Vector, to: Vector, half_width: F64 }
 
 // `way` runs along the trail to the eye, and then back along the line of sight.
-pub fn of(way: [Vector], apparent: Piece, layout: Layout) -> Callout {
+pub fn of(way: [Vector], apparent: WetPart, layout: Layout) -> Callout {
   place = apparent.place
   strokes = strokes_of(way, apparent, layout)
   spots = all_spots(place).sorted_by(spot => spot.anchor.distance_to(place))
@@ -36,10 +36,10 @@ pub fn of(way: [Vector], apparent: Piece, layout: Layout) -> Callout {
     else panic("there's no room for the label")
 }
 
-fn strokes_of(way: [Vector], apparent: Piece, layout: Layout) -> List<Stroke> {
+fn strokes_of(way: [Vector], apparent: WetPart, layout: Layout) -> List<Stroke> {
   (eye, real) = (layout.eye, layout.straw)
   var strokes: List<Stroke> = [
-    Stroke { from: apparent.foot, to: apparent.top, half_width: piece.half_width },
+    Stroke { from: apparent.foot, to: apparent.top, half_width: wet_part.half_width },
     Stroke { from: real.foot, to: real.bend, half_width: 6.0 },
 
     // These go round the face and the remark that picture/guest.stet draws.

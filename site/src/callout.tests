@@ -22,7 +22,7 @@ fn hides_guest(center: Vector, eye: Vector) -> Bool {
 
 fn check_label(ride: Ride, layout: Layout) {
   seen = illusion.of(ride, layout.scene) else panic("it wasn't seen")
-  straw = piece.of(seen, ride, layout.straw)
+  straw = wet_part.of(seen, ride, layout.straw)
   trail = ride.trail().map(waypoint => waypoint.place)
   label = of(trail + [seen.place], straw, layout)
   center = label.center
@@ -58,7 +58,7 @@ test "a trail that fills the room leaves the label the rafters or the front of t
   layout = Level.tap_water.layout()
   trail = List.filled_by(61, i => at(20.0 * F64(i), if i % 2 == 0 { 56.0 } else { 600.0 }))
   place = each(at(14.0, 56.0), at(600.0, 600.0), at(1186.0, 300.0))
-  label = of(trail, Piece { foot: place, place, top: place }, layout)
+  label = of(trail, WetPart { foot: place, place, top: place }, layout)
   expect 16.0 <= label.center.y < 40.0 or 616.0 < label.center.y <= 664.0
   expect 88.0 <= label.center.x <= 1112.0
   expect not hides(label.center, trail, 5.0)
@@ -68,7 +68,7 @@ test "a straw that seems to be by the guest isn't labeled over their face or the
   layout = Level.tap_water.layout()
   for bearing in 0..360 by 20 {
     place = layout.eye + vector.toward(F64(bearing)) * 120.0
-    label = of([place, layout.eye], Piece { foot: place, place, top: place }, layout)
+    label = of([place, layout.eye], WetPart { foot: place, place, top: place }, layout)
     expect not hides_guest(label.center, layout.eye)
   }
 }

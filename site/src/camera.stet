@@ -35,7 +35,7 @@ pub fn Camera.eased_toward(self, goal: Camera, seconds: F64) -> Camera {
 pub fn Camera.size(self) -> Vector { at(width, height) / @zoom }
 pub fn Camera.corner(self) -> Vector { @center - @size() / 2.0 }
 
-// The place in the room for a spot on the picture, which is given from 0 to 1 each way.
-pub fn Camera.place_at(self, spot: Vector) -> Vector {
-  @corner() + at(spot.x * @size().x, spot.y * @size().y)
+// The place in the room that's this far across and down the picture, from 0 to 1 each way.
+pub fn Camera.place_at(self, shares: Vector) -> Vector {
+  @corner() + at(shares.x * @size().x, shares.y * @size().y)
 }

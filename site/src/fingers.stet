@@ -7,7 +7,7 @@ import ./vector { Vector, at }
 // A finger that slides more pixels than this isn't tapping.
 const most_slide = 24.0
 
-data Press { button: HTMLElement, spot: Vector }
+data Press { button: HTMLElement, pixels: Vector }
 
 // These are since the screen was last free of fingers.
 var presses = Map<Int, Press>()
@@ -25,19 +25,22 @@ task listen {
   )
 }
 
-fn spot_of(event: browser.PointerEvent) -> Vector { at(event.client_x, event.client_y) }
+// That's from the window's top left corner.
+fn pixels_of(event: browser.PointerEvent) -> Vector { at(event.client_x, event.client_y) }
 
 fn put_down(event: browser.PointerEvent) {
   if event.pointer_type != "touch" { return }
   @is_crowded = not event.is_primary
   if event.is_primary { @presses = Map() }
   button = event.target_element?.closest("button") else return
-  @presses[event.pointer_id] = Press { button, spot: spot_of(event) }
+  @presses[event.pointer_id] = Press { button, pixels: pixels_of(event) }
 }
 
 fn lift(event: browser.PointerEvent) {
   press = @presses.swap_remove(event.pointer_id) else return
-  if @is_crowded and press.spot.distance_to(spot_of(event)) <= most_slide { click(press.button) }
+  if @is_crowded and press.pixels.distance_to(pixels_of(event)) <= most_slide {
+    click(press.button)
+  }
 }
 
 action click(button: HTMLElement) {

@@ -14,17 +14,17 @@ table turn_of(key: Str) -> F64? {
 
 var held_keys = Set<Text>()
 
-// A finger, pen or mouse that's down on a steering button, or on a spot of the picture that's given
-// from 0 to 1 each way.
+// A finger, pen or mouse that's down on a steering button, or on the picture. `shares` is how far
+// across and down that it is, from 0 to 1 each way.
 data ButtonPress { pointer: Int, turn: F64 }
-data PicturePress { pointer: Int, spot: Vector }
+data PicturePress { pointer: Int, shares: Vector }
 
 // The latest in each list leads, and when it's lifted the one before takes over again.
 var on_buttons: List<ButtonPress> = []
 var on_picture: List<PicturePress> = []
 
 pub live steering: Steering = if @on_picture.last() is some(press) {
-  place = viewpoint.current.place_at(press.spot)
+  place = viewpoint.current.place_at(press.shares)
 
   // The turn eases off as the glint lines up, so that it doesn't wobble.
   (game.glint.ray.heading.cross(place - game.glint.ray.origin) / 4.0).clamp(-1.0, 1.0)
@@ -56,20 +56,20 @@ pub fn press_key(event: KeyEvent) {
   game.set_aim(game.aim + turn * if event.shift { 5.0 } else { 0.5 })
 }
 
-pub fn press_at(pointer: Int, spot: Vector) {
+pub fn press_at(pointer: Int, shares: Vector) {
   lift(pointer)
-  @on_picture.push(PicturePress { pointer, spot })
-  aim_at(spot)
+  @on_picture.push(PicturePress { pointer, shares })
+  aim_at(shares)
 }
 
-pub fn drag_to(pointer: Int, spot: Vector) {
+pub fn drag_to(pointer: Int, shares: Vector) {
   position = @on_picture.find_where(press => press.pointer == pointer) else return
-  @on_picture[position].spot = spot
-  if position == @on_picture.size - 1 { aim_at(spot) }
+  @on_picture[position].shares = shares
+  if position == @on_picture.size - 1 { aim_at(shares) }
 }
 
-fn aim_at(spot: Vector) {
-  game.set_aim((viewpoint.current.place_at(spot) - game.layout.straw.source).bearing())
+fn aim_at(shares: Vector) {
+  game.set_aim((viewpoint.current.place_at(shares) - game.layout.straw.source).bearing())
 }
 
 pub fn lift(pointer: Int) {

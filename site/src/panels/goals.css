@@ -2,13 +2,13 @@
 li { display: flex; flex: 1 1 auto; gap: 0.5rem; align-items: center; margin: 0; padding: 0.55rem 0.9rem; color: var(--muted-foreground) }
 li.earned { color: var(--foreground) }
 li.just-won { border-color: var(--light); background: #ffd87314 }
-.marks, .mark { display: inline-flex; align-items: center }
-.mark { color: var(--muted-foreground) }
+.star-row, .star { display: inline-flex; align-items: center }
+.star { color: var(--muted-foreground) }
 .lit { color: var(--light) }
 .lit :global(svg) { fill: currentColor }
 
 @media (prefers-reduced-motion: no-preference) {
-  .just-won .mark { animation: pop 0.7s }
+  .just-won .star { animation: pop 0.7s }
 }
 
 @keyframes pop {

@@ -1,4 +1,4 @@
-// The stars: this table's three goals, and a row of marks for any table.
+// The stars: this table's three with their goals, and any table's in a row.
 import icons { Icon }
 import ../game
 import ../levels { Level }
@@ -12,22 +12,22 @@ pub view Goals(level: Level) {
     for star in Star.all {
       is_earned = game.progress.has(level, star)
       <li class="panel" class.earned={is_earned} class.just-won={@just_won.has(star)}>
-        <Mark is_earned={is_earned}/>
+        <StarIcon is_earned={is_earned}/>
         {words.goal(star, level)}
       </li>
     }
   </ul>
 }
 
-pub view Marks(level: Level) {
-  <span class="marks">
-    for star in Star.all { <Mark is_earned={game.progress.has(level, star)}/> }
+pub view StarRow(level: Level) {
+  <span class="star-row">
+    for star in Star.all { <StarIcon is_earned={game.progress.has(level, star)}/> }
   </span>
 }
 
-view Mark(is_earned: Bool) {
+view StarIcon(is_earned: Bool) {
   <span
-    class="mark"
+    class="star"
     class.lit={is_earned}
     role="img"
     aria-label={if is_earned { "Earned" } else { "Not yet earned" }}

@@ -13,8 +13,10 @@ import ../typing
 import ../vector { Vector, at }
 import ../viewpoint
 
-fn spot_of(event: PointerEvent) -> Vector { at(event.x / event.width, event.y / event.height) }
-fn place_in_room(event: PointerEvent) -> Vector { viewpoint.current.place_at(spot_of(event)) }
+// How far across and down the picture it is, from 0 to 1 each way.
+fn shares_of(event: PointerEvent) -> Vector { at(event.x / event.width, event.y / event.height) }
+
+fn place_in_room(event: PointerEvent) -> Vector { viewpoint.current.place_at(shares_of(event)) }
 
 fn press(event: PointerEvent) {
   if game.phase == :arranging {
@@ -22,7 +24,7 @@ fn press(event: PointerEvent) {
     await typing.finish()
     dragging.grab(event.id, place_in_room(event))
   } else {
-    pilot.press_at(event.id, spot_of(event))
+    pilot.press_at(event.id, shares_of(event))
   }
 }
 
@@ -38,7 +40,7 @@ pub view Stage() {
     class.arranging={game.phase == :arranging}
     on.pointerdown={if event.button == 0 { await press(event) }}
     on.pointermove={
-      pilot.drag_to(event.id, spot_of(event))
+      pilot.drag_to(event.id, shares_of(event))
       dragging.move_to(event.id, place_in_room(event))
     }
     on.pointerup={

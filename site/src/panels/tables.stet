@@ -7,7 +7,7 @@ import ../my_table
 import ../picture/still_life { StillLife }
 import ../scene
 import ../seats { Seat, Table }
-import ./goals { Marks }
+import ./goals { StarRow }
 
 pub view Tables(on.close) {
   <dialog.Dialog class="tables" aria-label="Choose a table" on.close={on.close()}>
@@ -23,7 +23,7 @@ pub view Tables(on.close) {
     <ul>
       for level in Level.all {
         <Card seat={:cafe(level)} table={:cafe(level)}>
-          "{level.number()}. {level.title}" <Marks level={level}/>
+          "{level.number()}. {level.title}" <StarRow level={level}/>
         </Card>
       }
       <Card seat={:mine} table={:laid(my_table.kept)}>{Seat.mine.title()}</Card>

@@ -2,13 +2,13 @@
 import ../callout { label_reach }
 import ../illusion { Illusion }
 import ../layouts { Layout }
-import ../piece
 import ../ride { Ride }
+import ../wet_part
 import ./paths
 import ./still_life { Striped }
 
 pub view Phantom(illusion: Illusion, ride: Ride, layout: Layout) {
-  live broken_off = piece.of(illusion, ride, layout.straw)
+  live broken_off = wet_part.of(illusion, ride, layout.straw)
   live course = paths.line([@broken_off.foot, @broken_off.top])
   live way = ride.trail().map(waypoint => waypoint.place) + [illusion.place]
   live label = callout.of(@way, @broken_off, layout)
@@ -16,7 +16,7 @@ pub view Phantom(illusion: Illusion, ride: Ride, layout: Layout) {
   <g class="illusion">
     <path class="sight" d={paths.line([illusion.sight.origin, illusion.place])}/>
     <g class="phantom">
-      <path class="aura" d={@course} stroke-width={2.0 * piece.half_width}/>
+      <path class="aura" d={@course} stroke-width={2.0 * wet_part.half_width}/>
       <Striped course={@course}/>
       <circle r="7" transform={paths.moved_to(@broken_off.place)}/>
     </g>

@@ -37,5 +37,5 @@ test "My Table's card pictures it" {
   card = ".table-card[aria-label='My Table']"
   expect path_of(tab, "{card} .wood") == "M 760.0 320.0 L 760.0 440.0 L 640.0 440.0 L 640.0 320.0 Z"
   expect path_of(tab, "{card} .material-crystal") == "M 660.0 67.6 L 740.0 206.2 L 580.0 206.2 Z"
-  expect tab.count(css("{card} .mark")) == 0
+  expect tab.count(css("{card} .star")) == 0 and tab.count(css(".table-card .star")) == 24
 }

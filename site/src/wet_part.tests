@@ -46,27 +46,27 @@ fn check_end(place: Vector, end: Vector, heading: Vector, whole: F64) {
   expect spare > -1e-6 or leeway(place) < 10.0
 }
 
-fn check_piece(ride: Ride, layout: Layout) {
+fn check_wet_part(ride: Ride, layout: Layout) {
   straw = layout.straw
   seen = illusion.of(ride, layout.scene) else panic("it wasn't seen")
-  piece = of(seen, ride, straw)
+  part = of(seen, ride, straw)
   up = toward(seen.lean(ride, (straw.waterline - straw.foot).bearing()))
-  expect piece.place == at(min(max(seen.place.x, 14.0), 1186.0), seen.place.y)
-  check_end(piece.place, piece.foot, up * -1.0, straw.source.distance_to(straw.foot))
-  check_end(piece.place, piece.top, up, straw.source.distance_to(straw.waterline))
+  expect part.place == at(min(max(seen.place.x, 14.0), 1186.0), seen.place.y)
+  check_end(part.place, part.foot, up * -1.0, straw.source.distance_to(straw.foot))
+  check_end(part.place, part.top, up, straw.source.distance_to(straw.waterline))
 }
 
-test "on every ride that's seen, the piece is as much of the wet part as fits in the room" {
+test "on every ride that's seen, the wet part is as long as fits in the room" {
   set_time_limit(240s)
   layout = Level.all[each(0..Level.all.size)].layout()
   rides = [-1.0, 0.0, 1.0].flat_map(turn => rides_seen(layout, turn))
   expect not rides.is_empty()
-  for ride in rides { check_piece(ride, layout) }
+  for ride in rides { check_wet_part(ride, layout) }
 }
 
-test "on any laid table, the piece is as much of the wet part as fits in the room" {
+test "on any laid table, the wet part is as long as fits in the room" {
   set_time_limit(240s)
   var dice = random.new(each(0..40))
   layout = any_table(edit dice).layout()
-  for ride in rides_seen(layout, dice.float() * 2.0 - 1.0) { check_piece(ride, layout) }
+  for ride in rides_seen(layout, dice.float() * 2.0 - 1.0) { check_wet_part(ride, layout) }
 }

@@ -1,5 +1,5 @@
-// The piece of straw that seems to have broken off. The dry part is seen directly, so it's only the
-// part that's in the drink.
+// The part of the straw that's in the drink, put where it seems to be. The dry part is seen
+// directly, so this seems to have broken off it.
 import ./illusion { Illusion }
 import ./ride { Ride }
 import ./scene
@@ -11,13 +11,13 @@ import ./vector { Vector, at, toward }
 pub const half_width = 10.0
 
 // `place` is where the glint seems to have set off from, between the two ends.
-pub data Piece { foot: Vector, place: Vector, top: Vector }
+pub data WetPart { foot: Vector, place: Vector, top: Vector }
 
-pub fn of(illusion: Illusion, ride: Ride, straw: Straw) -> Piece {
+pub fn of(illusion: Illusion, ride: Ride, straw: Straw) -> WetPart {
   // The walls are the picture's edges, so a straw on one is drawn just in from it.
   place = at(illusion.place.x.clamp(14.0, scene.width - 14.0), illusion.place.y)
   up = toward(illusion.lean(ride, (straw.bend - straw.foot).bearing()))
-  Piece {
+  WetPart {
     foot: end_of(Ray { origin: place, heading: up * -1.0 }, straw.source.distance_to(straw.foot)),
     place,
     top: end_of(Ray { origin: place, heading: up }, straw.source.distance_to(straw.waterline)),
