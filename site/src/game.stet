@@ -31,6 +31,7 @@ pub live table: Table = match @seat {
 
 pub live layout: Layout = @table.layout()
 
+// This is a bearing, in degrees.
 pub var aim = @layout.first_aim
 var launched: Ride? = none
 var is_paused = false

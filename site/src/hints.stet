@@ -1,9 +1,9 @@
 // Points the player toward a route, without giving the very aim away.
-import ./laying/survey { Aim }
+import ./laying/survey { HalfDegrees }
 import ./levels { Level }
 import ./stars { Progress }
 
-// An aim that reaches the eye without steering.
+// An aim, in degrees, that reaches the eye without steering.
 pub table winning_aim(level: Level) -> F64 {
   :tap_water       => 80.0
   :round_carafe    => 88.0
@@ -15,7 +15,7 @@ pub table winning_aim(level: Level) -> F64 {
   :proposal        => 72.0
 }
 
-// An aim from which the table's special star can be won.
+// An aim, in degrees, from which the table's special star can be won.
 pub table special_aim(level: Level) -> F64 {
   :tap_water       => 73.0
   :round_carafe    => 98.0
@@ -41,17 +41,17 @@ pub fn hint_for(level: Level, progress: Progress) -> Hint {
 }
 
 // For a laid table, where these are the aims that reach the eye.
-pub fn hint_among(winning: [Aim]) -> Hint? {
+pub fn hint_among(winning: [HalfDegrees]) -> Hint? {
   claim (result is none) == winning.is_empty()
   claim if result is some(hint) {
     hint.to - hint.from == 10.0
       and -180.0 <= hint.from <= 170.0
-      and any aim in winning { hint.from <= F64(aim) / 2.0 <= hint.to }
+      and any half_degrees in winning { hint.from <= F64(half_degrees) / 2.0 <= hint.to }
   }
 
-  aim = try winning.get(winning.size / 2)
+  half_degrees = try winning.get(winning.size / 2)
 
   // It stays within the ends of the slider.
-  from = ((aim - 2).floor_div(10) * 5).clamp(-180, 170)
+  from = ((half_degrees - 2).floor_div(10) * 5).clamp(-180, 170)
   Hint { from: F64(from), to: F64(from + 10), is_for_special: false }
 }

@@ -10,9 +10,10 @@ test "a hint always has its aim inside it" (level: Level, progress: Progress) {
 
 test "a laid table's hint is ten degrees of the slider, which hold an aim that gets there" {
   expect hint_among([]) is none
-  for aim in -360..360 {
-    hint = hint_among([aim]) else panic("there's no hint")
-    expect -180.0 <= hint.from <= F64(aim) / 2.0 < hint.to <= 180.0 and hint.to == hint.from + 10.0
+  for half_degrees in -360..360 {
+    hint = hint_among([half_degrees]) else panic("there's no hint")
+    expect -180.0 <= hint.from <= F64(half_degrees) / 2.0 < hint.to <= 180.0
+      and hint.to == hint.from + 10.0
   }
 }
 

@@ -2,14 +2,14 @@
 import worker
 import ./game
 import ./laying/arrangement { Arrangement }
-import ./laying/survey { Aim }
+import ./laying/survey { HalfDegrees }
 
-data Tally { arranged: Arrangement, winning: List<Aim> }
+data Tally { arranged: Arrangement, winning: List<HalfDegrees> }
 
 var latest: Tally? = none
 
 // This is none until they've been counted for that very table.
-pub live winning_aims: List<Aim>? = if @latest is some(latest)
+pub live winning_aims: List<HalfDegrees>? = if @latest is some(latest)
     and game.table is :laid(arranged)
     and arranged == latest.arranged {
   latest.winning

@@ -5,7 +5,7 @@ import ../ride { Ride }
 import ./arrangement { Arrangement, start }
 
 fn degrees(arranged: Arrangement) -> List<F64> {
-  winning_aims(arranged.layout()).map(aim => F64(aim) / 2.0)
+  winning_aims(arranged.layout()).map(half_degrees => F64(half_degrees) / 2.0)
 }
 
 test "the count follows the drink and the eye" {
@@ -43,9 +43,9 @@ test "on any table, the aims that are counted are those that get there a frame a
   winning = winning_aims(layout)
 
   // The page can aim at 180° as well as -180°, which is the same way.
-  for aim in -360..=360 {
-    ride = by_frames(layout, F64(aim) / 2.0, 0.1)
-    expect ride.is_seen() == winning.has(if aim == 360 { -360 } else { aim })
+  for half_degrees in -360..=360 {
+    ride = by_frames(layout, F64(half_degrees) / 2.0, 0.1)
+    expect ride.is_seen() == winning.has(if half_degrees == 360 { -360 } else { half_degrees })
   }
 }
 
@@ -63,9 +63,9 @@ test "along a face or into a corner, the frame rate makes no difference" (seed: 
 
 test "an aim that gets there after 54 seconds is counted, and one that takes 130 isn't" {
   layout = merry_go_round().layout()
-  for (aim, seconds, is_counted) in [(-180, "53.8", true), (180, "129.8", false)] {
-    ride = unsteered(layout, F64(aim) / 2.0, seconds: 600.0)
+  for (half_degrees, seconds, is_counted) in [(-180, "53.8", true), (180, "129.8", false)] {
+    ride = unsteered(layout, F64(half_degrees) / 2.0, seconds: 600.0)
     expect ride.is_seen() and ride.seconds.to_fixed(1) == seconds
-    expect winning_aims(layout).has(aim) == is_counted
+    expect winning_aims(layout).has(half_degrees) == is_counted
   }
 }

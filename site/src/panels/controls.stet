@@ -24,7 +24,7 @@ pub view Controls() {
     match game.phase {
       :arranging => <Revisions/>
       :aiming => {
-        <div class="instruments"><Aim/></div>
+        <div class="instruments"><Aiming/></div>
         <HintButton/>
       }
       :riding | :paused => {
@@ -78,7 +78,7 @@ view Revisions() {
   </button>
 }
 
-view Aim() {
+view Aiming() {
   <span aria-hidden="true">"Aim"</span>
   <button class="icon" aria-label="Aim anticlockwise" on.click={game.set_aim(game.aim - 0.5)}>
     <Icon name={icons.rotate_ccw}/>
