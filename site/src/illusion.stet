@@ -2,11 +2,9 @@
 // way that the light arrived.
 import ./optics { Material }
 import ./ride { Ride, Waypoint }
-import ./scene { Scene, Solid }
+import ./scene { Scene, Solid, centimeter }
 import ./shape { Ray }
 import ./vector { Vector }
-
-const units_a_centimeter = 20.0
 
 pub type Whereabouts = on(Solid) | within(Material)
 
@@ -44,7 +42,7 @@ pub fn of(ride: Ride, room: Scene) -> Illusion? {
     else => :within(room.material_at(place))
   }
 
-  centimeters_off = place.distance_to(ride.launch.origin) / units_a_centimeter
+  centimeters_off = place.distance_to(ride.launch.origin) / centimeter
   Illusion { sight, place, whereabouts, centimeters_off }
 }
 

@@ -1,10 +1,10 @@
 // One glint's journey from the straw, a moment at a time.
 import ./logbook { Approach, Logbook }
+import ./optics { Material }
 import ./rounding {
   arrives_in_time, is_along, is_in_range, is_in_room, reaches_as_far, runs_out_of_time,
 }
-import ./optics { Material }
-import ./scene { Scene, Solid }
+import ./scene { Scene, Solid, clearance }
 import ./shape { Hit, Ray }
 import ./vector { Vector }
 
@@ -13,10 +13,6 @@ pub const turn_rate = 3.0
 
 // A glint that reflects this often without getting out into the air is trapped.
 pub const most_reflections = 10
-
-// The glint is set down this far from a surface, so that it's clearly on one side. That's why it
-// can't meet the same boundary twice over.
-pub const clearance = 1e-6
 
 // -1 is hard to the glint's left, and 1 is hard to its right.
 pub type Steering = F64 where -1.0 <= it <= 1.0

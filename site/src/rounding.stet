@@ -1,5 +1,5 @@
 // How much rounding the claims about a glint's motion allow for. None of this runs.
-import ./ride { clearance }
+import ./scene { clearance }
 import ./shape { Ray }
 import ./vector { Vector }
 

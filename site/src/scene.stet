@@ -1,13 +1,19 @@
 // What stands on a cafe table, seen from the side.
 import ./optics { Material }
-import ./ride { clearance }
 import ./shape { Hit, Ray, Shape }
 import ./vector { Vector, at }
+
+// Lengths are in the picture's units, and this many make a centimeter on the table.
+pub const centimeter = 20.0
 
 pub const width = 1200.0
 pub const height = 680.0
 pub const ceiling = 56.0
 pub const tabletop = 600.0
+
+// The glint is set down this far from a surface, so that it's clearly on one side. That's why it
+// can't meet the same boundary twice over.
+pub const clearance = 1e-6
 
 // Something that light can pass through.
 pub data Body { material: Material, shape: Shape }

@@ -2,7 +2,7 @@
 import json { Json }
 import ../layouts { Layout }
 import ../optics { Material }
-import ../scene { Body, Prop, tabletop }
+import ../scene { Body, Prop, centimeter, tabletop }
 import ../vector { Vector }
 import ./pieces { Form, Piece, Refusal, step }
 
@@ -82,7 +82,7 @@ fn Arrangement.new_piece(self, form: Form) -> Piece {
 }
 
 // A small piece is hard to hit with a finger, so a press this near to one will do.
-const finger_reach = 4.0 * step
+const finger_reach = 2.0 * centimeter
 
 // Which piece a press at `place` takes hold of. That's the one that shows there, unless it hides
 // the one that's `picked`.

@@ -1,17 +1,18 @@
-// The pieces that a player lays, and where one may go. Lengths here are in half centimeters.
+// The pieces that a player lays, and where one may go. Whole-number lengths are in steps of half a
+// centimeter, and the others in the units of the picture.
 import json { Json }
 import ../layouts
 import ../optics { Material }
-import ../scene { ceiling, tabletop }
+import ../scene { ceiling, centimeter, tabletop }
 import ../shape { Shape }
 import ../tableware
 import ../vector { Vector, at }
 
-// Half a centimeter, in the units of the picture.
-pub const step = 10.0
+// Pieces are sized and moved by steps of this length.
+pub const step = centimeter / 2.0
 
 // No piece reaches further across the picture than this, so none touches the guest.
-pub const far_edge = 96.0 * step
+pub const far_edge = 48.0 * centimeter
 
 // Every piece keeps a step away from here.
 pub const glint_start = layouts.tap_water().straw.source

@@ -1,7 +1,7 @@
 // What's drawn over a table while it's arranged: how far across a piece may go, and which is
 // picked.
 import ../laying/pieces { Piece, far_edge }
-import ../scene { ceiling, tabletop }
+import ../scene { ceiling, centimeter, tabletop }
 import ./paths
 
 pub view Guides(picked: Piece?) {
@@ -18,7 +18,7 @@ pub view Guides(picked: Piece?) {
 
 // A mark on the table's edge, that many centimeters from the left wall.
 view Tick(across: Int) {
-  <g class="tick" transform="translate({2.0 * pieces.step * F64(across)} {tabletop})">
+  <g class="tick" transform="translate({F64(across) * centimeter} {tabletop})">
     <path d="M 0 0 V 14"/>
     <text y="36">"{across}"</text>
   </g>
