@@ -1,6 +1,6 @@
 import test_tabs { css, open_tab }
-import ./helpers/playing { ride_at, sit_at }
-import ./helpers/reading { caption, count, place_of, points_of }
+import ./helpers/playing { finish_ride, ride_at, sit_at }
+import ./helpers/reading { aim_shown, caption, count, place_of, points_of, star_total }
 import ./helpers/screens { desk }
 import ./levels
 import ./vector { at }
@@ -110,4 +110,16 @@ test "the stars, the table and the sound that an earlier page saved still open" 
   expect tab.attribute("Sound", "aria-pressed") == "false"
   sit_at(tab, "My Table")
   expect count(tab) == 6
+}
+
+test "README.md's first table is won as it says" {
+  tab = open_tab("/")
+  tab.set_frame_rate(10)
+  expect tab.texts(css("h2")) == ["Table 1 Tap Water"] and aim_shown(tab) == "75.0°"
+  for _ in 0..10 { tab.press("right") }
+  expect aim_shown(tab) == "80.0°"
+  tab.click("Launch")
+  finish_ride(tab)
+  expect caption(tab) == "Seen! The straw seems to be in the water, 1.6 cm from where it is."
+  expect tab.is_visible("4.5 s") and star_total(tab) == "2 of 24" and tab.is_visible("Next table")
 }
