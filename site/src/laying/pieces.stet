@@ -1,5 +1,5 @@
-// The pieces that a player lays, and where one may go. Whole-number lengths are in steps of half a
-// centimeter, and the others in the units of the picture.
+// The pieces that a player lays, and where one may go. A piece's own lengths are in half
+// centimeters, and its shape is in the units of the picture.
 import json { Json }
 import ../layouts
 import ../optics { Material }

@@ -12,7 +12,7 @@
 .replay { min-width: 6rem }
 .ride-on.unavailable { visibility: hidden }
 
-/* app.css gives the bar this name where it's tight: on a phone, and beside the picture. The name is the whole test. */
+/* app.css gives the bar this name where it's tight: on a phone, and beside the picture. A query needs a condition, so this one is always true. */
 @container tight-controls (width > 0) {
   .instruments { flex-basis: 100%; min-width: 0; min-height: 2.9rem }
   .controls > :global(button), .steer { flex: 1; min-height: 2.9rem }
